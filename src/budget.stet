@@ -1,0 +1,104 @@
+// A node's daily allowance: what has been spent, and how much each kind of traffic may still use.
+import ./clock { Minute, TimeOfDay, day_of, next_midnight, time_of_day }
+
+pub type Allowance = Int where 0 <= it <= 1_000_000_000_000
+pub type Percent = Int where 0 <= it <= 100
+
+pub data Shares {
+  old_work: Percent = 20,        // reserved for old routine work, while there is any
+  acks: Percent = 10,            // reserved for answering the other end
+  standby: Percent = 40,         // left for urgent changes that haven't been made yet
+  evening: TimeOfDay = 18 * 60,  // when routine work may use what's left of the standby share
+}
+
+pub type Purpose = urgent | old_work | routine | urgent_ack | routine_ack
+
+pub data Spending {
+  urgent: Allowance = 0,
+  old_work: Allowance = 0,
+  routine: Allowance = 0,
+  acks: Allowance = 0,
+}
+
+pub fn Spending.total(self) -> Int { @urgent + @old_work + @routine + @acks }
+
+pub type Budget {
+  pub readonly allowance: Allowance,
+  pub readonly shares: Shares,
+
+  // Earlier days are kept, so that a clock that's set back doesn't hand out a day's bytes twice.
+  days: Map<Int, Spending> = Map(),
+}
+  claim every _, spending in @days { spending.total() <= @allowance }
+
+pub fn Budget.new(allowance: Allowance, shares: Shares) -> Budget {
+  claim every day: Int { result.spent_on(day).total() == 0 }
+
+  Budget { allowance, shares }
+}
+
+pub fn Budget.spent_on(self, day: Int) -> Spending {
+  claim result.total() <= @allowance
+
+  @days.get(day) else Spending {}
+}
+
+fn Budget.bytes_in(self, share: Percent) -> Int { @allowance * share / 100 }
+
+// Returns the most bytes that may be sent for this purpose now.
+pub fn Budget.room(self, purpose: Purpose, now: Minute, has_old_work: Bool) -> Int {
+  spec today = @spent_on(day_of(now))
+  spec unspent = @allowance - today.total()
+  spec owed = @allowance * @shares.old_work / 100 - today.old_work
+  claim 0 <= result <= unspent
+
+  // What old work is still owed is out of everything else's reach, and within its own.
+  claim if has_old_work and purpose != :old_work and result > 0 { unspent - result >= owed }
+  claim if has_old_work and purpose == :old_work { result >= min(owed, unspent) }
+
+  spent = @spent_on(day_of(now))
+  left = @allowance - spent.total()
+  for_old_work = if has_old_work { max(@bytes_in(@shares.old_work) - spent.old_work, 0) } else { 0 }
+  for_acks = max(@bytes_in(@shares.acks) - spent.acks, 0)
+  standby = if time_of_day(now) < @shares.evening { @bytes_in(@shares.standby) } else { 0 }
+  spare = left - for_old_work - for_acks - standby
+
+  usable = match purpose {
+    :urgent => left - for_old_work - for_acks
+    :old_work => min(for_old_work + max(spare, 0), left)
+    :routine => spare
+    :urgent_ack => left - for_old_work
+    :routine_ack => min(for_acks + max(spare, 0), left - for_old_work)
+  }
+
+  max(usable, 0)
+}
+
+// Returns the next time that there may be more room than there is now.
+pub fn Budget.next_release(self, now: Minute) -> Minute {
+  until_evening = @shares.evening - time_of_day(now)
+  if until_evening > 0 { now + until_evening } else { next_midnight(now) }
+}
+
+pub fn Budget.charge(edit self, purpose: Purpose, now: Minute, bytes: Size) {
+  proved require @spent_on(day_of(now)).total() + bytes <= @allowance
+  claim is_charged(old self, self, now, bytes)
+
+  var spent = @spent_on(day_of(now))
+  match purpose {
+    :urgent => spent.urgent += bytes
+    :old_work => spent.old_work += bytes
+    :routine => spent.routine += bytes
+    :urgent_ack | :routine_ack => spent.acks += bytes
+  }
+
+  @days[day_of(now)] = spent
+}
+
+// Whether exactly these bytes were added to today's spending, with nothing else changed.
+pub spec fn is_charged(before: Budget, after: Budget, now: Minute, bytes: Int) -> Bool {
+  after.allowance == before.allowance and after.shares == before.shares and every day: Int {
+    added = if day == day_of(now) { bytes } else { 0 }
+    after.spent_on(day).total() == before.spent_on(day).total() + added
+  }
+}
