@@ -1,0 +1,74 @@
+// One end's copy of the records. Ends that have applied the same changes have equal copies,
+// whatever order the changes came in.
+import ./change { Change, ChangeId, Kind, Side }
+
+// A change that is part of a record, because nothing has replaced it.
+pub data Part { id: ChangeId, kind: Kind, revision: Size, body: List<u8> }
+
+// The numbers of one author's changes to one record. 0 stands for no change.
+data Marks { latest: Size = 0, latest_set: Size = 0, replaced_up_to: Size = 0 }
+
+data Record { parts: List<Part> = [], marks: [Marks; 2] = [Marks {}, Marks {}] }
+
+pub type Records { by_name: Map<Text, Record> = Map() }
+
+pub fn Records.new() -> Records { Records {} }
+
+pub fn Records.names(self) -> List<Text> { @by_name.keys().sorted() }
+
+pub fn Records.parts(self, name: Str) -> [Part] {
+  if @by_name.get(name) is some(record) { record.parts } else { [] }
+}
+
+// Whether both ends set the record, each without having seen the other's change.
+pub fn Records.has_conflict(self, name: Str) -> Bool {
+  @parts(name).count(part => part.kind is :set) > 1
+}
+
+fn Records.marks(self, name: Str, author: Side) -> Marks {
+  if @by_name.get(name) is some(record) { record.marks[Int(author)] } else { Marks {} }
+}
+
+// Returns the number of the author's latest change to the record, or 0 if there's none.
+pub fn Records.latest(self, name: Str, author: Side) -> Size { @marks(name, author).latest }
+
+// Returns the change that speaks for this one now: its author's latest `set` of the record if that
+// came later, or else the change itself. Returns none if neither has been applied here.
+pub fn Records.stand_in(self, name: Str, id: ChangeId) -> ChangeId? {
+  marks = @marks(name, id.author)
+
+  // An `add` follows its author's previous change to the record, and a `set` replaces it, so
+  // nothing is missing before the latest one.
+  if id.number > marks.latest { return none }
+  ChangeId { ..id, number: max(id.number, marks.latest_set) }
+}
+
+// Returns the change that the author makes by editing this copy.
+pub fn Records.compose(self, author: Side, name: Str, kind: Kind, take body: List<u8>) -> Change {
+  revision = (@parts(name).last()?.revision else 0) + 1
+  Change { record: name, kind, revision, seen: @latest(name, author.other()), body }
+}
+
+// Each change has to be applied only once.
+pub fn Records.apply(edit self, id: ChangeId, take change: Change) {
+  require id.number > 0
+
+  Change { record: name, kind, revision, seen, body } = take change
+  edit record = @by_name.get_or_insert(name, Record {})
+  edit own = record.marks[Int(id.author)]
+  own.latest = max(own.latest, id.number)
+  if kind is :set {
+    own.latest_set = max(own.latest_set, id.number)
+    own.replaced_up_to = max(own.replaced_up_to, id.number - 1)
+    edit other = record.marks[Int(id.author.other())]
+    other.replaced_up_to = max(other.replaced_up_to, seen)
+  }
+
+  place = (revision, Int(id.author))
+  at = record.parts.partition_point(part => (part.revision, Int(part.id.author)) < place)
+  record.parts.insert(at, Part { id, kind, revision, body })
+
+  // This also hides a change that arrives after the one that replaced it.
+  marks = record.marks
+  record.parts.retain(part => part.id.number > marks[Int(part.id.author)].replaced_up_to)
+}
