@@ -1,0 +1,75 @@
+fn Outbox.queue(
+  edit self,
+  kind: Kind,
+  record: Str,
+  urgency: Urgency = :routine,
+  needs: [Size] = [],
+  now: Minute = 0,
+  size: Size = 10,
+) {
+  change = Change { record, kind, revision: 1, seen: 0, body: List.filled(size, u8(0)) }
+  _ = @add(change, needs, urgency, now)
+}
+
+// Delivers all the work of this urgency, and returns the order that it went in.
+fn Outbox.drain(edit self, urgency: Urgency) -> List<Size> {
+  var order = List<Size>()
+  while @next(urgency) is some(number) {
+    order.push(number)
+    @note_applied(number)
+  }
+
+  order
+}
+
+test "an urgent change takes along its prerequisites, and theirs, and nothing else" {
+  var outbox = Outbox()
+  outbox.queue(:set, "stock")
+  outbox.queue(:set, "site")
+  outbox.queue(:set, "mast", needs: [2])
+  outbox.queue(:set, "hours", needs: [3])
+  outbox.queue(:set, "fault", :urgent, needs: [3])
+  expect outbox.urgent_work() == Set.of([2, 3, 5])
+  expect outbox.drain(:urgent) == [2, 3, 5]
+  expect outbox.drain(:routine) == [1, 4]
+}
+
+test "an urgent change doesn't wait for a later one's prerequisites" {
+  var outbox = Outbox()
+  outbox.queue(:set, "photo")
+  outbox.queue(:set, "fire", :urgent)
+  outbox.queue(:set, "fault", :urgent, needs: [1])
+  expect outbox.drain(:urgent) == [2, 1, 3]
+}
+
+test "only routine work grows old, and only at midnight" {
+  var outbox = Outbox()
+  outbox.queue(:set, "fault", :urgent)
+  outbox.queue(:set, "stock", now: 2 * 1440 - 1)
+  expect not outbox.has_old_work(3 * 1440 - 1, 2)
+  expect outbox.has_old_work(3 * 1440, 2)
+}
+
+test "late or impossible news doesn't move a change's progress" {
+  var outbox = Outbox()
+  outbox.queue(:set, "photo", size: 100)
+  outbox.note_held(1, 60)
+  outbox.note_held(1, 30)
+  outbox.note_held(1, 500)
+  outbox.note_held(2, 70)
+  outbox.note_applied(2)
+  expect outbox.entries[1].confirmed == 60 and outbox.delivered.is_empty()
+}
+
+test "the urgent work that's listed is the urgent work that's sent" (
+  changes: List<(Urgency, List<u8>)>,
+) {
+  var outbox = Outbox()
+  for count, (urgency, picks) in changes {
+    needs: List<Size> = if count == 0 { [] } else { picks.map(pick => pick % count + 1) }
+    outbox.queue(:add, "log", urgency, needs)
+  }
+
+  listed = outbox.urgent_work()
+  expect Set.of(outbox.drain(:urgent)) == listed
+}
