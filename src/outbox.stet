@@ -35,6 +35,35 @@ pub type Outbox {
     }
   }
 
+  // A change leaves the queue only if it was delivered, or a queued one fully replaces it.
+  claim every method {
+    every number, entry in old @entries {
+      @entries.has(number) or @delivered.has(number) or @has_heir(number, entry)
+    }
+  }
+
+  // What a queued change says, and what it needs, stay as they were when it was made.
+  claim every method {
+    every number, entry in old @entries {
+      if @entries.get(number) is some(kept) { says_the_same(entry, kept) }
+    }
+  }
+
+spec fn says_the_same(a: Entry, b: Entry) -> Bool {
+  a.record == b.record and a.kind == b.kind and a.payload == b.payload and a.needs == b.needs
+}
+
+// Whether a later queued change sets the same record, is as urgent, and has waited as long.
+spec fn Outbox.has_heir(self, number: Size, entry: Entry) -> Bool {
+  any later, heir in @entries {
+    later > number
+      and heir.kind == :set
+      and heir.record == entry.record
+      and (heir.urgency == :urgent or entry.urgency == :routine)
+      and heir.since <= entry.since
+  }
+}
+
 pub fn Outbox.new() -> Outbox { Outbox {} }
 
 // Queues a change, and returns its number.
@@ -61,6 +90,87 @@ pub fn Outbox.add(
   }
 
   @last_number
+}
+
+pub data Replacement { dropped: Size, heir: Size }
+
+// Drops each change that a queued one replaces, unless there's still a use for it. The heir takes
+// over its urgency and its time in the queue, so that rewriting a record never delays it.
+pub fn Outbox.drop_replaced(edit self) -> List<Replacement> {
+  var replacements = List<Replacement>()
+  while @find_replaced() is some(found) {
+    invariant every number, entry in old @entries {
+      if @entries.get(number) is some(kept) {
+        says_the_same(entry, kept)
+          and kept.since <= entry.since
+          and (kept.urgency == :urgent or entry.urgency == :routine)
+      } else {
+        @has_heir(number, entry)
+      }
+    }
+
+    dropped = @entries.swap_remove(found.dropped) else panic("the change was just found")
+    edit heir = @entries[found.heir]
+    heir.since = min(heir.since, dropped.since)
+    if dropped.urgency is :urgent { heir.urgency = :urgent }
+    replacements.push(found)
+  }
+
+  replacements
+}
+
+fn Outbox.find_replaced(self) -> Replacement? {
+  claim if result is some(Replacement { dropped, heir }) {
+    dropped < heir
+      and @entries.has(dropped)
+      and @entries.has(heir)
+      and @entries[heir].kind == :set
+      and @entries[heir].record == @entries[dropped].record
+      and every _, entry in @entries { not entry.needs.has(dropped) }
+  }
+
+  heirs = @latest_sets()
+  needed = @all_needs()
+  for number, entry in @entries {
+    heir = heirs.get(entry.record) else continue
+    if number < heir and not needed.has(number) and not is_worth_finishing(entry, @entries[heir]) {
+      return Replacement { dropped: number, heir }
+    }
+  }
+
+  none
+}
+
+// If a half-sent change always gave way, a large record that's rewritten daily would never arrive.
+fn is_worth_finishing(entry: Entry, heir: Entry) -> Bool {
+  is_overtaken = heir.urgency is :urgent and entry.urgency is :routine
+  entry.confirmed > 0 and entry.remaining() < heir.payload.size and not is_overtaken
+}
+
+// Returns the number of each record's latest queued `set`.
+fn Outbox.latest_sets(self) -> Map<Text, Size> {
+  claim every record, number in result {
+    @entries.get(number) is some(entry) and entry.kind == :set and entry.record == record
+  }
+
+  var latest = Map<Text, Size>()
+  for number, entry in @entries {
+    if entry.kind is :set and number > (latest.get(entry.record) else 0) {
+      latest[entry.record] = number
+    }
+  }
+
+  latest
+}
+
+fn Outbox.all_needs(self) -> Set<Size> {
+  claim every _, entry in @entries {
+    every need in entry.needs { result.has(need) }
+  }
+
+  var needed = Set<Size>()
+  for _, entry in @entries { needed.extend(entry.needs) }
+  needed
 }
 
 // Whether this queued change has that urgency itself, or is needed by a queued one that does,

@@ -73,3 +73,46 @@ test "the urgent work that's listed is the urgent work that's sent" (
   listed = outbox.urgent_work()
   expect Set.of(outbox.drain(:urgent)) == listed
 }
+
+fn Outbox.drop(edit self) -> List<Size> { @drop_replaced().map(each => each.dropped).sorted() }
+
+test "a set drops the earlier changes to its record, and no others" {
+  var outbox = Outbox()
+  outbox.queue(:set, "mast")
+  outbox.queue(:add, "mast", needs: [1])
+  outbox.queue(:set, "stock", now: 1)
+  expect outbox.drop() == []
+  outbox.queue(:set, "mast", now: 2)
+  outbox.queue(:add, "mast", needs: [4], now: 3)
+  expect outbox.drop() == [1, 2]
+  expect outbox.drain(:routine) == [4, 3, 5]
+}
+
+test "a replaced change is kept for as long as another one needs it" {
+  var outbox = Outbox()
+  outbox.queue(:set, "mast")
+  outbox.queue(:set, "fault", needs: [1])
+  outbox.queue(:set, "mast")
+  expect outbox.drop() == []
+  outbox.queue(:set, "fault")
+  expect outbox.drop() == [1, 2]
+}
+
+test "an heir takes over urgency and age, but not prerequisites" {
+  var outbox = Outbox()
+  outbox.queue(:set, "photo")
+  outbox.queue(:set, "fault", :urgent, needs: [1], now: 5)
+  outbox.queue(:set, "fault", now: 90)
+  expect outbox.drop() == [2]
+  expect outbox.entries[3].since == 5 and outbox.urgent_work() == Set.of([3])
+}
+
+test "a half-sent change gives way only to a shorter or a more urgent one" {
+  (size, urgency, dropped) =
+    each((100, Urgency.routine, 0), (30, Urgency.routine, 1), (100, Urgency.urgent, 1))
+  var outbox = Outbox()
+  outbox.queue(:set, "photo", size: 100)
+  outbox.note_held(1, 60)
+  outbox.queue(:set, "photo", urgency, size: size)
+  expect outbox.drop().size == dropped
+}
