@@ -1,0 +1,62 @@
+// Puts the other end's changes back together from their pieces.
+import ./frame { Frame, Piece, Probe }
+
+pub type Inbox {
+  partial: Map<Size, List<u8>> = Map(),
+  completed: Set<Size> = Set(),
+
+  // The sender has finished with every change below this, so nothing is kept about them.
+  floor: Size = 1,
+}
+
+pub type Progress = nothing_new | held(count: Size) | completed(payload: List<u8>)
+
+pub fn Inbox.new() -> Inbox { Inbox {} }
+
+// Whether any more pieces of this change will be ignored.
+pub fn Inbox.is_closed(self, number: Size) -> Bool { number < @floor or @completed.has(number) }
+
+pub fn Inbox.held(self, number: Size) -> Size { @partial.get(number)?.size else 0 }
+
+pub fn Inbox.accept(edit self, piece: Piece) -> Progress {
+  // A change is completed only once, since it's then closed for good.
+  claim if result is :completed(_) {
+    not (old self).is_closed(piece.number) and @is_closed(piece.number)
+  }
+
+  claim every number: Size {
+    if (old self).is_closed(number) { @is_closed(number) }
+  }
+
+  if @is_closed(piece.number) { return :nothing_new }
+  overlap = @held(piece.number) - piece.offset
+  if not (0 <= overlap < piece.data.size) { return :nothing_new }
+
+  var payload = @partial.swap_remove(piece.number) else []
+  payload.extend(piece.data[overlap..])
+  if piece.is_last {
+    @completed.add(piece.number)
+    return :completed(payload)
+  }
+
+  count = payload.size
+  @partial[piece.number] = payload
+  :held(count)
+}
+
+// Returns none for a late probe, about a change that the sender has since finished with.
+pub fn Inbox.answer(edit self, probe: Probe) -> Frame? {
+  claim every number: Size {
+    if (old self).is_closed(number) { @is_closed(number) }
+  }
+
+  if probe.floor > @floor {
+    @floor = probe.floor
+    @partial.retain((number, _) => number >= probe.floor)
+    @completed.retain(number => number >= probe.floor)
+  }
+
+  if probe.number < @floor { return none }
+  if @completed.has(probe.number) { return :applied(probe.number) }
+  :held(probe.number, @held(probe.number))
+}
