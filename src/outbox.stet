@@ -185,6 +185,10 @@ pub spec fn Outbox.serves(self, number: Int, urgency: Urgency) -> Bool {
     })
 }
 
+pub spec fn Outbox.has_urgent(self) -> Bool {
+  any _, entry in @entries { entry.urgency == :urgent }
+}
+
 // Returns the change of this urgency that has waited longest.
 fn Outbox.oldest(self, urgency: Urgency) -> Size? {
   claim (result is none) == every _, entry in @entries { entry.urgency != urgency }

@@ -1,0 +1,235 @@
+// The rules that each end follows. A node uses no ports: its host gives it edits, frames and the
+// time. The host has to save the node after each call, before it transmits what the call returned,
+// so that a crash can waste bytes that were paid for, but never send any that weren't.
+import ./budget { Allowance, Budget, Purpose, Shares, is_charged }
+import ./change { Change, ChangeId, Kind, Side }
+import ./clock { Minute, day_of }
+import ./frame { Frame, Piece, Probe, piece_overhead }
+import ./inbox { Inbox }
+import ./outbox { Outbox, Replacement, Urgency }
+import ./pacer { Pacer, Timeout }
+import ./records { Records }
+
+// Even the smallest has room for data after the longest header.
+pub type FrameSize = Size where it >= 32
+
+pub data Policy {
+  shares: Shares = Shares {},
+  old_after_days: Size = 2,
+  frame_size: FrameSize = 340,
+  timeout: Timeout = 4,  // how many minutes to wait for an answer
+}
+
+pub type Node {
+  pub readonly side: Side,
+  pub readonly policy: Policy,
+  pub readonly budget: Budget,
+  pub readonly records: Records = Records.new(),
+  pub readonly outbox: Outbox = Outbox.new(),
+  inbox: Inbox = Inbox.new(),
+  pacer: Pacer,
+}
+
+pub fn Node.new(side: Side, allowance: Allowance, policy: Policy) -> Node {
+  claim result.budget.allowance == allowance
+
+  budget = Budget(allowance, policy.shares)
+  Node { side, policy, budget, pacer: Pacer(policy.timeout, allowance) }
+}
+
+// Forgets what a crash would lose.
+pub fn Node.restart(edit self) {
+  claim identical(self, Node { ..old self, pacer: @pacer })
+
+  @pacer = Pacer(@policy.timeout, @budget.allowance)
+}
+
+pub data Prerequisite { record: Text, id: ChangeId }
+
+pub data Draft {
+  record: Text,
+  kind: Kind,
+  body: List<u8>,
+  urgency: Urgency,
+  needs: List<Prerequisite>,
+}
+
+pub data Written { id: ChangeId, replacements: List<Replacement> }
+
+// Makes a change here, and queues it for the other end. Returns none, and changes nothing, if one
+// of its prerequisites hasn't got here yet.
+pub fn Node.write(edit self, draft: Draft, now: Minute) -> Written? {
+  claim identical(@budget, old @budget)
+  claim if result is none { identical(self, old self) }
+
+  needs = try @own_prerequisites(draft)
+  change = @records.compose(@side, draft.record, draft.kind, draft.body)
+
+  // allow(slow-guard): it only looks up this change's own prerequisites
+  id = ChangeId { author: @side, number: @outbox.add(change, needs, draft.urgency, now) }
+  @records.apply(id, change)
+  @pacer.note_new_change(draft.urgency is :urgent, now)
+  Written { id, replacements: if draft.kind is :set { @outbox.drop_replaced() } else { [] } }
+}
+
+// The other end has all of its own changes, so only this end's can hold a draft back.
+fn Node.own_prerequisites(self, draft: Draft) -> List<Size>? {
+  var needs = List<Size>()
+  for need in draft.needs {
+    id = try @records.stand_in(need.record, need.id)
+    if id.author == @side { needs.push_unique(id.number) }
+  }
+
+  previous = @records.latest(draft.record, @side)
+  if draft.kind is :add and previous > 0 { needs.push_unique(previous) }
+  needs
+}
+
+pub fn Node.has_old_work(self, now: Minute) -> Bool {
+  @outbox.has_old_work(now, @policy.old_after_days)
+}
+
+fn Node.room(self, purpose: Purpose, now: Minute) -> Int {
+  @budget.room(purpose, now, @has_old_work(now))
+}
+
+// Returns the frame to transmit now, if there is one. Call it every minute.
+pub fn Node.poll(edit self, now: Minute) -> Frame? {
+  claim is_charged(old @budget, @budget, now, size_of(result))
+  claim if result is some(frame) { frame is :piece(_) | :probe(_) }
+
+  // No part of a change is sent until the other end has confirmed all that it needs.
+  claim if result is some(:piece(piece)) { (old @outbox).is_ready(piece.number) }
+
+  // What's sent as urgent is urgent, or is needed by something that is.
+  claim if result is some(:piece(piece)) and piece.is_urgent {
+    (old @outbox).serves(piece.number, :urgent)
+  }
+
+  // While an urgent change waits, other work goes only when some of it is old, and urgent work has
+  // no room left for a frame.
+  claim if result is some(frame) and not is_urgent(frame) and (old @outbox).has_urgent() {
+    (old self).has_old_work(now) and (old self).room(:urgent, now) < smallest_sure_room
+  }
+
+  claim if result is some(frame) and is_urgent(frame) and (old self).has_old_work(now) {
+    covers_old_share(old @budget, @budget, now)
+  }
+
+  if not @pacer.is_due(now) { return none }
+  (purpose, frame) = @choose(now) else {
+    @pacer.rest_until(@budget.next_release(now))
+    return none
+  }
+
+  @budget.charge(purpose, now, frame.encode().size)
+  match frame {
+    :piece(piece) => {
+      @outbox.note_piece_sent(piece.number)
+      @pacer.note_sent(piece.number, piece.offset + piece.data.size, now)
+    }
+    :probe(probe) => @pacer.note_sent(probe.number, @outbox.entries[probe.number].confirmed, now)
+    :held(_, _) | :applied(_) => panic("an acknowledgment is only sent as a reply")
+  }
+
+  frame
+}
+
+fn Node.choose(self, now: Minute) -> (Purpose, Frame)? {
+  urgent = @outbox.next(:urgent)
+  if urgent is some(number) and @frame_for(number, :urgent, now) is some(frame) {
+    return (:urgent, frame)
+  }
+
+  purpose: Purpose = if @has_old_work(now) { :old_work } else { :routine }
+  if urgent is not none and purpose is :routine { return none }
+  (purpose, try @frame_for(try @outbox.next(:routine), purpose, now))
+}
+
+// Returns the change's next piece, or a probe if the piece might be wasted. Returns none if the
+// room for this purpose wouldn't get a byte of the change across.
+fn Node.frame_for(self, number: Size, purpose: Purpose, now: Minute) -> Frame? {
+  claim size_of(result) <= @room(purpose, now)
+
+  entry = @outbox.entries[number]
+  is_urgent = purpose is :urgent
+  offset = entry.confirmed
+  room = @room(purpose, now)
+  fits = min(room, @policy.frame_size) - piece_overhead(number, offset)
+  if fits < 1 { return none }
+
+  if entry.in_doubt or not @pacer.trusts_link(now) {
+    probe = Frame.probe(Probe { number, floor: @outbox.floor(), is_urgent })
+    is_worthwhile = probe.encode().size + piece_overhead(number, offset) < room
+    return if is_worthwhile { probe } else { none }
+  }
+
+  data = entry.payload[offset..].first_items(fits)
+  :piece(Piece { number, offset, is_last: data.size == entry.remaining(), is_urgent, data })
+}
+
+pub data Received { reply: Frame? = none, applied: ChangeId? = none }
+
+// The other end sent something that isn't a change.
+pub type Garbled {}
+
+// Takes in a frame. There's no reply if it isn't needed or can't be paid for, and in that case the
+// other end asks again later.
+pub fn Node.receive(edit self, frame: Frame, now: Minute) -> Received {
+  claim is_charged(old @budget, @budget, now, if succeeds { size_of(result.reply) } else { 0 })
+  claim if succeeds and result.reply is not none and (old self).has_old_work(now) {
+    covers_old_share(old @budget, @budget, now)
+  }
+
+  @pacer.note_heard(frame, now)
+  match frame {
+    :held(number, count) => @outbox.note_held(number, count)
+    :applied(number) => @outbox.note_applied(number)
+    :probe(probe) => {
+      answer = @inbox.answer(probe) else return Received {}
+      return Received { reply: @acknowledge(answer, probe.is_urgent, now) }
+    }
+    :piece(piece) => return @receive_piece(piece, now)
+  }
+
+  Received {}
+}
+
+fn Node.receive_piece(edit self, piece: Piece, now: Minute) -> Received {
+  match @inbox.accept(piece) {
+    :nothing_new => Received {}
+    :held(count) => Received {
+      reply: @acknowledge(:held(piece.number, count), piece.is_urgent, now),
+    }
+    :completed(payload) => {
+      id = ChangeId { author: @side.other(), number: piece.number }
+      @records.apply(id, Change.decode(payload) else fail Garbled {})
+      Received { reply: @acknowledge(:applied(id.number), piece.is_urgent, now), applied: id }
+    }
+  }
+}
+
+fn Node.acknowledge(edit self, ack: Frame, is_urgent: Bool, now: Minute) -> Frame? {
+  purpose: Purpose = if is_urgent { :urgent_ack } else { :routine_ack }
+  size = ack.encode().size
+  if size > @room(purpose, now) { return none }
+  @budget.charge(purpose, now, size)
+  ack
+}
+
+// A probe and the header of a piece each take 21 bytes at most.
+const smallest_sure_room = 43
+
+spec fn size_of(frame: Frame?) -> Int {
+  if frame is some(sent) { sent.encode().size } else { 0 }
+}
+
+spec fn is_urgent(frame: Frame) -> Bool {
+  (frame is :piece(piece) and piece.is_urgent) or (frame is :probe(probe) and probe.is_urgent)
+}
+
+// Whether what's left of today's allowance still covers what old work was owed before.
+spec fn covers_old_share(before: Budget, after: Budget, now: Minute) -> Bool {
+  owed = before.allowance * before.shares.old_work / 100 - before.spent_on(day_of(now)).old_work
+  after.allowance - after.spent_on(day_of(now)).total() >= owed
+}

@@ -1,0 +1,129 @@
+// Two nodes on a perfect link that takes no time.
+data Pair { remote: Node, hq: Node, applied: List<Size> = [], sent: List<Frame> = [] }
+
+fn Pair.new(allowance: Allowance, hq_allowance: Allowance = 10_000) -> Pair {
+  Pair { remote: Node(:remote, allowance, Policy {}), hq: Node(:hq, hq_allowance, Policy {}) }
+}
+
+fn draft(kind: Kind, record: Str, size: Size, urgency: Urgency = :routine) -> Draft {
+  Draft { record, kind, body: List.filled(size, u8('x')), urgency, needs: [] }
+}
+
+fn Draft.needing(self, record: Str, author: Side, number: Size) -> Draft {
+  Draft { ..self, needs: [Prerequisite { record, id: ChangeId { author, number } }] }
+}
+
+fn Pair.write(edit self, change: Draft, now: Minute = 0) {
+  expect @remote.write(change, now) is not none
+}
+
+// Lets the remote node send during these minutes.
+fn Pair.run(edit self, from: Minute, to: Minute) {
+  for now in from..to {
+    frame = @remote.poll(now) else continue
+    @sent.push(frame)
+    received = @hq.receive(frame, now)
+    if received.applied is some(id) { @applied.push(id.number) }
+    if received.reply is some(reply) { _ = @remote.receive(reply, now) }
+  }
+}
+
+fn Pair.piece_offsets(self) -> List<Size> {
+  @sent.filter_map(frame => if frame is :piece(piece) { piece.offset } else { none })
+}
+
+test "an urgent change goes first, after just what it needs" {
+  var pair = Pair(10_000)
+  pair.write(draft(:set, "stock", 50))
+  pair.write(draft(:set, "mast", 50))
+  pair.write(draft(:set, "fault", 50).needing("mast", :remote, 2))
+  pair.write(draft(:add, "fault", 50, :urgent))
+  pair.run(0, 60)
+  expect pair.applied == [2, 3, 4, 1] and pair.remote.records == pair.hq.records
+}
+
+test "a large change resumes where it stopped, across days and crashes" {
+  var pair = Pair(500)
+  pair.write(draft(:set, "photo", 1000, :urgent))
+  for day in 0..3 {
+    pair.run(day * 1440, (day + 1) * 1440)
+    pair.remote.restart()
+    pair.hq.restart()
+  }
+
+  expect pair.piece_offsets() == [0, 337, 440, 776, 879] and pair.applied == [1]
+  expect pair.remote.budget.spent_on(1).total() == 450
+}
+
+test "a lost acknowledgment costs a probe, and not the piece again" {
+  var pair = Pair(10_000)
+  pair.write(draft(:set, "photo", 400))
+  pair.run(0, 1)
+  _ = pair.hq.receive(pair.remote.poll(1) else panic("a piece is due"), 1)
+  pair.run(2, 60)
+  expect pair.piece_offsets() == [337] and pair.applied == [1]
+}
+
+test "routine work leaves room for an urgent change later in the day" {
+  var pair = Pair(1000)
+  pair.write(draft(:set, "photo", 5000))
+  pair.run(0, 600)
+  pair.write(draft(:set, "fault", 300, :urgent), 600)
+  pair.run(600, 605)
+  expect pair.applied == [2]
+}
+
+test "old work gets its share under a flood of urgent work, and no more" {
+  var pair = Pair(1000)
+  pair.write(draft(:set, "stock", 300))
+  pair.write(draft(:set, "flood", 50_000, :urgent))
+  pair.run(0, 4 * 1440)
+  spending = [1, 2, 3].map(day => pair.remote.budget.spent_on(day))
+  expect spending.map(day => (day.urgent, day.old_work)) == [(900, 0), (900, 0), (700, 200)]
+  expect pair.applied == [1]
+}
+
+test "a large record that's rewritten every day still gets across" {
+  var pair = Pair(1000)
+  for day in 0..4 {
+    pair.write(draft(:set, "log", 3000), day * 1440)
+    pair.run(day * 1440, (day + 1) * 1440)
+  }
+
+  expect pair.applied == [1] and pair.remote.outbox.entries.keys() == [4]
+}
+
+test "needing a dropped change means needing the one that replaced it" {
+  var pair = Pair(10_000)
+  pair.write(draft(:set, "stock", 50))
+  pair.write(draft(:set, "mast", 50))
+  pair.write(draft(:set, "mast", 50))
+  pair.write(draft(:set, "fault", 50, :urgent).needing("mast", :remote, 2))
+  pair.run(0, 60)
+  expect pair.applied == [3, 4, 1]
+}
+
+test "a change can't be made before its prerequisite has arrived" {
+  var pair = Pair(10_000)
+  reply = draft(:add, "fault", 20).needing("fault", :remote, 1)
+  pair.write(draft(:set, "fault", 50))
+  expect pair.hq.write(reply, 0) is none
+  pair.run(0, 60)
+  expect pair.hq.write(reply, 60) is not none
+}
+
+test "a node that can't pay for an acknowledgment stays silent" {
+  var pair = Pair(10_000, hq_allowance: 4)
+  pair.write(draft(:set, "fault", 50, :urgent))
+  pair.run(0, 1440)
+  expect pair.applied == [1] and pair.remote.outbox.entries.size == 1
+  expect pair.hq.budget.spent_on(1).total() == 3
+  pair.run(1440, 2880)
+  expect pair.applied == [1] and pair.remote.outbox.entries.is_empty()
+}
+
+test "pieces that don't make a change are refused" {
+  var node = Node(:hq, 100, Policy {})
+  piece = Piece { number: 1, offset: 0, is_last: true, is_urgent: false, data: [9] }
+  expect node.receive(:piece(piece), 0) fails Garbled {}
+}
