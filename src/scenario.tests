@@ -1,0 +1,87 @@
+import ./budget { Shares }
+
+const sample = """
+  # Every setting, and every kind of event.
+  seed 7
+  allowance hq 900
+  old-share 25%
+  ack-share 5%
+  standby 0%
+  evening 20:15
+  old-after 3
+  frame 100
+  delay 3m
+  loss 1%
+  repeats 2%
+  crashes 3%
+
+  08:00 remote set mast 900
+  08:00 remote add mast 0    # a comment
+  day 2
+  00:01 hq set fault 12 urgent needs mast mast@1
+  9:30 outage 6h
+  23:59 crash hq 2d
+  """
+
+test "a scenario with everything in it" {
+  scenario = parse(sample)
+  expect scenario.days == 2 and scenario.seed == 7 and scenario.allowances == [2000, 900]
+  shares = Shares { old_work: 25, acks: 5, standby: 0, evening: 1215 }
+  expect scenario.policy == Policy { shares, old_after_days: 3, frame_size: 100, timeout: 8 }
+  expect scenario.conditions == Conditions { loss: 1, repeats: 2, delay: 3 }
+  expect scenario.crashes == 3
+  expect scenario.edits.map(each => each.name) == ["mast@1", "mast@2", "fault@1"]
+  expect scenario.edits[2] is Edit { side: :hq, kind: :set, size: 12, urgency: :urgent, .. }
+  expect scenario.edits[2].needs == [1, 0]
+  expect scenario.timeline.map(cue => cue.at) == [480, 480, 1441, 2010, 2879]
+  expect scenario.timeline[3].action == :outage(360)
+  expect scenario.timeline[4].action == :crash(:hq, 2880)
+}
+
+expect parse("").days == 1 and parse("days 9\nday 3").days == 9
+
+fn complaint(text: Str) -> Text {
+  _ = parse(text) catch e { return "{e.line}: {e.message}" }
+  "none"
+}
+
+test "a mistake is named, with its line" {
+  expect complaint("\nfly me") == `2: expected a setting or a timed event, but found "fly me"`
+  expect complaint("loss 101%") == `1: expected a share from 0% to 100%, but found "101%"`
+  expect complaint("frame 31") == `1: expected a size from 32 up, but found "31"`
+  expect complaint("24:00 outage 1h") == `1: expected a time such as 08:30, but found "24:00"`
+  expect complaint("08:00 hq set a -1") == `1: expected a whole number, but found "-1"`
+  expect complaint("day 2\nday 1") == "2: the days have to be in order"
+  expect complaint("09:00 outage 1h\n08:00 outage 1h")
+    == "2: a day's events have to be in order of time"
+  expect complaint("08:00 hq set a 1 needs")
+    == "1: a change can only end with: urgent needs CHANGE..."
+}
+
+test "a change can only need an earlier one" {
+  name = each("b", "a@0", "a@2")
+  expect complaint("08:00 hq set a 1\n08:00 hq set b 1 needs {name}")
+    == "2: expected a change on an earlier line, but found \"{name}\""
+}
+
+test "no number is too large to be refused" {
+  huge = each("9223372036854775807", "99999999999999999999")
+  line = each(
+    "days N",
+    "seed N",
+    "allowance hq N",
+    "frame N",
+    "delay Nd",
+    "loss N%",
+    "N:00 outage 1h",
+    "08:00 outage Nm",
+    "08:00 hq set a N",
+  )
+  expect parse(line.replace("N", huge)) fails Mistake { line: 1, .. }
+}
+
+test "damaged text is read or refused" (position: u16, byte: u8) {
+  var bytes = copy sample.bytes
+  bytes[position % bytes.size] = byte
+  _ = complaint(bytes.utf8_lossy())
+}
