@@ -56,6 +56,11 @@ pub data Draft {
 
 pub data Written { id: ChangeId, replacements: List<Replacement> }
 
+// Whether each of these changes, or one that replaced it, has taken effect here.
+pub fn Node.can_see(self, needs: [Prerequisite]) -> Bool {
+  needs.all(need => @records.stand_in(need.record, need.id) is not none)
+}
+
 // Makes a change here, and queues it for the other end. Returns none, and changes nothing, if one
 // of its prerequisites hasn't got here yet.
 pub fn Node.write(edit self, draft: Draft, now: Minute) -> Written? {

@@ -1,0 +1,48 @@
+import ./scenario { parse }
+
+// Returns what happened to the edits, as in "1441 arrived mast@1".
+fn story(text: Str) -> List<Text> {
+  var simulation = Simulation(parse(text)), lines = List<Text>()
+  names = simulation.scenario.edits.map(each => copy each.name)
+  for _ in 0..simulation.scenario.days {
+    for (now, event) in simulation.run_day().events {
+      match event {
+        :wrote(position) => lines.push("{now} wrote {names[position]}")
+        :postponed(position) => lines.push("{now} postponed {names[position]}")
+        :dropped(position, heir) => lines.push("{now} dropped {names[position]} for {names[heir]}")
+        :arrived(position) => lines.push("{now} arrived {names[position]}")
+        else => {}
+      }
+    }
+  }
+
+  lines
+}
+
+test "what's rewritten during an outage is sent once, after it" {
+  text = "0:00 outage 10m\n0:01 remote set mast 9\n0:02 remote set mast 9"
+  expect story(text)
+    == ["1 wrote mast@1", "2 wrote mast@2", "2 dropped mast@1 for mast@2", "16 arrived mast@2"]
+}
+
+test "a reply waits for what it answers, and holds back only its own record" {
+  text = "0:00 remote set a 9\n0:00 hq set b 9 needs a\n0:00 hq add b 9\n0:00 hq set c 9"
+  expect story(text).filter(line => line.contains("wrote"))
+    == ["0 wrote a@1", "0 wrote c@1", "3 wrote b@1", "3 wrote b@2"]
+}
+
+test "a node that's down makes its edits when it's back" {
+  expect story("0:00 crash hq 1h\n0:10 hq set a 9")
+    == ["10 postponed a@1", "60 wrote a@1", "63 arrived a@1"]
+}
+
+test "a piece that an outage swallows is counted when it's sent again" {
+  var simulation = Simulation(parse("0:00 remote set a 100\n0:03 outage 1m"))
+  expect simulation.run_day().traffic[0] == Traffic { bytes: 222, retries: 108, probes: 6 }
+}
+
+test "a node that crashes at every frame pays for them all, and stays within its allowance" {
+  var simulation = Simulation(parse("allowance remote 100\ncrashes 100%\n0:00 remote set a 9"))
+  expect simulation.run_day().traffic[0].bytes == 0
+  expect 0 < simulation.node(:remote).budget.spent_on(1).total() <= 100
+}
