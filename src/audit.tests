@@ -1,0 +1,191 @@
+// Runs random scenarios, and judges what happens by the rules in NOTES.md. The audit works out
+// from the scenario and the events alone what each end should know and show.
+import random
+import ./budget { Shares }
+import ./change { ChangeId, Kind, Side }
+import ./frame { Piece }
+import ./link { Conditions }
+import ./node { Policy }
+import ./scenario { Action, Cue, Edit, Scenario }
+import ./simulation { Event, Simulation, body_of }
+
+// A few days in which both ends edit the same few records, while everything goes wrong.
+fn rough_scenario(seed: Size) -> Scenario {
+  var rng = random.new(seed), edits = List<Edit>(), timeline = List<Cue>(), at = 0
+  for _ in 0..40 {
+    at += rng.below(if rng.chance(0.5) { 5 } else { 400 })
+    side: Side = if rng.chance(0.6) { :remote } else { :hq }
+    action: Action = match rng.below(10) {
+      0 => :outage(rng.below(900))
+      1 => :crash(side, rng.below(200))
+      else => {
+        edits.push(random_edit(edit rng, side, edits.size))
+        :write(edits.size - 1)
+      }
+    }
+
+    timeline.push(Cue { at, action })
+  }
+
+  delay = 1 + rng.below(4)
+  Scenario {
+    seed,
+    allowances: [400 + rng.below(2000), 400 + rng.below(2000)],
+    policy: Policy {
+      shares: Shares { old_work: rng.below(50), acks: 5 + rng.below(20), standby: rng.below(101) },
+      old_after_days: 1 + rng.below(2),
+      frame_size: 32 + rng.below(300),
+      timeout: 2 + rng.below(3 * delay),  // This is often too short, so that answers come late.
+    },
+    conditions: Conditions { loss: rng.below(30), repeats: rng.below(60), delay },
+    crashes: rng.below(8),
+    edits,
+    timeline,
+  }
+}
+
+fn random_edit(edit rng: random.Rng, side: Side, position: Size) -> Edit {
+  need_count = if position > 0 and rng.chance(0.4) { 1 + rng.below(2) } else { 0 }
+  Edit {
+    name: "{position}",
+    side,
+    kind: if rng.chance(0.5) { :set } else { :add },
+    record: "record-{rng.below(4)}",
+    size: rng.below(if rng.chance(0.2) { 2000 } else { 200 }),
+    urgency: if rng.chance(0.25) { :urgent } else { :routine },
+    needs: List.filled_by(need_count, _ => rng.below(position)),
+  }
+}
+
+data Audit {
+  edits: List<Edit>,
+  made: [List<Size>; 2] = [[], []],          // by Side, in order
+  applied: [Set<Size>; 2] = [Set(), Set()],  // by Side
+  replaces: Map<Size, Set<Size>> = Map(),    // what each edit that was made wipes out
+  needs: Map<Size, List<Size>> = Map(),      // what it needed when it was made
+  dropped: Set<Size> = Set(),
+  urgent: Set<Size> = Set(),  // those that were marked urgent, or replaced one that was
+}
+
+// Whether the edit has taken effect at that end, or has been replaced there.
+fn Audit.knows(self, side: Side, position: Size) -> Bool {
+  @applied[Int(side)].any(other => other == position or @replaces[other].has(position))
+}
+
+fn Audit.note_made(edit self, position: Size) {
+  made = @edits[position]
+  own = Int(made.side)
+  expect made.needs.all(need => @knows(made.side, need))
+
+  // A prerequisite that its author has already replaced stands for the latest replacement.
+  var needs = made.needs.map(need => {
+    (@made[own].last_where(other => @replaces[other].has(need) and @edits[need].side == made.side)
+      else need)
+  })
+
+  previous = @made[own].last_where(other => @edits[other].record == made.record)
+  if made.kind is :add and previous is some(earlier) { needs.push(earlier) }
+  @needs[position] = needs
+
+  var wiped = Set<Size>()
+  for other, each in @edits {
+    if made.kind is :set and each.record == made.record and @knows(made.side, other) {
+      wiped.add(other)
+    }
+  }
+
+  @replaces[position] = wiped
+  @made[own].push(position)
+  @applied[own].add(position)
+  if made.urgency is :urgent { @urgent.add(position) }
+}
+
+fn Audit.depends_on(self, position: Size, other: Size) -> Bool {
+  position == other or @needs[position].any(need => @depends_on(need, other))
+}
+
+fn Audit.check_piece(self, from: Side, piece: Piece) {
+  position = @made[Int(from)][piece.number - 1]
+  expect not @dropped.has(position)
+  expect @needs[position].all(
+    need => @applied[Int(from.other())].has(need) or @edits[need].side != from
+  )
+  if piece.is_urgent {
+    expect @urgent.any(goal => not @dropped.has(goal) and @depends_on(goal, position))
+  }
+}
+
+fn Audit.check(edit self, event: Event) {
+  match event {
+    :wrote(position) => @note_made(position)
+    :dropped(position, heir) => {
+      expect @replaces[heir].has(position) and not @dropped.has(heir)
+      @dropped.add(position)
+      if @urgent.has(position) { @urgent.add(heir) }
+    }
+    :arrived(position) => {
+      side = @edits[position].side.other()
+      expect not @applied[Int(side)].has(position)
+      expect @edits[position].needs.all(need => @knows(side, need))
+      @applied[Int(side)].add(position)
+    }
+    :sent(from, :piece(piece)) => @check_piece(from, piece)
+    :sent(_, _) | :postponed(_) | :outage(_) | :crashed(_, _) => {}
+  }
+}
+
+// Each end shows exactly the edits that nobody has knowingly replaced, with the right bytes.
+fn Audit.check_records(self, simulation: Simulation, side: Side) {
+  var shown = Set<Size>()
+  records = simulation.node(side).records
+  for name in records.names() {
+    for part in records.parts(name) {
+      position = simulation.position_of(part.id)
+      expect @edits[position].record == name and not shown.has(position)
+      expect part.body == body_of(position, @edits[position].size)
+      shown.add(position)
+    }
+  }
+
+  for position in 0..@edits.size {
+    expect shown.has(position) == @replaces.all((_, wiped) => not wiped.has(position))
+  }
+}
+
+fn is_finished(simulation: Simulation) -> Bool {
+  Side.all.all(side => simulation.node(side).outbox.entries.is_empty())
+    and simulation.scenario.timeline.all(cue => {
+      if cue.action is :write(position) { simulation.was_made(position) } else { true }
+    })
+}
+
+// Runs the scenario until nothing is left to sync.
+fn audit(scenario: Scenario) -> Audit {
+  var simulation = Simulation(scenario), checked = Audit { edits: scenario.edits }
+  while not is_finished(simulation) {
+    day = simulation.run_day()
+    expect day.number < 200
+    for (_, event) in day.events { checked.check(event) }
+    for side in Side.all {
+      spent = simulation.node(side).budget.spent_on(day.number).total()
+      expect day.traffic[Int(side)].bytes <= spent <= scenario.allowances[Int(side)]
+      if scenario.crashes == 0 { expect day.traffic[Int(side)].bytes == spent }
+    }
+  }
+
+  for side in Side.all { checked.check_records(simulation, side) }
+  expect simulation.node(:remote).records == simulation.node(:hq).records
+  checked
+}
+
+test "the rules hold whatever goes wrong, and everything gets across in the end" {
+  _ = audit(rough_scenario(each(0..300)))
+}
+
+test "the rules hold in scenarios that haven't been tried before" (seed: u32) {
+  _ = audit(rough_scenario(seed))
+}
+
+test "the random scenarios do drop changes" {
+  expect [0, 1, 2, 3, 4].sum(seed => audit(rough_scenario(seed)).dropped.size) > 10
+}
