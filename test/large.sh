@@ -1,0 +1,34 @@
+#!/bin/sh
+# Runs the largest change, the longest run and a long backlog through the built program.
+set -eu
+
+cat > largest <<END
+days 500
+allowance remote 1000000000000
+allowance hq 1000000000000
+loss 1%
+00:00 remote set survey 100000000
+END
+"$PROGRAM" largest > out
+grep -qx 'Everything is synced.' out
+grep -qx 'Both ends have the same records.' out
+
+printf 'day 36500\n08:00 hq set farewell 100\n' > longest
+"$PROGRAM" longest > out
+grep -qx '  08:03  remote gets farewell@1' out
+
+# A hundred days of several times more than the link can carry. No day may go over the allowance.
+awk 'BEGIN {
+  print "loss 10%\nrepeats 30%\ncrashes 2%"
+  for (day = 1; day <= 100; day++) {
+    print "day " day
+    for (n = 0; n < 96; n++) {
+      printf "%d:%02d %s %s note-%d 200 %s\n", n / 4, n % 4 * 15, (n % 2 ? "hq" : "remote"),
+        (n % 3 ? "set" : "add"), (day * 96 + n) % 5001, (n % 5 ? "" : "urgent")
+    }
+  }
+}' > backlog
+"$PROGRAM" backlog --show totals | tr -d , > out
+awk '$1 == "remote" || $1 == "hq" { if ($7 == 2000) { rows++; if ($6 > 2000) over++ } }
+  END { exit !(rows == 200 && over == 0) }' out
+grep -qx 'Still unsynced' out
