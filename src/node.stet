@@ -64,7 +64,7 @@ pub fn Node.can_see(self, needs: [Prerequisite]) -> Bool {
 // Makes a change here, and queues it for the other end. Returns none, and changes nothing, if one
 // of its prerequisites hasn't got here yet.
 pub fn Node.write(edit self, draft: Draft, now: Minute) -> Written? {
-  claim identical(@budget, old @budget)
+  claim identical(@budget, old @budget) and @outbox.delivered == old @outbox.delivered
   claim if result is none { identical(self, old self) }
 
   needs = try @own_prerequisites(draft)
@@ -102,6 +102,7 @@ fn Node.room(self, purpose: Purpose, now: Minute) -> Int {
 pub fn Node.poll(edit self, now: Minute) -> Frame? {
   claim is_charged(old @budget, @budget, now, size_of(result))
   claim if result is some(frame) { frame is :piece(_) | :probe(_) }
+  claim @outbox.delivered == old @outbox.delivered
 
   // No part of a change is sent until the other end has confirmed all that it needs.
   claim if result is some(:piece(piece)) { (old @outbox).is_ready(piece.number) }
@@ -186,6 +187,11 @@ pub fn Node.receive(edit self, frame: Frame, now: Minute) -> Received {
     covers_old_share(old @budget, @budget, now)
   }
 
+  // A change counts as delivered only when the other end says that it has applied it.
+  claim every number in @outbox.delivered {
+    (old @outbox.delivered).has(number) or frame == :applied(number)
+  }
+
   @pacer.note_heard(frame, now)
   match frame {
     :held(number, count) => @outbox.note_held(number, count)
@@ -233,8 +239,10 @@ spec fn is_urgent(frame: Frame) -> Bool {
   (frame is :piece(piece) and piece.is_urgent) or (frame is :probe(probe) and probe.is_urgent)
 }
 
-// Whether what's left of today's allowance still covers what old work was owed before.
+// Whether old work is owed as much as before, and what's left of today's allowance covers that.
 spec fn covers_old_share(before: Budget, after: Budget, now: Minute) -> Bool {
   owed = before.allowance * before.shares.old_work / 100 - before.spent_on(day_of(now)).old_work
-  after.allowance - after.spent_on(day_of(now)).total() >= owed
+  today = after.spent_on(day_of(now))
+  today.old_work == before.spent_on(day_of(now)).old_work
+    and after.allowance - today.total() >= owed
 }

@@ -78,6 +78,8 @@ pub fn Outbox.add(
   claim @entries.get(result) is some(entry)
     and entry.needs == old needs
     and entry.urgency == urgency
+  claim @entries[result].record == change.record and @entries[result].kind == change.kind
+  claim @entries[result].payload == change.encode()
 
   @last_number += 1
   @entries[@last_number] = Entry {
