@@ -70,10 +70,13 @@ pub fn Node.write(edit self, draft: Draft, now: Minute) -> Written? {
   needs = try @own_prerequisites(draft)
   change = @records.compose(@side, draft.record, draft.kind, draft.body)
 
+  // If every urgent change earned an early probe, a stream of them would undo the backoff.
+  is_first_urgent = draft.urgency is :urgent and @outbox.next(:urgent) is none
+
   // allow(slow-guard): it only looks up this change's own prerequisites
   id = ChangeId { author: @side, number: @outbox.add(change, needs, draft.urgency, now) }
   @records.apply(id, change)
-  @pacer.note_new_change(draft.urgency is :urgent, now)
+  @pacer.note_new_change(is_first_urgent, now)
   Written { id, replacements: if draft.kind is :set { @outbox.drop_replaced() } else { [] } }
 }
 

@@ -127,3 +127,13 @@ test "pieces that don't make a change are refused" {
   piece = Piece { number: 1, offset: 0, is_last: true, is_urgent: false, data: [9] }
   expect node.receive(:piece(piece), 0) fails Garbled {}
 }
+
+test "a stream of urgent changes doesn't spend the allowance on a dead link" {
+  var pair = Pair(2000)
+  for now in 0..1440 {
+    if now % 5 == 0 { pair.write(draft(:add, "alarms", 2, :urgent), now) }
+    _ = pair.remote.poll(now)
+  }
+
+  expect pair.remote.budget.spent_on(1).total() <= 200
+}
