@@ -45,6 +45,10 @@ pub fn Budget.spent_on(self, day: Int) -> Spending {
 
 fn Budget.bytes_in(self, share: Percent) -> Int { @allowance * share / 100 }
 
+pub fn Budget.owed_to_old_work(self, now: Minute) -> Int {
+  max(@bytes_in(@shares.old_work) - @spent_on(day_of(now)).old_work, 0)
+}
+
 // Returns the most bytes that may be sent for this purpose now.
 pub fn Budget.room(self, purpose: Purpose, now: Minute, has_old_work: Bool) -> Int {
   spec today = @spent_on(day_of(now))
@@ -58,7 +62,7 @@ pub fn Budget.room(self, purpose: Purpose, now: Minute, has_old_work: Bool) -> I
 
   spent = @spent_on(day_of(now))
   left = @allowance - spent.total()
-  for_old_work = if has_old_work { max(@bytes_in(@shares.old_work) - spent.old_work, 0) } else { 0 }
+  for_old_work = if has_old_work { @owed_to_old_work(now) } else { 0 }
   for_acks = max(@bytes_in(@shares.acks) - spent.acks, 0)
   standby = if time_of_day(now) < @shares.evening { @bytes_in(@shares.standby) } else { 0 }
   spare = left - for_old_work - for_acks - standby

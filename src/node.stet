@@ -10,6 +10,9 @@ import ./outbox { Outbox, Replacement, Urgency }
 import ./pacer { Pacer, Timeout }
 import ./records { Records }
 
+// A probe, or a piece without its data, is a tag and two varints of up to ten bytes each.
+const longest_header = 21
+
 // Even the smallest has room for data after the longest header.
 pub type FrameSize = Size where it >= 32
 
@@ -28,6 +31,9 @@ pub type Node {
   pub readonly outbox: Outbox = Outbox.new(),
   inbox: Inbox = Inbox.new(),
   pacer: Pacer,
+
+  // The day that urgent work last went ahead of old work, if old work has sent no piece since.
+  passed_over_on: Int? = none,
 }
 
 pub fn Node.new(side: Side, allowance: Allowance, policy: Policy) -> Node {
@@ -101,6 +107,16 @@ fn Node.room(self, purpose: Purpose, now: Minute) -> Int {
   @budget.room(purpose, now, @has_old_work(now))
 }
 
+fn Node.has_old_work_had_a_turn(self, now: Minute) -> Bool {
+  @budget.spent_on(day_of(now)).old_work > longest_header
+}
+
+// Urgent work can't take old work's bytes, but day after day it could take all of the link's time,
+// or all of the other end's acknowledgments. So a day without a turn earns old work one piece.
+fn Node.owes_old_work_a_turn(self, now: Minute) -> Bool {
+  @passed_over_on is some(day) and day < day_of(now) and not @has_old_work_had_a_turn(now)
+}
+
 // Returns the frame to transmit now, if there is one. Call it every minute.
 pub fn Node.poll(edit self, now: Minute) -> Frame? {
   claim is_charged(old @budget, @budget, now, size_of(result))
@@ -115,10 +131,14 @@ pub fn Node.poll(edit self, now: Minute) -> Frame? {
     (old @outbox).serves(piece.number, :urgent)
   }
 
-  // While an urgent change waits, other work goes only when some of it is old, and urgent work has
-  // no room left for a frame.
+  // While an urgent change waits, other work goes only when some of it is old, and either urgent
+  // work has no room left for a frame, or old work is owed a turn, which comes out of its own
+  // share.
   claim if result is some(frame) and not is_urgent(frame) and (old @outbox).has_urgent() {
-    (old self).has_old_work(now) and (old self).room(:urgent, now) < smallest_sure_room
+    is_turn = (old self).owes_old_work_a_turn(now)
+      and size_of(result) <= (old @budget).owed_to_old_work(now)
+    (old self).has_old_work(now)
+      and ((old self).room(:urgent, now) <= 2 * longest_header or is_turn)
   }
 
   claim if result is some(frame) and is_urgent(frame) and (old self).has_old_work(now) {
@@ -134,6 +154,7 @@ pub fn Node.poll(edit self, now: Minute) -> Frame? {
   @budget.charge(purpose, now, frame.encode().size)
   match frame {
     :piece(piece) => {
+      @note_turn(purpose, now)
       @outbox.note_piece_sent(piece.number)
       @pacer.note_sent(piece.number, piece.offset + piece.data.size, now)
     }
@@ -144,26 +165,37 @@ pub fn Node.poll(edit self, now: Minute) -> Frame? {
   frame
 }
 
-fn Node.choose(self, now: Minute) -> (Purpose, Frame)? {
-  urgent = @outbox.next(:urgent)
-  if urgent is some(number) and @frame_for(number, :urgent, now) is some(frame) {
-    return (:urgent, frame)
+fn Node.note_turn(edit self, purpose: Purpose, now: Minute) {
+  if purpose is not :urgent {
+    @passed_over_on = none
+  } else if @has_old_work(now) and not @has_old_work_had_a_turn(now) {
+    @passed_over_on = day_of(now)
   }
-
-  purpose: Purpose = if @has_old_work(now) { :old_work } else { :routine }
-  if urgent is not none and purpose is :routine { return none }
-  (purpose, try @frame_for(try @outbox.next(:routine), purpose, now))
 }
 
-// Returns the change's next piece, or a probe if the piece might be wasted. Returns none if the
-// room for this purpose wouldn't get a byte of the change across.
-fn Node.frame_for(self, number: Size, purpose: Purpose, now: Minute) -> Frame? {
-  claim size_of(result) <= @room(purpose, now)
+fn Node.choose(self, now: Minute) -> (Purpose, Frame)? {
+  // The turn is only taken on a link that's answering, so that silence never holds up urgent work.
+  if @owes_old_work_a_turn(now) and @pacer.trusts_link(now) and @has_old_work(now) {
+    room = min(@room(:old_work, now), @budget.owed_to_old_work(now))
+    if @frame_for(:routine, room, now) is some(frame) { return (:old_work, frame) }
+  }
 
+  if @frame_for(:urgent, @room(:urgent, now), now) is some(frame) { return (:urgent, frame) }
+
+  purpose: Purpose = if @has_old_work(now) { :old_work } else { :routine }
+  if purpose is :routine and @outbox.next(:urgent) is not none { return none }
+  (purpose, try @frame_for(:routine, @room(purpose, now), now))
+}
+
+// Returns the next piece of work of this urgency, or a probe if the piece might be wasted. Returns
+// none if there's no such work, or the room wouldn't get a byte of it across.
+fn Node.frame_for(self, urgency: Urgency, room: Int, now: Minute) -> Frame? {
+  claim if result is not none { size_of(result) <= room }
+
+  number = try @outbox.next(urgency)
   entry = @outbox.entries[number]
-  is_urgent = purpose is :urgent
+  is_urgent = urgency is :urgent
   offset = entry.confirmed
-  room = @room(purpose, now)
   fits = min(room, @policy.frame_size) - piece_overhead(number, offset)
   if fits < 1 { return none }
 
@@ -230,9 +262,6 @@ fn Node.acknowledge(edit self, ack: Frame, is_urgent: Bool, now: Minute) -> Fram
   @budget.charge(purpose, now, size)
   ack
 }
-
-// A probe and the header of a piece each take 21 bytes at most.
-const smallest_sure_room = 43
 
 spec fn size_of(frame: Frame?) -> Int {
   if frame is some(sent) { sent.encode().size } else { 0 }

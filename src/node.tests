@@ -137,3 +137,21 @@ test "a stream of urgent changes doesn't spend the allowance on a dead link" {
 
   expect pair.remote.budget.spent_on(1).total() <= 200
 }
+
+test "old work gets a turn even if urgent work uses up the other end's acknowledgments" {
+  var pair = Pair(10_000, hq_allowance: 30)
+  pair.write(draft(:set, "stock", 600))
+  pair.write(draft(:set, "flood", 100_000, :urgent))
+  pair.run(0, 6 * 1440)
+  old_work = [1, 2, 3, 4, 5, 6].map(day => pair.remote.budget.spent_on(day).old_work)
+  expect old_work == [0, 0, 0, 340, 0, 276] and pair.applied == [1]
+}
+
+test "an outage doesn't put old work ahead of urgent work" {
+  var pair = Pair(10_000)
+  pair.write(draft(:set, "stock", 50))
+  pair.write(draft(:set, "fault", 900, :urgent))
+  for now in 0..5 * 1440 { _ = pair.remote.poll(now) }
+  pair.run(5 * 1440, 6 * 1440)
+  expect pair.applied == [2, 1]
+}
