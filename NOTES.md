@@ -6,6 +6,9 @@
 - **Are there ever more than two nodes?** SPEC.md says "several nodes", but describes two ends of one
   link. There are two here, `remote` and `hq`, and both follow the same rules.
 - **How many urgencies are there?** SPEC.md names urgent and routine, so there are those two.
+- **Which wins, urgent work or old work's share?** Urgent work goes first in time, but can't spend
+  the share. If old work got no turn on a day that urgent work did, because the link's time or the
+  other end's acknowledgments ran out, one piece of it goes first on the next day that the link works.
 
 ## Rules that must always hold
 1. My node never sends more than its allowance in a day, counting retries and acknowledgments, even
@@ -16,3 +19,35 @@
 5. A stream of urgent changes can't take the share that's reserved for my old routine work.
 6. Whatever is lost, repeated or interrupted, each change arrives whole and takes effect once, and
    when nothing is left to sync, both ends have the same records.
+
+## Other rules
+Spending
+- Unspent bytes don't carry over. Headers count, and so does a frame that was paid for and then lost
+  in a crash.
+- Even urgent work leaves the acknowledgments' share alone, so that the other end is never shut out.
+- Acknowledgments may go beyond their share, but only those for urgent work may use the standby share.
+- A node sends one frame and waits for its answer. After a pause, a timeout or a restart it probes
+  before it risks a piece.
+- Silence doubles the wait between probes, up to half an hour, or longer if a day of probes would cost
+  over a tenth of the allowance. A node's first urgent change cuts that wait short.
+- An allowance or a share that's too small for a probe and a byte of data moves nothing.
+
+Order
+- Within each urgency, the change that has waited longest goes first.
+- An `add` also needs its author's previous change to that record.
+- Needing a change that its author has already replaced means needing the replacement.
+- An edit is postponed while its node is down, or hasn't received one of its prerequisites. That
+  node's later edits of the same record wait behind it.
+- A change is unsynced until its acknowledgment gets back, even if it has been applied.
+
+Replacing
+- A `set` replaces all that its author had seen of the record. What the other end wrote meanwhile is
+  kept beside it, and two such `set`s are reported as a conflict until a later one replaces both.
+- A `set` takes over the urgency and the age of the changes that are dropped for it, but not their
+  prerequisites.
+- A half-sent change is finished, and not dropped, if what's left of it is shorter than its
+  replacement, unless only the replacement is urgent.
+
+The simulator
+- A run lasts up to 36,500 days, a change has up to 100,000,000 bytes, and an allowance up to a terabyte.
+- A random crash keeps a node down for 5 minutes, and a repeat comes up to 6 hours late.
