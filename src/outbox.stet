@@ -214,6 +214,7 @@ pub fn Outbox.next(self, urgency: Urgency) -> Size? {
 
   var number = try @oldest(urgency)
   loop {
+    // Each step is to a prerequisite, so it never leaves the work that this urgency calls for.
     invariant @entries.has(number) and @serves(number, urgency)
 
     number = @entries[number].needs.first_where(need => @entries.has(need)) else return number
