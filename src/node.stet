@@ -72,6 +72,25 @@ pub fn Node.can_see(self, needs: [Prerequisite]) -> Bool {
 pub fn Node.write(edit self, draft: Draft, now: Minute) -> Written? {
   claim identical(@budget, old @budget) and @outbox.delivered == old @outbox.delivered
   claim if result is none { identical(self, old self) }
+  claim (result is not none) == every need in draft.needs {
+    need.id.number <= (old @records).latest(need.record, need.id.author)
+  }
+
+  // Later drafts find it as this end's latest change to the record.
+  claim if result is some(Written { id, .. }) {
+    @records.latest(draft.record, @side) >= id.number
+      and (draft.kind == :add or @records.latest_set(draft.record, @side) >= id.number)
+  }
+
+  // It's queued with exactly the prerequisites that the draft calls for.
+  claim if result is some(Written { id, .. }) {
+    id.author == @side
+      and id.number == old @outbox.last_number + 1
+      and @outbox.entries.has(id.number)
+      and every number: Size {
+        @outbox.entries[id.number].needs.has(number) == (old self).calls_for(draft, number)
+      }
+  }
 
   needs = try @own_prerequisites(draft)
   change = @records.compose(@side, draft.record, draft.kind, draft.body)
@@ -86,8 +105,26 @@ pub fn Node.write(edit self, draft: Draft, now: Minute) -> Written? {
   Written { id, replacements: if draft.kind is :set { @outbox.drop_replaced() } else { [] } }
 }
 
+// Whether a draft depends on this change of ours. It does if it names it, or names one that it has
+// replaced, or adds to the record that it was our latest change to.
+spec fn Node.calls_for(self, draft: Draft, number: Int) -> Bool {
+  (draft.kind == :add and 0 < number and number == @records.latest(draft.record, @side))
+    or any need in draft.needs {
+      need.id.author == @side
+        and number == max(need.id.number, @records.latest_set(need.record, @side))
+    }
+}
+
 // The other end has all of its own changes, so only this end's can hold a draft back.
 fn Node.own_prerequisites(self, draft: Draft) -> List<Size>? {
+  claim (result is not none) == every need in draft.needs {
+    need.id.number <= @records.latest(need.record, need.id.author)
+  }
+
+  claim if result is some(needs) {
+    every number: Size { needs.has(number) == @calls_for(draft, number) }
+  }
+
   var needs = List<Size>()
   for need in draft.needs {
     id = try @records.stand_in(need.record, need.id)

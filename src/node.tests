@@ -10,7 +10,7 @@ fn draft(kind: Kind, record: Str, size: Size, urgency: Urgency = :routine) -> Dr
 }
 
 fn Draft.needing(self, record: Str, author: Side, number: Size) -> Draft {
-  Draft { ..self, needs: [Prerequisite { record, id: ChangeId { author, number } }] }
+  Draft { ..self, needs: @needs + [Prerequisite { record, id: ChangeId { author, number } }] }
 }
 
 fn Pair.write(edit self, change: Draft, now: Minute = 0) {
@@ -40,6 +40,20 @@ test "an urgent change goes first, after just what it needs" {
   pair.write(draft(:add, "fault", 50, :urgent))
   pair.run(0, 60)
   expect pair.applied == [2, 3, 4, 1] and pair.remote.records == pair.hq.records
+}
+
+test "an urgent change waits for every one of its prerequisites" {
+  count = each(1..=8)
+  var pair = Pair(10_000), fault = draft(:set, "fault", 50, :urgent)
+  pair.write(draft(:set, "stock", 50))
+  for number in 2..=count + 1 {
+    pair.write(draft(:set, "mast-{number}", 50))
+    fault = fault.needing("mast-{number}", :remote, number)
+  }
+
+  pair.write(fault)
+  pair.run(0, 60)
+  expect pair.applied == List.filled_by(count + 1, at => at + 2) + [1]
 }
 
 test "a large change resumes where it stopped, across days and crashes" {

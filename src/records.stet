@@ -32,6 +32,11 @@ fn Records.marks(self, name: Str, author: Side) -> Marks {
 // Returns the number of the author's latest change to the record, or 0 if there's none.
 pub fn Records.latest(self, name: Str, author: Side) -> Size { @marks(name, author).latest }
 
+// The same for the author's latest `set` of the record.
+pub spec fn Records.latest_set(self, name: Str, author: Side) -> Int {
+  @marks(name, author).latest_set
+}
+
 // Returns the change that speaks for this one now: its author's latest `set` of the record if that
 // came later, or else the change itself. Returns none if neither has been applied here.
 pub fn Records.stand_in(self, name: Str, id: ChangeId) -> ChangeId? {
@@ -52,6 +57,14 @@ pub fn Records.compose(self, author: Side, name: Str, kind: Kind, take body: Lis
 // Each change has to be applied only once.
 pub fn Records.apply(edit self, id: ChangeId, take change: Change) {
   require id.number > 0
+
+  // It becomes its author's latest change to its record, unless a later one got here first.
+  claim every name: Text, author: Side {
+    number = if name == (old change).record and author == id.author { id.number } else { 0 }
+    set_number = if (old change).kind == :set { number } else { 0 }
+    @latest(name, author) == max((old self).latest(name, author), number)
+      and @latest_set(name, author) == max((old self).latest_set(name, author), set_number)
+  }
 
   Change { record: name, kind, revision, seen, body } = take change
   edit record = @by_name.get_or_insert(name, Record {})
