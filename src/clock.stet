@@ -6,9 +6,17 @@ pub type Minute = Int where it >= 0
 pub type TimeOfDay = Int where 0 <= it < minutes_per_day
 
 // The first day is day 1.
-pub fn day_of(now: Minute) -> Int { now / minutes_per_day + 1 }
+pub fn day_of(now: Minute) -> Int {
+  claim (result - 1) * 1440 <= now < result * 1440
 
-pub fn time_of_day(now: Minute) -> TimeOfDay { now % minutes_per_day }
+  now / minutes_per_day + 1
+}
+
+pub fn time_of_day(now: Minute) -> TimeOfDay {
+  claim (day_of(now) - 1) * 1440 + result == now
+
+  now % minutes_per_day
+}
 
 pub fn next_midnight(now: Minute) -> Minute { day_of(now) * minutes_per_day }
 

@@ -82,6 +82,22 @@ pub fn Node.write(edit self, draft: Draft, now: Minute) -> Written? {
       and (draft.kind == :add or @records.latest_set(draft.record, @side) >= id.number)
   }
 
+  // It has the draft's urgency and begins to wait now, unless it takes over from a dropped change.
+  claim if result is some(Written { id, .. }) and @outbox.entries.get(id.number) is some(entry) {
+    (draft.urgency == :routine or entry.urgency == :urgent)
+      and entry.since <= now
+      and (entry.urgency == draft.urgency or any number, earlier in old @outbox.entries {
+        earlier.record == draft.record
+          and earlier.urgency == :urgent
+          and not @outbox.entries.has(number)
+      })
+      and (entry.since == now or any number, earlier in old @outbox.entries {
+        earlier.record == draft.record
+          and earlier.since == entry.since
+          and not @outbox.entries.has(number)
+      })
+  }
+
   // It's queued with exactly the prerequisites that the draft calls for.
   claim if result is some(Written { id, .. }) {
     id.author == @side
@@ -137,6 +153,8 @@ fn Node.own_prerequisites(self, draft: Draft) -> List<Size>? {
 }
 
 pub fn Node.has_old_work(self, now: Minute) -> Bool {
+  claim result == any _, entry in @outbox.entries { entry.is_old(now, @policy.old_after_days) }
+
   @outbox.has_old_work(now, @policy.old_after_days)
 }
 

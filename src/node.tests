@@ -97,6 +97,14 @@ test "old work gets its share under a flood of urgent work, and no more" {
   expect pair.applied == [1]
 }
 
+test "routine work is old from the very midnight that old-after names" {
+  (days, made_at) = (each(1, 2, 3, 4, 30, 36_500), each(0, 1, 1439))
+  var node = Node(:remote, 1000, Policy { old_after_days: days })
+  _ = node.write(draft(:set, "stock", 50), 1440 + made_at)
+  midnight = (1 + days) * 1440
+  expect not node.has_old_work(midnight - 1) and node.has_old_work(midnight)
+}
+
 test "a large record that's rewritten every day still gets across" {
   var pair = Pair(1000)
   for day in 0..4 {

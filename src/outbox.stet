@@ -49,6 +49,18 @@ pub type Outbox {
     }
   }
 
+  // A queued change never loses its urgency or its age.
+  claim every method {
+    every number, entry in old @entries {
+      if @entries.get(number) is some(kept) { is_as_pressing(kept, entry) }
+    }
+  }
+
+// Whether the first is at least as urgent as the second, and has waited at least as long.
+spec fn is_as_pressing(a: Entry, b: Entry) -> Bool {
+  (a.urgency == :urgent or b.urgency == :routine) and a.since <= b.since
+}
+
 spec fn says_the_same(a: Entry, b: Entry) -> Bool {
   a.record == b.record and a.kind == b.kind and a.payload == b.payload and a.needs == b.needs
 }
@@ -59,8 +71,7 @@ spec fn Outbox.has_heir(self, number: Size, entry: Entry) -> Bool {
     later > number
       and heir.kind == :set
       and heir.record == entry.record
-      and (heir.urgency == :urgent or entry.urgency == :routine)
-      and heir.since <= entry.since
+      and is_as_pressing(heir, entry)
   }
 }
 
@@ -78,6 +89,7 @@ pub fn Outbox.add(
   claim @entries.get(result) is some(entry)
     and entry.needs == old needs
     and entry.urgency == urgency
+    and entry.since == now
   claim @entries[result].record == change.record and @entries[result].kind == change.kind
   claim @entries[result].payload == change.encode()
 
@@ -99,13 +111,14 @@ pub data Replacement { dropped: Size, heir: Size }
 // Drops each change that a queued one replaces, unless there's still a use for it. The heir takes
 // over its urgency and its time in the queue, so that rewriting a record never delays it.
 pub fn Outbox.drop_replaced(edit self) -> List<Replacement> {
+  claim @has_only_inherited(old self)
+
   var replacements = List<Replacement>()
   while @find_replaced() is some(found) {
+    invariant @has_only_inherited(old self)
     invariant every number, entry in old @entries {
       if @entries.get(number) is some(kept) {
-        says_the_same(entry, kept)
-          and kept.since <= entry.since
-          and (kept.urgency == :urgent or entry.urgency == :routine)
+        says_the_same(entry, kept) and is_as_pressing(kept, entry)
       } else {
         @has_heir(number, entry)
       }
@@ -119,6 +132,21 @@ pub fn Outbox.drop_replaced(edit self) -> List<Replacement> {
   }
 
   replacements
+}
+
+// Whether each change has its own urgency and age, or that of a dropped change to its record.
+spec fn Outbox.has_only_inherited(self, before: Outbox) -> Bool {
+  every number, entry in @entries {
+    before.entries.has(number)
+      and (entry.urgency == before.entries[number].urgency or any gone, earlier in before.entries {
+        earlier.record == entry.record
+          and earlier.urgency == entry.urgency
+          and not @entries.has(gone)
+      })
+      and (entry.since == before.entries[number].since or any gone, earlier in before.entries {
+        earlier.record == entry.record and earlier.since == entry.since and not @entries.has(gone)
+      })
+  }
 }
 
 fn Outbox.find_replaced(self) -> Replacement? {
@@ -238,8 +266,14 @@ pub fn Outbox.urgent_work(self) -> Set<Size> {
   found
 }
 
-// Whether a routine change has waited through this many midnights.
+// Whether it's routine, and has waited through this many midnights.
+pub spec fn Entry.is_old(self, now: Minute, midnights: Size) -> Bool {
+  @urgency == :routine and now >= @since - @since % 1440 + midnights * 1440
+}
+
 pub fn Outbox.has_old_work(self, now: Minute, old_after_days: Size) -> Bool {
+  claim result == any _, entry in @entries { entry.is_old(now, old_after_days) }
+
   @entries.any((_, entry) => {
     entry.urgency is :routine and day_of(now) - day_of(entry.since) >= old_after_days
   })
