@@ -32,6 +32,7 @@ pub type Budget {
   claim every _, spending in @days { spending.total() <= @allowance }
 
 pub fn Budget.new(allowance: Allowance, shares: Shares) -> Budget {
+  claim result.allowance == allowance and result.shares == shares
   claim every day: Int { result.spent_on(day).total() == 0 }
 
   Budget { allowance, shares }
@@ -49,12 +50,39 @@ pub fn Budget.owed_to_old_work(self, now: Minute) -> Int {
   max(@bytes_in(@shares.old_work) - @spent_on(day_of(now)).old_work, 0)
 }
 
+// How today's allowance stands. Each share counts only for what's still left of it.
+pub spec data Standing { unspent: Int, old_share: Int, ack_share: Int, standby: Int }
+
+pub spec fn Budget.standing(self, now: Minute, has_old_work: Bool) -> Standing {
+  today = @spent_on(day_of(now))
+  old_share = max(@allowance * @shares.old_work / 100 - today.old_work, 0)
+  Standing {
+    unspent: @allowance - today.total(),
+    old_share: if has_old_work { old_share } else { 0 },
+    ack_share: max(@allowance * @shares.acks / 100 - today.acks, 0),
+    standby: if now % 1440 < @shares.evening { @allowance * @shares.standby / 100 } else { 0 },
+  }
+}
+
+// What NOTES.md lets each kind of traffic spend. It's negative if the shares take more than is
+// left.
+pub spec fn Standing.limit(self, purpose: Purpose) -> Int {
+  match purpose {
+    :urgent => @unspent - @old_share - @ack_share
+    :routine => @unspent - @old_share - @ack_share - @standby
+    :old_work => max(min(@old_share, @unspent), @unspent - @ack_share - @standby)
+    :urgent_ack => @unspent - @old_share
+    :routine_ack => max(min(@ack_share, @unspent - @old_share), @unspent - @old_share - @standby)
+  }
+}
+
 // Returns the most bytes that may be sent for this purpose now.
 pub fn Budget.room(self, purpose: Purpose, now: Minute, has_old_work: Bool) -> Int {
   spec today = @spent_on(day_of(now))
   spec unspent = @allowance - today.total()
   spec owed = @allowance * @shares.old_work / 100 - today.old_work
   claim 0 <= result <= unspent
+  claim result == max(@standing(now, has_old_work).limit(purpose), 0)
 
   // What old work is still owed is out of everything else's reach, and within its own.
   claim if has_old_work and purpose != :old_work and result > 0 { unspent - result >= owed }
@@ -87,6 +115,7 @@ pub fn Budget.next_release(self, now: Minute) -> Minute {
 pub fn Budget.charge(edit self, purpose: Purpose, now: Minute, bytes: Size) {
   proved require @spent_on(day_of(now)).total() + bytes <= @allowance
   claim is_charged(old self, self, now, bytes)
+  claim is_booked_as(purpose, old self, self, now, bytes)
 
   var spent = @spent_on(day_of(now))
   match purpose {
@@ -105,4 +134,20 @@ pub spec fn is_charged(before: Budget, after: Budget, now: Minute, bytes: Int) -
     added = if day == day_of(now) { bytes } else { 0 }
     after.spent_on(day).total() == before.spent_on(day).total() + added
   }
+}
+
+// Whether today's spending grew by these bytes under this purpose, and under no other.
+pub spec fn is_booked_as(
+  purpose: Purpose,
+  before: Budget,
+  after: Budget,
+  now: Minute,
+  bytes: Int,
+) -> Bool {
+  was = before.spent_on(day_of(now))
+  today = after.spent_on(day_of(now))
+  today.urgent - was.urgent == (if purpose is :urgent { bytes } else { 0 })
+    and today.old_work - was.old_work == (if purpose is :old_work { bytes } else { 0 })
+    and today.routine - was.routine == (if purpose is :routine { bytes } else { 0 })
+    and today.acks - was.acks == (if purpose is :urgent_ack | :routine_ack { bytes } else { 0 })
 }

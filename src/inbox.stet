@@ -18,6 +18,16 @@ pub fn Inbox.is_closed(self, number: Size) -> Bool { number < @floor or @complet
 
 pub fn Inbox.held(self, number: Size) -> Size { @partial.get(number)?.size else 0 }
 
+// Whether the frame brings the next bytes of a change, or asks about one that's still being sent.
+pub spec fn Inbox.owes_answer(self, frame: Frame) -> Bool {
+  match frame {
+    :piece(piece) => not @is_closed(piece.number)
+      and piece.offset <= @held(piece.number) < piece.offset + piece.data.size
+    :probe(probe) => probe.number >= max(@floor, probe.floor)
+    :held(_, _) | :applied(_) => false
+  }
+}
+
 pub fn Inbox.accept(edit self, piece: Piece) -> Progress {
   // A change is completed only once, since it's then closed for good.
   claim if result is :completed(_) {

@@ -1,7 +1,7 @@
 // The rules that each end follows. A node uses no ports: its host gives it edits, frames and the
 // time. The host has to save the node after each call, before it transmits what the call returned,
 // so that a crash can waste bytes that were paid for, but never send any that weren't.
-import ./budget { Allowance, Budget, Purpose, Shares, is_charged }
+import ./budget { Allowance, Budget, Purpose, Shares, is_booked_as, is_charged }
 import ./change { Change, ChangeId, Kind, Side }
 import ./clock { Minute, day_of }
 import ./frame { Frame, Piece, Probe, piece_overhead }
@@ -35,9 +35,11 @@ pub type Node {
   // The day that urgent work last went ahead of old work, if old work has sent no piece since.
   passed_over_on: Int? = none,
 }
+  claim every method { @side == old @side and @policy == old @policy }
 
 pub fn Node.new(side: Side, allowance: Allowance, policy: Policy) -> Node {
-  claim result.budget.allowance == allowance
+  claim result.budget.allowance == allowance and result.budget.shares == policy.shares
+  claim result.side == side and result.policy == policy
 
   budget = Budget(allowance, policy.shares)
   Node { side, policy, budget, pacer: Pacer(policy.timeout, allowance) }
@@ -162,6 +164,10 @@ fn Node.room(self, purpose: Purpose, now: Minute) -> Int {
   @budget.room(purpose, now, @has_old_work(now))
 }
 
+spec fn Node.limit(self, purpose: Purpose, now: Minute) -> Int {
+  @budget.standing(now, @has_old_work(now)).limit(purpose)
+}
+
 fn Node.has_old_work_had_a_turn(self, now: Minute) -> Bool {
   @budget.spent_on(day_of(now)).old_work > longest_header
 }
@@ -277,6 +283,20 @@ pub fn Node.receive(edit self, frame: Frame, now: Minute) -> Received {
     covers_old_share(old @budget, @budget, now)
   }
 
+  // An answer stays within what its kind may spend, and is only withheld when that's nearly gone.
+  // So an answer to urgent work can use the standby share, and no other can.
+  spec purpose = if is_urgent(frame) { Purpose.urgent_ack } else { :routine_ack }
+  spec limit = (old self).limit(purpose, now)
+  claim if succeeds and result.reply is some(reply) {
+    reply is :held(_, _) | :applied(_)
+      and size_of(reply) <= limit
+      and is_booked_as(purpose, old @budget, @budget, now, size_of(reply))
+  }
+
+  claim if succeeds and (old @inbox).owes_answer(frame) and limit >= longest_header {
+    result.reply is not none
+  }
+
   // A change counts as delivered only when the other end says that it has applied it.
   claim every number in @outbox.delivered {
     (old @outbox.delivered).has(number) or frame == :applied(number)
@@ -311,6 +331,9 @@ fn Node.receive_piece(edit self, piece: Piece, now: Minute) -> Received {
 }
 
 fn Node.acknowledge(edit self, ack: Frame, is_urgent: Bool, now: Minute) -> Frame? {
+  spec limit = (old self).limit(if is_urgent { :urgent_ack } else { :routine_ack }, now)
+  claim result == if size_of(ack) <= limit { some(ack) } else { none }
+
   purpose: Purpose = if is_urgent { :urgent_ack } else { :routine_ack }
   size = ack.encode().size
   if size > @room(purpose, now) { return none }

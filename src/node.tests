@@ -144,6 +144,26 @@ test "a node that can't pay for an acknowledgment stays silent" {
   expect pair.applied == [1] and pair.remote.outbox.entries.is_empty()
 }
 
+test "until the evening, only answers to urgent work can use the standby share" {
+  (is_urgent, now) = (each(true, false), each(18 * 60 - 1, 18 * 60))
+  var hq = Node(:hq, 100, Policy { shares: Shares { acks: 0, standby: 100 } })
+  bytes = Change { record: "fault", kind: :set, revision: 1, seen: 0, body: [] }.encode()
+  probe = Frame.probe(Probe { number: 1, floor: 1, is_urgent })
+  first = Frame.piece(Piece { number: 1, offset: 0, is_last: false, is_urgent, data: bytes[..4] })
+  last = Frame.piece(Piece { number: 1, offset: 4, is_last: true, is_urgent, data: bytes[4..] })
+
+  var replies = List<Frame>()
+  for frame in [probe, first, probe, last, probe] {
+    if hq.receive(frame, now).reply is some(reply) { replies.push(reply) }
+  }
+
+  if is_urgent or now == 18 * 60 {
+    expect replies == [:held(1, 0), :held(1, 4), :held(1, 4), :applied(1), :applied(1)]
+  } else {
+    expect replies.is_empty()
+  }
+}
+
 test "pieces that don't make a change are refused" {
   var node = Node(:hq, 100, Policy {})
   piece = Piece { number: 1, offset: 0, is_last: true, is_urgent: false, data: [9] }
