@@ -1,4 +1,5 @@
 // Puts the other end's changes back together from their pieces.
+import ./change { Change }
 import ./frame { Frame, Piece, Probe }
 
 pub type Inbox {
@@ -9,7 +10,7 @@ pub type Inbox {
   floor: Size = 1,
 }
 
-pub type Progress = nothing_new | held(count: Size) | completed(payload: List<u8>)
+pub type Progress = nothing_new | held(count: Size) | completed(change: Change) | garbled
 
 pub fn Inbox.new() -> Inbox { Inbox {} }
 
@@ -42,16 +43,19 @@ pub fn Inbox.accept(edit self, piece: Piece) -> Progress {
   overlap = @held(piece.number) - piece.offset
   if not (0 <= overlap < piece.data.size) { return :nothing_new }
 
-  var payload = @partial.swap_remove(piece.number) else []
+  edit payload = @partial.get_or_insert(piece.number, [])
   payload.extend(piece.data[overlap..])
-  if piece.is_last {
-    @completed.add(piece.number)
-    return :completed(payload)
+  if not piece.is_last { return :held(payload.size) }
+
+  // If the bytes aren't a change, it stays open, so that the sender is never told it was applied.
+  change = Change.decode(payload) else {
+    payload.truncate(piece.offset + overlap)
+    return :garbled
   }
 
-  count = payload.size
-  @partial[piece.number] = payload
-  :held(count)
+  _ = @partial.swap_remove(piece.number)
+  @completed.add(piece.number)
+  :completed(change)
 }
 
 // Returns none for a late probe, about a change that the sender has since finished with.

@@ -272,7 +272,7 @@ fn Node.frame_for(self, urgency: Urgency, room: Int, now: Minute) -> Frame? {
 
 pub data Received { reply: Frame? = none, applied: ChangeId? = none }
 
-// The other end sent something that isn't a change.
+// A change's last piece arrived, and its bytes aren't a change. That piece is thrown away.
 pub type Garbled {}
 
 // Takes in a frame. There's no reply if it isn't needed or can't be paid for, and in that case the
@@ -322,9 +322,10 @@ fn Node.receive_piece(edit self, piece: Piece, now: Minute) -> Received {
     :held(count) => Received {
       reply: @acknowledge(:held(piece.number, count), piece.is_urgent, now),
     }
-    :completed(payload) => {
+    :garbled => fail Garbled {}
+    :completed(change) => {
       id = ChangeId { author: @side.other(), number: piece.number }
-      @records.apply(id, Change.decode(payload) else fail Garbled {})
+      @records.apply(id, change)
       Received { reply: @acknowledge(:applied(id.number), piece.is_urgent, now), applied: id }
     }
   }

@@ -170,6 +170,18 @@ test "pieces that don't make a change are refused" {
   expect node.receive(:piece(piece), 0) fails Garbled {}
 }
 
+test "a refused change isn't reported as applied, and can be sent again" {
+  var pair = Pair(10_000)
+  piece = Piece { number: 1, offset: 0, is_last: true, is_urgent: false, data: [9] }
+  expect pair.hq.receive(:piece(piece), 0) fails Garbled {}
+  probe = Probe { number: 1, floor: 1, is_urgent: false }
+  expect pair.hq.receive(:probe(probe), 0).reply == Frame.held(1, 0)
+
+  pair.write(draft(:set, "fault", 50))
+  pair.run(0, 60)
+  expect pair.applied == [1] and pair.remote.records == pair.hq.records
+}
+
 test "a stream of urgent changes doesn't spend the allowance on a dead link" {
   var pair = Pair(2000)
   for now in 0..1440 {
