@@ -8,11 +8,20 @@ pub type Inbox {
 
   // The sender has finished with every change below this, so nothing is kept about them.
   floor: Size = 1,
+
+  // Every change that has ever been put together here, by its number.
+  pub readonly history: ProofOnly<SpecMap<Size, Change>> = proof_only(SpecMap<Size, Change>()),
 }
+  claim every number in @completed { @history.has(number) }
+  claim every number, _ in @history { number < @floor or @completed.has(number) }
 
 pub type Progress = nothing_new | held(count: Size) | completed(change: Change) | garbled
 
-pub fn Inbox.new() -> Inbox { Inbox {} }
+pub fn Inbox.new() -> Inbox {
+  claim result.history.is_empty()
+
+  Inbox {}
+}
 
 // Whether any more pieces of this change will be ignored.
 pub fn Inbox.is_closed(self, number: Size) -> Bool { number < @floor or @completed.has(number) }
@@ -39,6 +48,13 @@ pub fn Inbox.accept(edit self, piece: Piece) -> Progress {
     if (old self).is_closed(number) { @is_closed(number) }
   }
 
+  claim if result is :completed(change) {
+    not (old @history).has(piece.number)
+      and identical(@history, (old @history).with_entry(piece.number, change))
+  } else {
+    identical(@history, old @history)
+  }
+
   if @is_closed(piece.number) { return :nothing_new }
   overlap = @held(piece.number) - piece.offset
   if not (0 <= overlap < piece.data.size) { return :nothing_new }
@@ -55,6 +71,7 @@ pub fn Inbox.accept(edit self, piece: Piece) -> Progress {
 
   _ = @partial.swap_remove(piece.number)
   @completed.add(piece.number)
+  @history = proof_only(@history.with_entry(piece.number, change))
   :completed(change)
 }
 
@@ -63,6 +80,9 @@ pub fn Inbox.answer(edit self, probe: Probe) -> Frame? {
   claim every number: Size {
     if (old self).is_closed(number) { @is_closed(number) }
   }
+
+  claim identical(@history, old @history)
+  claim if result is some(:applied(number)) { @history.has(number) }
 
   if probe.floor > @floor {
     @floor = probe.floor

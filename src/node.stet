@@ -35,6 +35,15 @@ pub type Node {
   // The day that urgent work last went ahead of old work, if old work has sent no piece since.
   passed_over_on: Int? = none,
 }
+  // Each change that has arrived whole has taken effect in the records, and stays so.
+  claim every number, change in @inbox.history {
+    @records.has_taken_effect(ChangeId { author: @side.other(), number }, change)
+  }
+
+  claim every method {
+    every number, change in old @inbox.history { @inbox.history.get(number) == change }
+  }
+
   claim every method { @side == old @side and @policy == old @policy }
 
 pub fn Node.new(side: Side, allowance: Allowance, policy: Policy) -> Node {
@@ -295,6 +304,21 @@ pub fn Node.receive(edit self, frame: Frame, now: Minute) -> Received {
 
   claim if succeeds and (old @inbox).owes_answer(frame) and limit >= longest_header {
     result.reply is not none
+  }
+
+  // It answers `applied` only for a change that has arrived whole, and has taken effect here.
+  claim if succeeds and result.reply is some(:applied(number)) {
+    @inbox.history.get(number) is some(change)
+      and @records.has_taken_effect(ChangeId { author: @side.other(), number }, change)
+  }
+
+  // The records change only for a change that has just arrived, and that had never arrived before.
+  claim if succeeds and result.applied is some(id) {
+    id.author == @side.other()
+      and not (old @inbox.history).has(id.number)
+      and @inbox.history.has(id.number)
+  } else {
+    identical(@records, old @records)
   }
 
   // A change counts as delivered only when the other end says that it has applied it.

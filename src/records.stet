@@ -54,9 +54,50 @@ pub fn Records.compose(self, author: Side, name: Str, kind: Kind, take body: Lis
   Change { record: name, kind, revision, seen: @latest(name, author.other()), body }
 }
 
+// The author's changes to the record up to this number are hidden, since a `set` replaced them.
+spec fn Records.replaced_up_to(self, name: Str, author: Side) -> Int {
+  @marks(name, author).replaced_up_to
+}
+
+spec fn Records.is_replaced(self, name: Str, id: ChangeId) -> Bool {
+  id.number <= @replaced_up_to(name, id.author)
+}
+
+spec fn part_of(id: ChangeId, change: Change) -> Part {
+  Part { id, kind: change.kind, revision: change.revision, body: change.body }
+}
+
+// Whether the change's record shows it with these very bytes, or a `set` has replaced it there.
+pub spec fn Records.has_taken_effect(self, id: ChangeId, change: Change) -> Bool {
+  @parts(change.record).has(part_of(id, change)) or @is_replaced(change.record, id)
+}
+
 // Each change has to be applied only once.
 pub fn Records.apply(edit self, id: ChangeId, take change: Change) {
   require id.number > 0
+
+  // It takes effect, and so does all that had before.
+  claim @has_taken_effect(id, old change)
+  claim every earlier_id: ChangeId, earlier: Change {
+    if (old self).has_taken_effect(earlier_id, earlier) { @has_taken_effect(earlier_id, earlier) }
+  }
+
+  // Nothing else appears in any record, and nothing that's replaced is left in this one.
+  claim every name: Text {
+    every part in @parts(name) {
+      (old self).parts(name).has(part)
+        or (name == (old change).record and part == part_of(id, old change))
+    }
+  }
+
+  claim every part in @parts((old change).record) { not @is_replaced((old change).record, part.id) }
+
+  // Only a `set` replaces anything, and just what its author had written or seen of that record.
+  claim every name: Text, author: Side {
+    had_seen = if author == id.author { id.number - 1 } else { (old change).seen }
+    replaces = if name == (old change).record and (old change).kind == :set { had_seen } else { 0 }
+    @replaced_up_to(name, author) == max((old self).replaced_up_to(name, author), replaces)
+  }
 
   // It becomes its author's latest change to its record, unless a later one got here first.
   claim every name: Text, author: Side {
