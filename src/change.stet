@@ -52,6 +52,8 @@ pub fn Change.decode(bytes: [u8]) -> Change? {
   }
 }
 
+pub proof fn reads_back(change: Change) { claim Change.decode(change.encode()) == change }
+
 test "a change reads back" (change: Change) { expect Change.decode(change.encode()) == change }
 
 expect Change.decode([0, 1, 0, 9, 'a']) is none

@@ -11,6 +11,12 @@ pub type Frame =
 // Part of an encoded change.
 pub data Piece { number: Size, offset: Size, is_last: Bool, is_urgent: Bool, data: List<u8> }
 
+// Whether it holds the bytes that `whole` has at its offset, and says truly whether they end it.
+pub spec fn Piece.is_cut_from(self, whole: [u8]) -> Bool {
+  end = @offset + @data.size
+  end <= whole.size and @data == whole[@offset..end] and @is_last == (end == whole.size)
+}
+
 // Asks how much of a change has arrived. The sender has finished with every change below `floor`.
 pub data Probe { number: Size, floor: Size, is_urgent: Bool }
 
@@ -70,6 +76,8 @@ fn read_frame(edit input: cursor.Cursor) -> Frame? {
   if tag == held_tag { return :held(number, input.varint_size()) }
   if tag == applied_tag { :applied(number) } else { none }
 }
+
+pub proof fn reads_back(frame: Frame) { claim Frame.decode(frame.encode()) == frame }
 
 test "a frame reads back" (frame: Frame) { expect Frame.decode(frame.encode()) == frame }
 

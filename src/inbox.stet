@@ -19,6 +19,7 @@ pub type Progress = nothing_new | held(count: Size) | completed(change: Change) 
 
 pub fn Inbox.new() -> Inbox {
   claim result.history.is_empty()
+  claim every number: Size, whole: List<u8> { result.holds_start_of(number, whole) }
 
   Inbox {}
 }
@@ -27,6 +28,11 @@ pub fn Inbox.new() -> Inbox {
 pub fn Inbox.is_closed(self, number: Size) -> Bool { number < @floor or @completed.has(number) }
 
 pub fn Inbox.held(self, number: Size) -> Size { @partial.get(number)?.size else 0 }
+
+// Whether all that's held of this change, which may be nothing, is the start of `whole`.
+pub spec fn Inbox.holds_start_of(self, number: Size, whole: [u8]) -> Bool {
+  if @partial.get(number) is some(start) { start.is_prefix_of(whole) } else { true }
+}
 
 // Whether the frame brings the next bytes of a change, or asks about one that's still being sent.
 pub spec fn Inbox.owes_answer(self, frame: Frame) -> Bool {
@@ -53,6 +59,26 @@ pub fn Inbox.accept(edit self, piece: Piece) -> Progress {
       and identical(@history, (old @history).with_entry(piece.number, change))
   } else {
     identical(@history, old @history)
+  }
+
+  // However a change was cut up, its pieces can only be put together as that change.
+  claim every number: Size, whole: List<u8> {
+    if (old self).holds_start_of(number, whole)
+        and (number != piece.number or piece.is_cut_from(whole)) {
+      @holds_start_of(number, whole)
+    }
+  }
+
+  claim every whole: List<u8> {
+    if (old self).holds_start_of(piece.number, whole) and piece.is_cut_from(whole) {
+      if result is :completed(change) {
+        Change.decode(whole) == change
+      } else if result is :garbled {
+        Change.decode(whole) is none
+      } else {
+        true
+      }
+    }
   }
 
   if @is_closed(piece.number) { return :nothing_new }
@@ -83,6 +109,10 @@ pub fn Inbox.answer(edit self, probe: Probe) -> Frame? {
 
   claim identical(@history, old @history)
   claim if result is some(:applied(number)) { @history.has(number) }
+
+  claim every number: Size, whole: List<u8> {
+    if (old self).holds_start_of(number, whole) { @holds_start_of(number, whole) }
+  }
 
   if probe.floor > @floor {
     @floor = probe.floor

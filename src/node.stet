@@ -87,6 +87,16 @@ pub fn Node.write(edit self, draft: Draft, now: Minute) -> Written? {
     need.id.number <= (old @records).latest(need.record, need.id.author)
   }
 
+  // What's queued for the other end is the change that takes effect here, and it's the draft.
+  spec made = (old @records).compose(old @side, draft.record, draft.kind, draft.body)
+  claim if result is some(Written { id, .. }) {
+    @records.has_taken_effect(id, made)
+      and @outbox.entries.get(id.number) is some(entry)
+      and entry.payload == made.encode()
+      and entry.record == draft.record
+      and entry.kind == draft.kind
+  }
+
   // Later drafts find it as this end's latest change to the record.
   claim if result is some(Written { id, .. }) {
     @records.latest(draft.record, @side) >= id.number
@@ -192,6 +202,10 @@ pub fn Node.poll(edit self, now: Minute) -> Frame? {
   claim is_charged(old @budget, @budget, now, size_of(result))
   claim if result is some(frame) { frame is :piece(_) | :probe(_) }
   claim @outbox.delivered == old @outbox.delivered
+
+  claim if result is some(:piece(piece)) {
+    (old @outbox).entries.get(piece.number) is some(entry) and piece.is_cut_from(entry.payload)
+  }
 
   // No part of a change is sent until the other end has confirmed all that it needs.
   claim if result is some(:piece(piece)) { (old @outbox).is_ready(piece.number) }
@@ -319,6 +333,17 @@ pub fn Node.receive(edit self, frame: Frame, now: Minute) -> Received {
       and @inbox.history.has(id.number)
   } else {
     identical(@records, old @records)
+  }
+
+  // What takes effect is the change that its pieces were cut from.
+  claim every whole: List<u8> {
+    if succeeds
+        and frame is :piece(piece)
+        and result.applied is some(id)
+        and (old @inbox).holds_start_of(piece.number, whole)
+        and piece.is_cut_from(whole) {
+      id.number == piece.number and @inbox.history.get(id.number) == Change.decode(whole)
+    }
   }
 
   // A change counts as delivered only when the other end says that it has applied it.

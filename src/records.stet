@@ -50,6 +50,9 @@ pub fn Records.stand_in(self, name: Str, id: ChangeId) -> ChangeId? {
 
 // Returns the change that the author makes by editing this copy.
 pub fn Records.compose(self, author: Side, name: Str, kind: Kind, take body: List<u8>) -> Change {
+  claim result.record == name and result.kind == kind and result.body == old body
+  claim result.seen == @latest(name, author.other())
+
   revision = (@parts(name).last()?.revision else 0) + 1
   Change { record: name, kind, revision, seen: @latest(name, author.other()), body }
 }
