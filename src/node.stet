@@ -201,6 +201,7 @@ fn Node.owes_old_work_a_turn(self, now: Minute) -> Bool {
 pub fn Node.poll(edit self, now: Minute) -> Frame? {
   claim is_charged(old @budget, @budget, now, size_of(result))
   claim if result is some(frame) { frame is :piece(_) | :probe(_) }
+  claim size_of(result) <= @policy.frame_size
   claim @outbox.delivered == old @outbox.delivered
 
   claim if result is some(:piece(piece)) {
@@ -228,6 +229,28 @@ pub fn Node.poll(edit self, now: Minute) -> Frame? {
   claim if result is some(frame) and is_urgent(frame) and (old self).has_old_work(now) {
     covers_old_share(old @budget, @budget, now)
   }
+
+  // A frame is for the change of its urgency that has waited longest, or for what that one needs.
+  claim if result is some(frame) {
+    (old @outbox).is_next(number_of(frame), if is_urgent(frame) { :urgent } else { :routine })
+  }
+
+  // It's paid for by its own kind of work, within that kind's limit.
+  claim if result is some(frame) {
+    purpose = (old self).purpose_of(frame, now)
+    size_of(frame) <= (old self).limit(purpose, now)
+      and is_booked_as(purpose, old @budget, @budget, now, size_of(frame))
+  }
+
+  // What's paid for as old work really does move an old change along.
+  claim if result is some(frame) and not is_urgent(frame) and (old self).has_old_work(now) {
+    any goal, entry in old @outbox.entries {
+      entry.is_old(now, @policy.old_after_days) and (old @outbox).leads_to(number_of(frame), goal)
+    }
+  }
+
+  // Once its wait is over, a node doesn't sit on work that it can pay for.
+  claim if (old @pacer).is_due(now) and (old self).has_affordable_work(now) { result is not none }
 
   if not @pacer.is_due(now) { return none }
   (purpose, frame) = @choose(now) else {
@@ -274,7 +297,7 @@ fn Node.choose(self, now: Minute) -> (Purpose, Frame)? {
 // Returns the next piece of work of this urgency, or a probe if the piece might be wasted. Returns
 // none if there's no such work, or the room wouldn't get a byte of it across.
 fn Node.frame_for(self, urgency: Urgency, room: Int, now: Minute) -> Frame? {
-  claim if result is not none { size_of(result) <= room }
+  claim if result is not none { size_of(result) <= min(room, @policy.frame_size) }
 
   number = try @outbox.next(urgency)
   entry = @outbox.entries[number]
@@ -397,6 +420,29 @@ spec fn size_of(frame: Frame?) -> Int {
 
 spec fn is_urgent(frame: Frame) -> Bool {
   (frame is :piece(piece) and piece.is_urgent) or (frame is :probe(probe) and probe.is_urgent)
+}
+
+spec fn number_of(frame: Frame) -> Size {
+  match frame {
+    :piece(piece) => piece.number
+    :probe(probe) => probe.number
+    :held(number, _) | :applied(number) => number
+  }
+}
+
+spec fn Node.purpose_of(self, frame: Frame, now: Minute) -> Purpose {
+  if is_urgent(frame) { :urgent } else if @has_old_work(now) { :old_work } else { :routine }
+}
+
+// Two headers and a byte are always enough for a probe and then a piece.
+spec fn Node.can_afford(self, purpose: Purpose, now: Minute) -> Bool {
+  @limit(purpose, now) > 2 * longest_header
+}
+
+spec fn Node.has_affordable_work(self, now: Minute) -> Bool {
+  (@outbox.has_urgent() and @can_afford(:urgent, now))
+    or (@has_old_work(now) and @can_afford(:old_work, now))
+    or (not @outbox.entries.is_empty() and @can_afford(:routine, now))
 }
 
 // Whether old work is owed as much as before, and what's left of today's allowance covers that.

@@ -219,13 +219,48 @@ pub spec fn Outbox.has_urgent(self) -> Bool {
   any _, entry in @entries { entry.urgency == :urgent }
 }
 
+// Whether this queued change is the goal, or the goal needs it, directly or through others.
+pub spec fn Outbox.leads_to(self, number: Int, goal: Int) -> Bool {
+  decreases max(@last_number - number, 0)
+
+  0 < number <= @last_number
+    and @entries.has(number)
+    and (number == goal or any later, entry in @entries {
+      number < later <= @last_number and entry.needs.has(number) and @leads_to(later, goal)
+    })
+}
+
+// Whether it has this urgency, and no other change that does has waited longer.
+pub spec fn Outbox.is_first(self, number: Size, urgency: Urgency) -> Bool {
+  @entries.get(number) is some(first)
+    and first.urgency == urgency
+    and every _, entry in @entries { entry.urgency != urgency or first.since <= entry.since }
+}
+
+// Whether this change is the first of that urgency, or one that the first needs.
+pub spec fn Outbox.is_next(self, number: Size, urgency: Urgency) -> Bool {
+  any goal, _ in @entries { @is_first(goal, urgency) and @leads_to(number, goal) }
+}
+
 // Returns the change of this urgency that has waited longest.
 fn Outbox.oldest(self, urgency: Urgency) -> Size? {
   claim (result is none) == every _, entry in @entries { entry.urgency != urgency }
   claim if result is some(number) { @entries.has(number) and @entries[number].urgency == urgency }
 
+  claim if result is some(number) { @is_first(number, urgency) }
+
   var best: (Minute, Size)? = none
   for number, entry in @entries {
+    invariant if best is some((since, found)) {
+      @entries.get(found) is some(first) and first.urgency == urgency and first.since == since
+    }
+
+    invariant every other, seen in @entries {
+      _rest.has(other)
+        or seen.urgency != urgency
+        or (best is some((since, _)) and since <= seen.since)
+    }
+
     if entry.urgency != urgency { continue }
     if best is some(earliest) and earliest < (entry.since, number) { continue }
     best = (entry.since, number)
@@ -239,11 +274,13 @@ fn Outbox.oldest(self, urgency: Urgency) -> Size? {
 pub fn Outbox.next(self, urgency: Urgency) -> Size? {
   claim (result is none) == every _, entry in @entries { entry.urgency != urgency }
   claim if result is some(number) { @is_ready(number) and @serves(number, urgency) }
+  claim if result is some(number) { @is_next(number, urgency) }
 
-  var number = try @oldest(urgency)
+  goal = try @oldest(urgency)
+  var number = goal
   loop {
     // Each step is to a prerequisite, so it never leaves the work that this urgency calls for.
-    invariant @entries.has(number) and @serves(number, urgency)
+    invariant @entries.has(number) and @serves(number, urgency) and @leads_to(number, goal)
 
     number = @entries[number].needs.first_where(need => @entries.has(need)) else return number
   }
