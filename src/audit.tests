@@ -3,9 +3,10 @@
 import random
 import ./budget { Shares }
 import ./change { ChangeId, Kind, Side }
-import ./frame { Piece }
+import ./frame { Frame, Piece }
 import ./link { Conditions }
 import ./node { Policy }
+import ./priorities { Ledger }
 import ./scenario { Action, Cue, Edit, Scenario }
 import ./simulation { Event, Simulation, body_of }
 
@@ -59,6 +60,7 @@ fn random_edit(edit rng: random.Rng, side: Side, position: Size) -> Edit {
 
 data Audit {
   edits: List<Edit>,
+  ledgers: [Ledger; 2],                      // by Side
   made: [List<Size>; 2] = [[], []],          // by Side, in order
   applied: [Set<Size>; 2] = [Set(), Set()],  // by Side
   replaces: Map<Size, Set<Size>> = Map(),    // what each edit that was made wipes out
@@ -129,8 +131,38 @@ fn Audit.check(edit self, event: Event) {
       expect @edits[position].needs.all(need => @knows(side, need))
       @applied[Int(side)].add(position)
     }
+    :confirmed(position) => expect @applied[Int(@edits[position].side.other())].has(position)
     :sent(from, :piece(piece)) => @check_piece(from, piece)
-    :sent(_, _) | :postponed(_) | :outage(_) | :crashed(_, _) => {}
+    :sent(_, _) | :lost_in_crash(_, _) | :postponed(_) | :outage(_) | :crashed(_, _) => {}
+  }
+}
+
+// Work goes in order: a frame is for the longest-waiting change of its urgency, or what that needs.
+fn Audit.check_order(self, from: Side, frame: Frame) {
+  (number, is_urgent) = match frame {
+    :piece(piece) => (piece.number, piece.is_urgent)
+    :probe(probe) => (probe.number, probe.is_urgent)
+    :held(_, _) | :applied(_) => return
+  }
+
+  firsts = @ledgers[Int(from)].firsts(if is_urgent { :urgent } else { :routine })
+  expect firsts.any(goal => @depends_on(goal, @made[Int(from)][number - 1]))
+}
+
+fn Audit.author(self, position: Size) -> Int { Int(@edits[position].side) }
+
+fn Audit.check_priorities(edit self, now: Int, event: Event) {
+  for edit ledger in @ledgers { ledger.advance(now) }
+  match event {
+    :wrote(position) => @ledgers[@author(position)].note_made(position, @edits[position].urgency)
+    :dropped(position, heir) => @ledgers[@author(position)].note_dropped(position, heir)
+    :confirmed(position) => @ledgers[@author(position)].note_confirmed(position)
+    :crashed(side, length) => @ledgers[Int(side)].note_down_until(now + length)
+    :sent(from, frame) | :lost_in_crash(from, frame) => {
+      @check_order(from, frame)
+      @ledgers[Int(from)].note_paid(frame)
+    }
+    :postponed(_) | :arrived(_) | :outage(_) => {}
   }
 }
 
@@ -161,15 +193,28 @@ fn is_finished(simulation: Simulation) -> Bool {
 
 // Runs the scenario until nothing is left to sync.
 fn audit(scenario: Scenario) -> Audit {
-  var simulation = Simulation(scenario), checked = Audit { edits: scenario.edits }
+  ledgers = [
+    Ledger(scenario.allowances[0], scenario.policy),
+    Ledger(scenario.allowances[1], scenario.policy),
+  ]
+  var simulation = Simulation(scenario), checked = Audit { edits: scenario.edits, ledgers }
   while not is_finished(simulation) {
     day = simulation.run_day()
     expect day.number < 200
-    for (_, event) in day.events { checked.check(event) }
+    for (now, event) in day.events {
+      checked.check(event)
+      checked.check_priorities(now, event)
+    }
+
     for side in Side.all {
       spent = simulation.node(side).budget.spent_on(day.number).total()
       expect day.traffic[Int(side)].bytes <= spent <= scenario.allowances[Int(side)]
       if scenario.crashes == 0 { expect day.traffic[Int(side)].bytes == spent }
+
+      edit ledger = checked.ledgers[Int(side)]
+      ledger.advance(day.number * 1440 - 1)
+      expect ledger.spent == simulation.node(side).budget.spent_on(day.number)
+      ledger.end_day()
     }
   }
 

@@ -15,7 +15,8 @@ pub fn describe_day(simulation: Simulation, day: Day, detail: Detail) -> Text {
   var text = "Day {day.number}\n"
   for (now, event) in day.events {
     if detail is :totals or (event is :sent(_, _) and detail is :events) { continue }
-    text += "  {clock_time(now)}  {describe_event(simulation, event)}\n"
+    words = describe_event(simulation, event) else continue
+    text += "  {clock_time(now)}  {words}\n"
   }
 
   text += spending_table(simulation, day)
@@ -35,7 +36,7 @@ fn byte_count(count: Int) -> Text {
   if count == 1 { "1 byte" } else { "{count.with_commas()} bytes" }
 }
 
-fn describe_event(simulation: Simulation, event: Event) -> Text {
+fn describe_event(simulation: Simulation, event: Event) -> Text? {
   edits = simulation.scenario.edits
   match event {
     :wrote(position) => {
@@ -50,6 +51,7 @@ fn describe_event(simulation: Simulation, event: Event) -> Text {
     :sent(from, frame) => {
       "  {from} sends {byte_count(frame.encode().size)}: {describe_frame(simulation, from, frame)}"
     }
+    :lost_in_crash(_, _) | :confirmed(_) => none
     :outage(length) => "the link goes down for {describe_length(length)}"
     :crashed(side, length) => "{side} crashes, and is down for {describe_length(length)}"
   }

@@ -14,6 +14,8 @@ pub type Event =
   | dropped(position: Size, heir: Size)
   | arrived(position: Size)
   | sent(from: Side, frame: Frame)
+  | lost_in_crash(from: Side, frame: Frame)  // It was paid for, but never left.
+  | confirmed(position: Size)                // Its author heard that it was applied, perhaps again.
   | outage(length: Minute)
   | crashed(side: Side, length: Minute)
 
@@ -187,12 +189,19 @@ fn Simulation.deliver(edit self, packet: Packet, now: Minute) {
     @log(now, :arrived(@position_of(id)))
   }
 
+  if frame is :applied(number) {
+    @log(now, :confirmed(@position_of(ChangeId { author: packet.to, number })))
+  }
+
   if received.reply is some(reply) { @transmit(packet.to, reply, now) }
 }
 
 // The node has saved its state and paid for the frame, so this is the worst moment for a crash.
 fn Simulation.transmit(edit self, from: Side, frame: Frame, now: Minute) {
-  if @crash_rng.below(100) < @scenario.crashes { return @crash(from, reboot_minutes, now) }
+  if @crash_rng.below(100) < @scenario.crashes {
+    @log(now, :lost_in_crash(from, frame))
+    return @crash(from, reboot_minutes, now)
+  }
 
   bytes = frame.encode()
   edit traffic = @today.traffic[Int(from)]

@@ -1,0 +1,145 @@
+// The part of the audit that judges how one node spends its allowance: urgent work first, and a
+// share for old work. It keeps its own queue and books, from the events alone.
+import ./budget { Spending }
+import ./frame { Frame }
+import ./node { Policy }
+import ./outbox { Urgency }
+
+// With more room than this, there's always enough for a probe and a piece.
+pub const crumbs = 42
+
+// Old work has had a turn on a day when it has spent more than this.
+const least_turn = 21
+
+data Waiting { urgency: Urgency, since: Int }
+
+// The days and frames on which each rule had something to decide.
+pub data Tally {
+  urgent_went_first: Int = 0,
+  share_was_kept: Int = 0,
+  turns: Int = 0,
+  shortfalls: List<Int> = [],  // what was left of the share, on each day that ended with old work
+}
+
+pub type Ledger {
+  allowance: Int,
+  policy: Policy,
+  queue: Map<Size, Waiting> = Map(),  // by position in the scenario
+  now: Int = 0,
+  pub readonly spent: Spending = Spending {},
+  passed_over_on: Int? = none,
+  idle_since: Int = 0,  // when it last sent work, came back up or had nothing that it could send
+  pub readonly tally: Tally = Tally {},
+}
+
+pub fn Ledger.new(allowance: Int, policy: Policy) -> Ledger { Ledger { allowance, policy } }
+
+fn Ledger.today(self) -> Int { @now / 1440 }
+
+fn Ledger.has(self, urgency: Urgency) -> Bool { @queue.any((_, each) => each.urgency == urgency) }
+
+fn Ledger.has_old_work(self) -> Bool {
+  @queue.any((_, each) => {
+    each.urgency is :routine and each.since / 1440 + @policy.old_after_days <= @today()
+  })
+}
+
+fn Ledger.old_share_left(self) -> Int {
+  share = @allowance * @policy.shares.old_work / 100
+  if @has_old_work() { max(share - @spent.old_work, 0) } else { 0 }
+}
+
+fn Ledger.urgent_room(self) -> Int {
+  ack_share_left = max(@allowance * @policy.shares.acks / 100 - @spent.acks, 0)
+  @allowance - @spent.total() - @old_share_left() - ack_share_left
+}
+
+fn Ledger.owes_turn(self) -> Bool {
+  @passed_over_on is some(day) and day < @today() and @spent.old_work <= least_turn
+}
+
+// Returns the changes of this urgency that have waited longest.
+pub fn Ledger.firsts(self, urgency: Urgency) -> List<Size> {
+  earliest =
+    @queue.filter_map((_, each) => if each.urgency == urgency { each.since } else { none }).min()
+  @queue.filter_map((position, each) => {
+    if each.urgency == urgency and each.since == earliest { position } else { none }
+  })
+}
+
+// Call this before each event. Urgent work or old work's share may lie idle only for the longest
+// wait between probes.
+pub fn Ledger.advance(edit self, now: Int) {
+  if not (@old_share_left() > crumbs or (@has(:urgent) and @urgent_room() > crumbs)) {
+    @idle_since = max(@idle_since, now)
+  }
+
+  probes_per_day = max(@allowance / 60, 1)
+  expect now - @idle_since <= max(1440 / probes_per_day, max(30, @policy.timeout))
+  @now = now
+}
+
+pub fn Ledger.end_day(edit self) {
+  if @has_old_work() { @tally.shortfalls.push(@old_share_left()) }
+  @spent = Spending {}
+  @now = (@today() + 1) * 1440
+}
+
+pub fn Ledger.note_down_until(edit self, time: Int) { @idle_since = max(@idle_since, time) }
+
+pub fn Ledger.note_made(edit self, position: Size, urgency: Urgency) {
+  @queue[position] = Waiting { urgency, since: @now }
+}
+
+pub fn Ledger.note_dropped(edit self, position: Size, heir: Size) {
+  dropped = @queue.swap_remove(position) else panic("only a queued change is dropped")
+  @queue[heir].since = min(@queue[heir].since, dropped.since)
+  if dropped.urgency is :urgent { @queue[heir].urgency = :urgent }
+}
+
+pub fn Ledger.note_confirmed(edit self, position: Size) { _ = @queue.swap_remove(position) }
+
+pub fn Ledger.note_paid(edit self, frame: Frame) {
+  size = frame.encode().size
+  match frame {
+    :piece(piece) => @note_work(piece.is_urgent, size, is_piece: true)
+    :probe(probe) => @note_work(probe.is_urgent, size, is_piece: false)
+    :held(_, _) | :applied(_) => @spent.acks += size
+  }
+
+  // Whatever has been sent, the rest of old work's share is still there.
+  expect @allowance - @spent.total() >= @old_share_left()
+}
+
+fn Ledger.note_work(edit self, is_urgent: Bool, size: Size, is_piece: Bool = false) {
+  @idle_since = @now
+  if is_urgent { @note_urgent(size, is_piece) } else { @note_routine(size, is_piece) }
+}
+
+fn Ledger.note_urgent(edit self, size: Size, is_piece: Bool) {
+  expect size <= @urgent_room()
+  if @has(:routine) { @tally.urgent_went_first += 1 }
+
+  // A piece shows that the link works, so any turn that's owed has to have come first.
+  if is_piece and @has_old_work() {
+    expect not (@owes_turn() and @old_share_left() > crumbs)
+    if @spent.old_work <= least_turn { @passed_over_on = @today() }
+  }
+
+  @spent.urgent += size
+}
+
+fn Ledger.note_routine(edit self, size: Size, is_piece: Bool) {
+  if @has(:urgent) {
+    expect @has_old_work()
+    if @urgent_room() > crumbs {
+      expect @owes_turn() and size <= @old_share_left()
+      @tally.turns += 1
+    } else {
+      @tally.share_was_kept += 1
+    }
+  }
+
+  if is_piece { @passed_over_on = none }
+  if @has_old_work() { @spent.old_work += size } else { @spent.routine += size }
+}
