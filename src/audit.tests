@@ -6,7 +6,7 @@ import ./change { ChangeId, Kind, Side }
 import ./frame { Frame, Piece }
 import ./link { Conditions }
 import ./node { Policy }
-import ./priorities { Ledger }
+import ./priorities { Ledger, crumbs }
 import ./scenario { Action, Cue, Edit, Scenario }
 import ./simulation { Event, Simulation, body_of }
 
@@ -34,7 +34,7 @@ fn rough_scenario(seed: Size) -> Scenario {
     allowances: [400 + rng.below(2000), 400 + rng.below(2000)],
     policy: Policy {
       shares: Shares { old_work: rng.below(50), acks: 5 + rng.below(20), standby: rng.below(101) },
-      old_after_days: 1 + rng.below(2),
+      old_after_days: 1 + rng.below(if rng.chance(0.25) { 5 } else { 2 }),
       frame_size: 32 + rng.below(300),
       timeout: 2 + rng.below(3 * delay),  // This is often too short, so that answers come late.
     },
@@ -46,7 +46,8 @@ fn rough_scenario(seed: Size) -> Scenario {
 }
 
 fn random_edit(edit rng: random.Rng, side: Side, position: Size) -> Edit {
-  need_count = if position > 0 and rng.chance(0.4) { 1 + rng.below(2) } else { 0 }
+  most_needs = if rng.chance(0.25) { 6 } else { 2 }
+  need_count = if position > 0 and rng.chance(0.4) { 1 + rng.below(most_needs) } else { 0 }
   Edit {
     name: "{position}",
     side,
@@ -56,6 +57,49 @@ fn random_edit(edit rng: random.Rng, side: Side, position: Size) -> Edit {
     urgency: if rng.chance(0.25) { :urgent } else { :routine },
     needs: List.filled_by(need_count, _ => rng.below(position)),
   }
+}
+
+// The same, with days of urgent work at the remote end on top, so that routine work grows old.
+fn flooded_scenario(seed: Size) -> Scenario {
+  var scenario = rough_scenario(seed), rng = random.stream(seed, 2)
+  for day in 0..6 {
+    if rng.chance(0.3) { continue }
+    position = scenario.edits.size
+    scenario.edits.push(Edit {
+      name: "{position}",
+      side: :remote,
+      kind: :set,
+      record: "flood-{day}",
+      size: rng.below(2 * scenario.allowances[0]),
+      urgency: :urgent,
+      needs: [],
+    })
+
+    scenario.timeline.push(Cue { at: day * 1440 + rng.below(1440), action: :write(position) })
+  }
+
+  scenario.timeline.sort_by(cue => cue.at)
+  scenario
+}
+
+// Headquarters can pay for few answers, so urgent work may use them up before old work has a turn.
+fn starved_scenario(seed: Size) -> Scenario {
+  var scenario = flooded_scenario(seed)
+  scenario.allowances[1] = 40 + seed % 40
+  scenario.policy.frame_size = max(scenario.policy.frame_size, 100)
+  for edit planned in scenario.edits { planned.side = :remote }
+  scenario
+}
+
+// Nothing fails, and there are answers enough, so only the rules can hold old work back.
+fn calm_scenario(seed: Size) -> Scenario {
+  var scenario = flooded_scenario(seed)
+  scenario.timeline.retain(cue => cue.action is :write(_))
+  scenario.conditions = Conditions {}
+  scenario.crashes = 0
+  scenario.allowances[1] = 100_000
+  scenario.policy.timeout = 4
+  scenario
 }
 
 data Audit {
@@ -233,4 +277,26 @@ test "the rules hold in scenarios that haven't been tried before" (seed: u32) {
 
 test "the random scenarios do drop changes" {
   expect [0, 1, 2, 3, 4].sum(seed => audit(rough_scenario(seed)).dropped.size) > 10
+}
+
+test "the rules hold under a flood of urgent work" { _ = audit(flooded_scenario(each(0..100))) }
+
+test "the rules hold when answers are scarce" { _ = audit(starved_scenario(each(0..100))) }
+
+test "the rules hold in floods that haven't been tried before" (seed: u32, is_starved: Bool) {
+  _ = audit(if is_starved { starved_scenario(seed) } else { flooded_scenario(seed) })
+}
+
+test "on a sound link, old work spends its share every day, whatever urgent work there is" {
+  tally = audit(calm_scenario(each(0..100))).ledgers[0].tally
+  expect tally.shortfalls.all(left => left <= crumbs)
+}
+
+test "the floods do set urgent work against old work" {
+  seeds = [0, 1, 2, 3, 4]
+  calm = seeds.map(seed => audit(calm_scenario(seed)).ledgers[0].tally)
+  expect calm.sum(tally => tally.urgent_went_first) > 50
+  expect calm.sum(tally => tally.share_was_kept) > 10
+    and calm.sum(tally => tally.shortfalls.size) > 10
+  expect seeds.sum(seed => audit(starved_scenario(seed)).ledgers[0].tally.turns) > 5
 }
