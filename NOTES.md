@@ -34,6 +34,7 @@ Spending
 
 Order
 - Within each urgency, the change that has waited longest goes first.
+- A turn that's owed to old work lapses once there's no old work left.
 - An `add` also needs its author's previous change to that record.
 - Needing a change that its author has already replaced means needing the replacement.
 - An edit is postponed while its node is down, or hasn't received one of its prerequisites. That

@@ -139,7 +139,9 @@ pub fn Node.write(edit self, draft: Draft, now: Minute) -> Written? {
   id = ChangeId { author: @side, number: @outbox.add(change, needs, draft.urgency, now) }
   @records.apply(id, change)
   @pacer.note_new_change(is_first_urgent, now)
-  Written { id, replacements: if draft.kind is :set { @outbox.drop_replaced() } else { [] } }
+  replacements: List<Replacement> = if draft.kind is :set { @outbox.drop_replaced() } else { [] }
+  @forget_needless_turn(now)
+  Written { id, replacements }
 }
 
 // Whether a draft depends on this change of ours. It does if it names it, or names one that it has
@@ -280,6 +282,11 @@ fn Node.note_turn(edit self, purpose: Purpose, now: Minute) {
   }
 }
 
+// Old work can also leave as urgent work, and then its turn mustn't pass to work that's old later.
+fn Node.forget_needless_turn(edit self, now: Minute) {
+  if @passed_over_on is not none and not @has_old_work(now) { @passed_over_on = none }
+}
+
 fn Node.choose(self, now: Minute) -> (Purpose, Frame)? {
   // The turn is only taken on a link that's answering, so that silence never holds up urgent work.
   if @owes_old_work_a_turn(now) and @pacer.trusts_link(now) and @has_old_work(now) {
@@ -377,7 +384,10 @@ pub fn Node.receive(edit self, frame: Frame, now: Minute) -> Received {
   @pacer.note_heard(frame, now)
   match frame {
     :held(number, count) => @outbox.note_held(number, count)
-    :applied(number) => @outbox.note_applied(number)
+    :applied(number) => {
+      @outbox.note_applied(number)
+      @forget_needless_turn(now)
+    }
     :probe(probe) => {
       answer = @inbox.answer(probe) else return Received {}
       return Received { reply: @acknowledge(answer, probe.is_urgent, now) }

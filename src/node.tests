@@ -209,3 +209,25 @@ test "an outage doesn't put old work ahead of urgent work" {
   pair.run(5 * 1440, 6 * 1440)
   expect pair.applied == [2, 1]
 }
+
+test "a turn that was owed to old work that's gone isn't given to later work" {
+  var pair = Pair(10_000)
+  pair.write(draft(:set, "mast", 50))
+
+  // The old change goes as urgent work, for a change that needs it or one that replaces it.
+  urgent = each(
+    draft(:set, "fault", 50, :urgent).needing("mast", :remote, 1),
+    draft(:set, "mast", 50, :urgent),
+  )
+  pair.write(draft(:set, "alarm", 50, :urgent), 2 * 1440)
+  pair.run(2 * 1440, 2 * 1440 + 2)
+  pair.write(urgent, 2 * 1440 + 2)
+  pair.run(2 * 1440 + 2, 3 * 1440)
+  expect pair.remote.outbox.entries.is_empty()
+
+  // Another grows old in an outage, but nothing has gone ahead of it.
+  pair.write(draft(:set, "stock", 50), 10 * 1440)
+  pair.write(draft(:set, "fire", 50, :urgent), 12 * 1440)
+  pair.run(12 * 1440, 13 * 1440)
+  expect pair.applied.last_items(2) == [5, 4]
+}

@@ -70,6 +70,7 @@ pub fn Ledger.firsts(self, urgency: Urgency) -> List<Size> {
 // Call this before each event. Urgent work or old work's share may lie idle only for the longest
 // wait between probes.
 pub fn Ledger.advance(edit self, now: Int) {
+  if not @has_old_work() { @passed_over_on = none }
   if not (@old_share_left() > crumbs or (@has(:urgent) and @urgent_room() > crumbs)) {
     @idle_since = max(@idle_since, now)
   }
