@@ -9,6 +9,9 @@
 - **Which wins, urgent work or old work's share?** Urgent work goes first in time, but can't spend
   the share. If old work got no turn on a day that urgent work did, because the link's time or the
   other end's acknowledgments ran out, one piece of it goes first on the next day that the link works.
+- **May an answer to old work use the other end's standby share?** It may not. So if urgent work's
+  answers use up all the rest there, as they can with a tiny `ack-share` and a large `standby`, old
+  work hears nothing and can't move on until the urgent work stops. Its own share stays unspent.
 
 ## Rules that must always hold
 1. My node never sends more than its allowance in a day, counting retries and acknowledgments, even
@@ -30,11 +33,14 @@ Spending
   before it risks a piece.
 - Silence doubles the wait between probes, up to half an hour, or longer if a day of probes would cost
   over a tenth of the allowance. A node's first urgent change cuts that wait short.
-- An allowance or a share that's too small for a probe and a byte of data moves nothing.
+- An allowance or a share that's too small for a probe and a byte of data moves nothing, and nor
+  does a node whose other end can't pay for one answer.
 
 Order
 - Within each urgency, the change that has waited longest goes first.
-- A turn that's owed to old work lapses once there's no old work left.
+- A turn that's owed to old work lapses once there's no old work left. If it has to probe first and
+  gets no answer, urgent work goes on, and the turn is tried again on a later day. Old work has had
+  its turn on a day when it has spent over 21 bytes.
 - An `add` also needs its author's previous change to that record.
 - Needing a change that its author has already replaced means needing the replacement.
 - An edit is postponed while its node is down, or hasn't received one of its prerequisites. That

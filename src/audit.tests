@@ -283,6 +283,10 @@ test "the rules hold under a flood of urgent work" { _ = audit(flooded_scenario(
 
 test "the rules hold when answers are scarce" { _ = audit(starved_scenario(each(0..100))) }
 
+test "a flood that once stalled on old work's unanswered probes gets across" {
+  _ = audit(starved_scenario(3_280_339_845))
+}
+
 test "the rules hold in floods that haven't been tried before" (seed: u32, is_starved: Bool) {
   _ = audit(if is_starved { starved_scenario(seed) } else { flooded_scenario(seed) })
 }
@@ -298,5 +302,6 @@ test "the floods do set urgent work against old work" {
   expect calm.sum(tally => tally.urgent_went_first) > 50
   expect calm.sum(tally => tally.share_was_kept) > 10
     and calm.sum(tally => tally.shortfalls.size) > 10
-  expect seeds.sum(seed => audit(starved_scenario(seed)).ledgers[0].tally.turns) > 5
+  turns = List.filled_by(25, seed => audit(starved_scenario(seed)).ledgers[0].tally.turns)
+  expect turns.sum() > 20
 }

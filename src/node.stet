@@ -23,6 +23,12 @@ pub data Policy {
   timeout: Timeout = 4,  // how many minutes to wait for an answer
 }
 
+// Urgent work went ahead of old work, which has sent no piece since.
+data PassedOver {
+  day: Int,                  // the last day that it did
+  has_probed: Bool = false,  // whether the turn that this earned has sent its probe
+}
+
 pub type Node {
   pub readonly side: Side,
   pub readonly policy: Policy,
@@ -31,9 +37,7 @@ pub type Node {
   pub readonly outbox: Outbox = Outbox.new(),
   inbox: Inbox = Inbox.new(),
   pacer: Pacer,
-
-  // The day that urgent work last went ahead of old work, if old work has sent no piece since.
-  passed_over_on: Int? = none,
+  passed_over: PassedOver? = none,
 }
   // Each change that has arrived whole has taken effect in the records, and stays so.
   claim every number, change in @inbox.history {
@@ -196,7 +200,7 @@ fn Node.has_old_work_had_a_turn(self, now: Minute) -> Bool {
 // Urgent work can't take old work's bytes, but day after day it could take all of the link's time,
 // or all of the other end's acknowledgments. So a day without a turn earns old work one piece.
 fn Node.owes_old_work_a_turn(self, now: Minute) -> Bool {
-  @passed_over_on is some(day) and day < day_of(now) and not @has_old_work_had_a_turn(now)
+  @passed_over is some(passed) and passed.day < day_of(now) and not @has_old_work_had_a_turn(now)
 }
 
 // Returns the frame to transmit now, if there is one. Call it every minute.
@@ -260,10 +264,10 @@ pub fn Node.poll(edit self, now: Minute) -> Frame? {
     return none
   }
 
+  @note_turn(purpose, frame, now)
   @budget.charge(purpose, now, frame.encode().size)
   match frame {
     :piece(piece) => {
-      @note_turn(purpose, now)
       @outbox.note_piece_sent(piece.number)
       @pacer.note_sent(piece.number, piece.offset + piece.data.size, now)
     }
@@ -274,24 +278,33 @@ pub fn Node.poll(edit self, now: Minute) -> Frame? {
   frame
 }
 
-fn Node.note_turn(edit self, purpose: Purpose, now: Minute) {
-  if purpose is not :urgent {
-    @passed_over_on = none
+fn Node.note_turn(edit self, purpose: Purpose, frame: Frame, now: Minute) {
+  if frame is :probe(_) {
+    is_turn = purpose is :old_work and @owes_old_work_a_turn(now) and @pacer.trusts_link(now)
+    if is_turn and edit @passed_over is some(passed) { passed.has_probed = true }
+  } else if purpose is not :urgent {
+    @passed_over = none
   } else if @has_old_work(now) and not @has_old_work_had_a_turn(now) {
-    @passed_over_on = day_of(now)
+    @passed_over = PassedOver { day: day_of(now) }
   }
 }
 
 // Old work can also leave as urgent work, and then its turn mustn't pass to work that's old later.
 fn Node.forget_needless_turn(edit self, now: Minute) {
-  if @passed_over_on is not none and not @has_old_work(now) { @passed_over_on = none }
+  if @passed_over is not none and not @has_old_work(now) { @passed_over = none }
 }
 
 fn Node.choose(self, now: Minute) -> (Purpose, Frame)? {
   // The turn is only taken on a link that's answering, so that silence never holds up urgent work.
   if @owes_old_work_a_turn(now) and @pacer.trusts_link(now) and @has_old_work(now) {
     room = min(@room(:old_work, now), @budget.owed_to_old_work(now))
-    if @frame_for(:routine, room, now) is some(frame) { return (:old_work, frame) }
+
+    // It gets one probe. The other end may be unable to pay for answers to routine work, and each
+    // silence costs urgent work a probe of its own, so asking again could stall them both.
+    may_probe = @passed_over?.has_probed == false
+    if @frame_for(:routine, room, now) is some(frame) and (frame is :piece(_) or may_probe) {
+      return (:old_work, frame)
+    }
   }
 
   if @frame_for(:urgent, @room(:urgent, now), now) is some(frame) { return (:urgent, frame) }

@@ -231,3 +231,14 @@ test "a turn that was owed to old work that's gone isn't given to later work" {
   pair.run(12 * 1440, 13 * 1440)
   expect pair.applied.last_items(2) == [5, 4]
 }
+
+test "a turn that gets no answer doesn't keep urgent work from moving" {
+  // Headquarters can pay for a few answers a day, of up to 5 bytes each, and until the evening only
+  // for urgent work.
+  policy = Policy { shares: Shares { acks: 0, standby: 100 } }
+  var pair = Pair { remote: Node(:remote, 10_000, policy), hq: Node(:hq, each(5, 8, 30), policy) }
+  pair.write(draft(:set, "stock", 600))
+  pair.write(draft(:set, "flood", 20_000, :urgent))
+  pair.run(0, 200 * 1440)
+  expect pair.applied == [2, 1]
+}

@@ -28,6 +28,8 @@ pub type Ledger {
   now: Int = 0,
   pub readonly spent: Spending = Spending {},
   passed_over_on: Int? = none,
+  has_turn_begun: Bool = false,  // whether old work has probed since it was owed a turn
+  probes_in_turn: Int = 0,  // how many of those probes went ahead of urgent work
   idle_since: Int = 0,  // when it last sent work, came back up or had nothing that it could send
   pub readonly tally: Tally = Tally {},
 }
@@ -58,6 +60,10 @@ fn Ledger.owes_turn(self) -> Bool {
   @passed_over_on is some(day) and day < @today() and @spent.old_work <= least_turn
 }
 
+fn Ledger.set_passed_over(edit self, day: Int?) {
+  (@passed_over_on, @has_turn_begun, @probes_in_turn) = (day, false, 0)
+}
+
 // Returns the changes of this urgency that have waited longest.
 pub fn Ledger.firsts(self, urgency: Urgency) -> List<Size> {
   earliest =
@@ -70,7 +76,7 @@ pub fn Ledger.firsts(self, urgency: Urgency) -> List<Size> {
 // Call this before each event. Urgent work or old work's share may lie idle only for the longest
 // wait between probes.
 pub fn Ledger.advance(edit self, now: Int) {
-  if not @has_old_work() { @passed_over_on = none }
+  if not @has_old_work() { @set_passed_over(none) }
   if not (@old_share_left() > crumbs or (@has(:urgent) and @urgent_room() > crumbs)) {
     @idle_since = max(@idle_since, now)
   }
@@ -121,10 +127,10 @@ fn Ledger.note_urgent(edit self, size: Size, is_piece: Bool) {
   expect size <= @urgent_room()
   if @has(:routine) { @tally.urgent_went_first += 1 }
 
-  // A piece shows that the link works, so any turn that's owed has to have come first.
+  // A piece shows that the link works, so any turn that's owed has to have been tried first.
   if is_piece and @has_old_work() {
-    expect not (@owes_turn() and @old_share_left() > crumbs)
-    if @spent.old_work <= least_turn { @passed_over_on = @today() }
+    if @owes_turn() and @old_share_left() > crumbs { expect @has_turn_begun }
+    if @spent.old_work <= least_turn { @set_passed_over(@today()) }
   }
 
   @spent.urgent += size
@@ -134,13 +140,15 @@ fn Ledger.note_routine(edit self, size: Size, is_piece: Bool) {
   if @has(:urgent) {
     expect @has_old_work()
     if @urgent_room() > crumbs {
-      expect @owes_turn() and size <= @old_share_left()
+      if not is_piece { @probes_in_turn += 1 }
+      expect @owes_turn() and size <= @old_share_left() and @probes_in_turn <= 1
       @tally.turns += 1
     } else {
       @tally.share_was_kept += 1
     }
   }
 
-  if is_piece { @passed_over_on = none }
+  if @owes_turn() { @has_turn_begun = true }
+  if is_piece { @set_passed_over(none) }
   if @has_old_work() { @spent.old_work += size } else { @spent.routine += size }
 }
