@@ -48,11 +48,12 @@ pub type Node {
     every number, change in old @inbox.history { @inbox.history.get(number) == change }
   }
 
+  claim every method { @outbox.accounts_for(old @outbox) }
   claim every method { @side == old @side and @policy == old @policy }
 
 pub fn Node.new(side: Side, allowance: Allowance, policy: Policy) -> Node {
   claim result.budget.allowance == allowance and result.budget.shares == policy.shares
-  claim result.side == side and result.policy == policy
+  claim result.side == side and result.policy == policy and result.passed_over is none
 
   budget = Budget(allowance, policy.shares)
   Node { side, policy, budget, pacer: Pacer(policy.timeout, allowance) }
@@ -99,6 +100,10 @@ pub fn Node.write(edit self, draft: Draft, now: Minute) -> Written? {
       and entry.payload == made.encode()
       and entry.record == draft.record
       and entry.kind == draft.kind
+  }
+
+  claim if result is not none {
+    @passed_over == if @has_old_work(now) { old @passed_over } else { none }
   }
 
   // Later drafts find it as this end's latest change to the record.
@@ -200,6 +205,8 @@ fn Node.has_old_work_had_a_turn(self, now: Minute) -> Bool {
 // Urgent work can't take old work's bytes, but day after day it could take all of the link's time,
 // or all of the other end's acknowledgments. So a day without a turn earns old work one piece.
 fn Node.owes_old_work_a_turn(self, now: Minute) -> Bool {
+  claim if result { @passed_over is some(passed) and passed.day < day_of(now) }
+
   @passed_over is some(passed) and passed.day < day_of(now) and not @has_old_work_had_a_turn(now)
 }
 
@@ -253,6 +260,32 @@ pub fn Node.poll(edit self, now: Minute) -> Frame? {
     any goal, entry in old @outbox.entries {
       entry.is_old(now, @policy.old_after_days) and (old @outbox).leads_to(number_of(frame), goal)
     }
+  }
+
+  // Only an urgent piece that passes old work over earns it a turn, and its own piece ends that.
+  spec had_a_turn = (old @budget).spent_on(day_of(now)).old_work > 21
+  claim @passed_over?.day == match result {
+    some(:piece(piece)) if not piece.is_urgent => none
+    some(:piece(_)) if (old self).has_old_work(now) and not had_a_turn => some(day_of(now))
+    else => (old @passed_over)?.day
+  }
+
+  // On a later day, no urgent piece goes until that turn has been tried, if its share allows.
+  claim if result is some(:piece(piece)) and piece.is_urgent and old @passed_over is some(passed) {
+    passed.day >= day_of(now)
+      or passed.has_probed
+      or had_a_turn
+      or (old @budget).standing(now, (old self).has_old_work(now)).old_share <= 2 * longest_header
+  }
+
+  // The turn has been tried once it has sent a probe, and it never sends two ahead of urgent work.
+  spec is_routine_probe = result is some(:probe(probe)) and not probe.is_urgent
+  claim if @passed_over?.has_probed == true {
+    (old @passed_over)?.has_probed == true or is_routine_probe
+  }
+
+  claim if is_routine_probe and (old @outbox).has_urgent() and (old self).can_afford(:urgent, now) {
+    (old @passed_over)?.has_probed == false and @passed_over?.has_probed == true
   }
 
   // Once its wait is over, a node doesn't sit on work that it can pay for.
@@ -388,6 +421,9 @@ pub fn Node.receive(edit self, frame: Frame, now: Minute) -> Received {
       id.number == piece.number and @inbox.history.get(id.number) == Change.decode(whole)
     }
   }
+
+  claim @passed_over
+    == if frame is :applied(_) and not @has_old_work(now) { none } else { old @passed_over }
 
   // A change counts as delivered only when the other end says that it has applied it.
   claim every number in @outbox.delivered {

@@ -36,11 +36,7 @@ pub type Outbox {
   }
 
   // A change leaves the queue only if it was delivered, or a queued one fully replaces it.
-  claim every method {
-    every number, entry in old @entries {
-      @entries.has(number) or @delivered.has(number) or @has_heir(number, entry)
-    }
-  }
+  claim every method { @accounts_for(old self) }
 
   // What a queued change says, and what it needs, stay as they were when it was made.
   claim every method {
@@ -55,6 +51,13 @@ pub type Outbox {
       if @entries.get(number) is some(kept) { is_as_pressing(kept, entry) }
     }
   }
+
+// Whether each change that was queued before is still queued, was delivered, or has an heir.
+pub spec fn Outbox.accounts_for(self, before: Outbox) -> Bool {
+  every number, entry in before.entries {
+    @entries.has(number) or @delivered.has(number) or @has_heir(number, entry)
+  }
+}
 
 // Whether the first is at least as urgent as the second, and has waited at least as long.
 spec fn is_as_pressing(a: Entry, b: Entry) -> Bool {
