@@ -146,9 +146,13 @@ pub fn Node.write(edit self, draft: Draft, now: Minute) -> Written? {
 
   // allow(slow-guard): it only looks up this change's own prerequisites
   id = ChangeId { author: @side, number: @outbox.add(change, needs, draft.urgency, now) }
+  spec queued = @outbox
   @records.apply(id, change)
   @pacer.note_new_change(is_first_urgent, now)
   replacements: List<Replacement> = if draft.kind is :set { @outbox.drop_replaced() } else { [] }
+  prove @outbox.accounts_for(queued)
+  prove every number, entry in old @outbox.entries { queued.entries.get(number) == entry }
+  prove @outbox.accounts_for(old @outbox)
   @forget_needless_turn(now)
   Written { id, replacements }
 }
@@ -351,22 +355,31 @@ fn Node.choose(self, now: Minute) -> (Purpose, Frame)? {
 // none if there's no such work, or the room wouldn't get a byte of it across.
 fn Node.frame_for(self, urgency: Urgency, room: Int, now: Minute) -> Frame? {
   claim if result is not none { size_of(result) <= min(room, @policy.frame_size) }
+  claim if result is none {
+    room <= 2 * longest_header or every _, entry in @outbox.entries { entry.urgency != urgency }
+  }
+
+  claim if result is some(frame) {
+    @outbox.is_next(number_of(frame), urgency)
+      and is_urgent(frame) == (urgency == :urgent)
+      and (frame is :probe(_) or (frame is :piece(_) and @pacer.trusts_link(now)))
+  }
 
   number = try @outbox.next(urgency)
   entry = @outbox.entries[number]
-  is_urgent = urgency is :urgent
   offset = entry.confirmed
   fits = min(room, @policy.frame_size) - piece_overhead(number, offset)
   if fits < 1 { return none }
 
   if entry.in_doubt or not @pacer.trusts_link(now) {
-    probe = Frame.probe(Probe { number, floor: @outbox.floor(), is_urgent })
+    probe = Frame.probe(Probe { number, floor: @outbox.floor(), is_urgent: urgency is :urgent })
     is_worthwhile = probe.encode().size + piece_overhead(number, offset) < room
     return if is_worthwhile { probe } else { none }
   }
 
   data = entry.payload[offset..].first_items(fits)
-  :piece(Piece { number, offset, is_last: data.size == entry.remaining(), is_urgent, data })
+  is_last = data.size == entry.remaining()
+  :piece(Piece { number, offset, is_last, is_urgent: urgency is :urgent, data })
 }
 
 pub data Received { reply: Frame? = none, applied: ChangeId? = none }

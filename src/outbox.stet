@@ -95,6 +95,8 @@ pub fn Outbox.add(
     and entry.since == now
   claim @entries[result].record == change.record and @entries[result].kind == change.kind
   claim @entries[result].payload == change.encode()
+  claim result == old @last_number + 1
+  claim every number, entry in old @entries { @entries.get(number) == entry }
 
   @last_number += 1
   @entries[@last_number] = Entry {
