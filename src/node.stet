@@ -87,6 +87,7 @@ pub fn Node.can_see(self, needs: [Prerequisite]) -> Bool {
 // of its prerequisites hasn't got here yet.
 pub fn Node.write(edit self, draft: Draft, now: Minute) -> Written? {
   claim identical(@budget, old @budget) and @outbox.delivered == old @outbox.delivered
+  claim identical(@inbox, old @inbox)
   claim if result is none { identical(self, old self) }
   claim (result is not none) == every need in draft.needs {
     need.id.number <= (old @records).latest(need.record, need.id.author)
@@ -220,6 +221,7 @@ pub fn Node.poll(edit self, now: Minute) -> Frame? {
   claim if result is some(frame) { frame is :piece(_) | :probe(_) }
   claim size_of(result) <= @policy.frame_size
   claim @outbox.delivered == old @outbox.delivered
+  claim identical(@records, old @records) and identical(@inbox, old @inbox)
 
   claim if result is some(:piece(piece)) {
     (old @outbox).entries.get(piece.number) is some(entry) and piece.is_cut_from(entry.payload)
@@ -425,6 +427,13 @@ pub fn Node.receive(edit self, frame: Frame, now: Minute) -> Received {
   }
 
   // What takes effect is the change that its pieces were cut from.
+  claim every number: Size, whole: List<u8> {
+    is_foreign = frame is :piece(piece) and piece.number == number and not piece.is_cut_from(whole)
+    if (old @inbox).holds_start_of(number, whole) and not is_foreign {
+      @inbox.holds_start_of(number, whole)
+    }
+  }
+
   claim every whole: List<u8> {
     if succeeds
         and frame is :piece(piece)

@@ -52,6 +52,9 @@ pub type Outbox {
     }
   }
 
+  // Nor does it gain any, except from a change that's dropped.
+  claim every method except [add] { @has_only_inherited(old self) }
+
 // Whether each change that was queued before is still queued, was delivered, or has an heir.
 pub spec fn Outbox.accounts_for(self, before: Outbox) -> Bool {
   every number, entry in before.entries {
@@ -116,8 +119,6 @@ pub data Replacement { dropped: Size, heir: Size }
 // Drops each change that a queued one replaces, unless there's still a use for it. The heir takes
 // over its urgency and its time in the queue, so that rewriting a record never delays it.
 pub fn Outbox.drop_replaced(edit self) -> List<Replacement> {
-  claim @has_only_inherited(old self)
-
   var replacements = List<Replacement>()
   while @find_replaced() is some(found) {
     invariant @has_only_inherited(old self)
