@@ -40,6 +40,33 @@ test "a scenario with everything in it" {
 
 expect parse("").days == 1 and parse("days 9\nday 3").days == 9
 
+test "a change keeps every prerequisite that it names" (picks: List<u8>, is_urgent: Bool) {
+  needs = [0, 1, 2] + picks.map(pick => Int(pick % 10))
+  earlier = List.filled_by(10, at => "08:00 hq set note-{at} 1\n").join("")
+  names = needs.map(at => "note-{at}").join(" ")
+  urgency = if is_urgent { "urgent" } else { "" }
+  made = parse("{earlier}09:00 hq set fault 1 {urgency} needs {names}").edits[10]
+  expect made.needs == needs and (made.urgency is :urgent) == is_urgent
+}
+
+test "the allowances and the shares are taken as they're written" (
+  bytes: Allowance,
+  days: Days,
+  shares: Shares,
+  side: Side,
+) {
+  scenario = parse("""
+    allowance {side} {bytes}
+    old-after {days}
+    old-share {shares.old_work}%
+    ack-share {shares.acks}%
+    standby {shares.standby}%
+    evening {shares.evening / 60}:{(shares.evening % 60).zero_pad(2)}
+    """)
+  expect scenario.allowances[Int(side)] == bytes and scenario.allowances[Int(side.other())] == 2000
+  expect scenario.policy == Policy { shares, old_after_days: days }
+}
+
 fn complaint(text: Str) -> Text {
   _ = parse(text) catch e { return "{e.line}: {e.message}" }
   "none"
