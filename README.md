@@ -52,28 +52,66 @@ parts of the first three. A probe asks how much of a change has arrived.
 
 The nodes' rules are in src/node.stet and the modules that it imports, and use no files or network.
 
-**Proved,** for any frames, edits and times:
+**Proved,** of one node, for any frames, edits and times. Rules 1 to 6 are those in NOTES.md.
+
+*The allowance (rule 1)*
 - Each frame that a node gives out, whether a piece, a retry, a probe or an acknowledgment, is
-  charged to that day at its full size, and no day's charges exceed the allowance. A restart keeps
-  the charges and the queue.
-- No piece of a change is sent until the other end has said that it applied each prerequisite that
-  the change was queued with. Working out that list is only tested.
-- A piece that's sent as urgent belongs to an urgent change, or to one that an urgent change needs,
+  charged to that day at its full size and under its own kind of traffic, and no day's charges exceed
+  the allowance. A restart keeps the charges and the queue.
+- Each kind of traffic leaves alone the shares that it has to. An answer to urgent work can use the
+  standby share, and before the evening no other answer goes beyond its own share into that one. An
+  answer that's due is withheld only when its kind has fewer than 21 bytes left to spend.
+
+*Urgency and prerequisites (rules 2 and 3)*
+- A draft is queued once all that it needs has got here, and not before. Its prerequisites are exactly
+  this end's changes that it names, or their replacements, and for an `add`, this end's previous change
+  to the record.
+- No piece of a change is sent until the other end has said that it applied each of those.
+- A frame is for the change of its urgency that has waited longest, or for one that this needs,
   directly or not.
 - While an urgent change waits, other work is sent only if there is old work, and either urgent work
-  has 42 bytes or fewer left to spend, or old work is owed a turn (see NOTES.md). When work counts as
-  old, and when it's owed a turn, are only tested.
-- While there is old work, urgent work and acknowledgments leave its share of the day unspent.
+  has 42 bytes or fewer left to spend, or old work is owed a turn.
+- Once its wait for an answer or for room is over, a node sends a frame if it has work with more than
+  42 bytes to spend. How long it waits is only tested.
+
+*Replacing (rule 4)*
 - A change leaves the queue only when it's acknowledged, or a later `set` of the same record is
   queued, which is then at least as urgent and as old. It isn't dropped while a queued change needs it.
-- A change that has been put together from its pieces is never put together again.
+- A `set` hides its author's earlier changes to the record, and the other end's up to the latest that
+  its author had seen. Nothing else is ever hidden.
 
-**Only tested,** by examples and by an audit of hundreds of random scenarios: that everything gets
-across in the end with the right bytes, that replaced changes do get dropped, that a `set` hides just
-what its author had seen, that both ends end up with the same records, and the formats, the backoff,
-the simulator and the report.
+*Old work (rule 5)*
+- There is old work exactly when a routine change has waited through `old-after` midnights. A change
+  has its draft's urgency and waits from when it was made, unless it took over from a dropped one.
+- While there is old work, urgent work and acknowledgments leave its share of the day unspent, and
+  what's spent as old work is for an old change or one that it needs.
+- Old work earns a turn when an urgent piece goes ahead of it on a day when it has spent 21 bytes or
+  fewer. On a later day, no urgent piece goes until that turn has been tried, unless old work has spent
+  more than that or has 42 bytes or fewer of its share left. The turn puts at most one probe and one
+  piece ahead of urgent work, and lapses when no old work is left.
+
+*Arriving whole, and once (rule 6)*
+- What's queued is the draft as it took effect here, each piece is cut from that, and changes and
+  frames read back as they were written.
+- If a change's pieces were all cut from the same bytes, it can only be put together as those bytes.
+- A change that has been put together takes effect, and is never put together again.
+- A node answers `applied` only for such a change, which its records then show with those very bytes,
+  unless a `set` has replaced it.
+
+**Where the proofs stop.** They're about each node's calls, and don't join the two ends. That one's
+`applied` is what the other hears, and so that rules 3 and 6 hold across the link, is only tested. A
+share that's left unspent isn't always spent either, since that takes answers from the other end.
+
+**Only tested,** by examples and by an audit of hundreds of random scenarios and floods, which keeps its
+own queues and books, and checks all six rules again across the link:
+- that everything gets across in the end, and both ends then have the same records
+- that replaced changes do get dropped
+- that on a sound link with answers enough, old work spends all but 42 bytes of its share each day
+- that urgent work and old work's share never lie idle for longer than the longest wait between probes
+- the backoff, reading a scenario, the simulator and the report
 
 **Checked at run time:** that a new change's prerequisites are queued or delivered.
 
-**Assumed:** a node's state is saved in one step before its frame leaves, and the link never damages
-or forges a frame. The simulator keeps that state in memory.
+**Assumed:** a node's state is saved in one step before its frame leaves, the link never damages or
+forges a frame, and a draft gives the right record for each change that it needs. The simulator keeps
+that state in memory.
