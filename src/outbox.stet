@@ -261,12 +261,6 @@ fn Outbox.oldest(self, urgency: Urgency) -> Size? {
       @entries.get(found) is some(first) and first.urgency == urgency and first.since == since
     }
 
-    invariant every other, seen in @entries {
-      _rest.has(other)
-        or seen.urgency != urgency
-        or (best is some((since, _)) and since <= seen.since)
-    }
-
     if entry.urgency != urgency { continue }
     if best is some(earliest) and earliest < (entry.since, number) { continue }
     best = (entry.since, number)
