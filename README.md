@@ -78,7 +78,7 @@ The nodes' rules are in src/node.stet and the modules that it imports, and use n
 - A change leaves the queue only when it's acknowledged, or a later `set` of the same record is
   queued, which is then at least as urgent and as old. It isn't dropped while a queued change needs it.
 - A `set` hides its author's earlier changes to the record, and the other end's up to the latest that
-  its author had seen. Nothing else is ever hidden.
+  its author had seen. Applying a change hides nothing else.
 
 *Old work (rule 5)*
 - There is old work exactly when a routine change has waited through `old-after` midnights. A change

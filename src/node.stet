@@ -290,6 +290,11 @@ pub fn Node.poll(edit self, now: Minute) -> Frame? {
     (old @passed_over)?.has_probed == true or is_routine_probe
   }
 
+  claim if (old @passed_over)?.has_probed == true
+      and (result is not some(:piece(_)) or had_a_turn) {
+    @passed_over?.has_probed != false
+  }
+
   claim if is_routine_probe and (old @outbox).has_urgent() and (old self).can_afford(:urgent, now) {
     (old @passed_over)?.has_probed == false and @passed_over?.has_probed == true
   }
