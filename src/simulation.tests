@@ -46,3 +46,14 @@ test "a node that crashes at every frame pays for them all, and stays within its
   expect simulation.run_day().traffic[0].bytes == 0
   expect 0 < simulation.node(:remote).budget.spent_on(1).total() <= 100
 }
+
+test "a record that's rewritten before each answer gets back arrives, and so does the next" {
+  var text = "delay 1h\n0:00 remote set weather 400\n0:01 remote set stock 100\n"
+  for minute in 15..1440 by 15 {
+    text += "{minute / 60}:{(minute % 60).zero_pad(2)} remote set weather 400\n"
+  }
+
+  lines = story(text)
+  expect lines.any(line => line.contains("arrived weather"))
+  expect lines.any(line => line.contains("arrived stock"))
+}
