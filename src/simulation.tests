@@ -57,3 +57,28 @@ test "a record that's rewritten before each answer gets back arrives, and so doe
   expect lines.any(line => line.contains("arrived weather"))
   expect lines.any(line => line.contains("arrived stock"))
 }
+
+type Minutes = Int where 1 <= it <= 120
+type NoteSize = Int where 0 <= it <= 1000
+
+// Six days on a sound link, in which one record is rewritten all the time, at about the same size.
+fn busy_scenario(delay: Minutes, period: Minutes, size: NoteSize, urgency: Str) -> Text {
+  var text = "delay {delay}m\n0:00 remote set weather {size} {urgency}\n0:01 remote set stock 100\n"
+  for now in 1 + period..6 * 1440 by period {
+    text += "day {now / 1440 + 1}\n{now % 1440 / 60}:{(now % 60).zero_pad(2)} "
+    text += "remote set weather {size + now % 3} {urgency}\n"
+  }
+
+  text
+}
+
+test "however often a record is rewritten, it keeps arriving, and holds nothing back for good" (
+  delay: Minutes,
+  period: Minutes,
+  size: NoteSize,
+  is_urgent: Bool,
+) {
+  lines = story(busy_scenario(delay, period, size, if is_urgent { "urgent" } else { "" }))
+  expect lines.count(line => line.contains("arrived weather")) >= 3
+  expect lines.any(line => line.contains("arrived stock"))
+}
