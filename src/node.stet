@@ -389,7 +389,11 @@ fn Node.frame_for(self, urgency: Urgency, room: Int, now: Minute) -> Frame? {
   :piece(Piece { number, offset, is_last, is_urgent: urgency is :urgent, data })
 }
 
-pub data Received { reply: Frame? = none, applied: ChangeId? = none }
+pub data Received {
+  reply: Frame? = none,
+  applied: ChangeId? = none,
+  replacements: List<Replacement> = [],
+}
 
 // A change's last piece arrived, and its bytes aren't a change. That piece is thrown away.
 pub type Garbled {}
@@ -449,8 +453,8 @@ pub fn Node.receive(edit self, frame: Frame, now: Minute) -> Received {
     }
   }
 
-  claim @passed_over
-    == if frame is :applied(_) and not @has_old_work(now) { none } else { old @passed_over }
+  spec is_answer = frame is :held(_, _) | :applied(_)
+  claim @passed_over == if is_answer and not @has_old_work(now) { none } else { old @passed_over }
 
   // A change counts as delivered only when the other end says that it has applied it.
   claim every number in @outbox.delivered {
@@ -459,7 +463,7 @@ pub fn Node.receive(edit self, frame: Frame, now: Minute) -> Received {
 
   @pacer.note_heard(frame, now)
   match frame {
-    :held(number, count) => @outbox.note_held(number, count)
+    :held(number, count) => return @receive_held(number, count, now)
     :applied(number) => {
       @outbox.note_applied(number)
       @forget_needless_turn(now)
@@ -472,6 +476,15 @@ pub fn Node.receive(edit self, frame: Frame, now: Minute) -> Received {
   }
 
   Received {}
+}
+
+// A replaced change may only have been kept until this answer said how far it had got.
+fn Node.receive_held(edit self, number: Size, count: Size, now: Minute) -> Received {
+  @outbox.note_held(number, count)
+  var received = Received {}
+  if @outbox.is_replaced(number) { received.replacements = @outbox.drop_replaced() }
+  @forget_needless_turn(now)
+  received
 }
 
 fn Node.receive_piece(edit self, piece: Piece, now: Minute) -> Received {

@@ -114,10 +114,18 @@ pub fn Outbox.add(
   @last_number
 }
 
+// Whether this change is queued, and so is a later `set` of its record.
+pub fn Outbox.is_replaced(self, number: Size) -> Bool {
+  entry = @entries.get(number) else return false
+  @entries.any(
+    (later, heir) => later > number and heir.kind is :set and heir.record == entry.record
+  )
+}
+
 pub data Replacement { dropped: Size, heir: Size }
 
 // Drops each change that a queued one replaces, unless there's still a use for it. The heir takes
-// over its urgency and its time in the queue, so that rewriting a record never delays it.
+// over its urgency and its time in the queue, so that a rewritten record keeps its place.
 pub fn Outbox.drop_replaced(edit self) -> List<Replacement> {
   var replacements = List<Replacement>()
   while @find_replaced() is some(found) {
@@ -177,10 +185,12 @@ fn Outbox.find_replaced(self) -> Replacement? {
   none
 }
 
-// If a half-sent change always gave way, a large record that's rewritten daily would never arrive.
+// If a half-sent change always gave way, a record that's rewritten often would never arrive. While
+// a piece is unanswered, nobody knows how much is left, so the decision waits for the answer.
 fn is_worth_finishing(entry: Entry, heir: Entry) -> Bool {
   is_overtaken = heir.urgency is :urgent and entry.urgency is :routine
-  entry.confirmed > 0 and entry.remaining() < heir.payload.size and not is_overtaken
+  is_shorter = entry.confirmed > 0 and entry.remaining() < heir.payload.size
+  (entry.in_doubt or is_shorter) and not is_overtaken
 }
 
 // Returns the number of each record's latest queued `set`.

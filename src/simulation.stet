@@ -6,6 +6,7 @@ import ./clock { Minute, minutes_per_day }
 import ./frame { Frame }
 import ./link { Link, Packet }
 import ./node { Draft, Node, Prerequisite }
+import ./outbox { Replacement }
 import ./scenario { Action, Scenario }
 
 pub type Event =
@@ -170,12 +171,15 @@ fn Simulation.try_edit(edit self, position: Size, now: Minute) -> Bool {
   @ids[position] = written.id
   @positions[written.id] = position
   @log(now, :wrote(position))
-  for each in written.replacements {
-    dropped = @position_of(ChangeId { ..written.id, number: each.dropped })
-    @log(now, :dropped(dropped, @position_of(ChangeId { ..written.id, number: each.heir })))
-  }
-
+  @log_drops(planned.side, written.replacements, now)
   true
+}
+
+fn Simulation.log_drops(edit self, author: Side, replacements: [Replacement], now: Minute) {
+  for each in replacements {
+    dropped = @position_of(ChangeId { author, number: each.dropped })
+    @log(now, :dropped(dropped, @position_of(ChangeId { author, number: each.heir })))
+  }
 }
 
 fn Simulation.deliver(edit self, packet: Packet, now: Minute) {
@@ -193,6 +197,7 @@ fn Simulation.deliver(edit self, packet: Packet, now: Minute) {
     @log(now, :confirmed(@position_of(ChangeId { author: packet.to, number })))
   }
 
+  @log_drops(packet.to, received.replacements, now)
   if received.reply is some(reply) { @transmit(packet.to, reply, now) }
 }
 

@@ -25,6 +25,12 @@ test "what's rewritten during an outage is sent once, after it" {
     == ["1 wrote mast@1", "2 wrote mast@2", "2 dropped mast@1 for mast@2", "16 arrived mast@2"]
 }
 
+test "a rewritten change whose piece was lost is dropped as soon as that's known" {
+  text = "0:00 remote set mast 9\n0:03 outage 1m\n0:03 remote set mast 9"
+  expect story(text)
+    == ["0 wrote mast@1", "3 wrote mast@2", "8 dropped mast@1 for mast@2", "9 arrived mast@2"]
+}
+
 test "a reply waits for what it answers, and holds back only its own record" {
   text = "0:00 remote set a 9\n0:00 hq set b 9 needs a\n0:00 hq add b 9\n0:00 hq set c 9"
   expect story(text).filter(line => line.contains("wrote"))
