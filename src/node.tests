@@ -115,6 +115,16 @@ test "a large record that's rewritten every day still gets across" {
   expect pair.applied == [1] and pair.remote.outbox.entries.keys() == [4]
 }
 
+test "a half-sent change gives way to a replacement that an urgent change needs" {
+  var pair = Pair(10_000)
+  pair.write(draft(:set, "log", 3000))
+  pair.run(0, 2)
+  pair.write(draft(:set, "log", 3000), 2)
+  pair.write(draft(:add, "log", 10, :urgent), 2)
+  pair.run(2, 1440)
+  expect pair.applied == [2, 3]
+}
+
 test "needing a dropped change means needing the one that replaced it" {
   var pair = Pair(10_000)
   pair.write(draft(:set, "stock", 50))
