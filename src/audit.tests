@@ -110,6 +110,7 @@ data Audit {
   replaces: Map<Size, Set<Size>> = Map(),    // what each edit that was made wipes out
   needs: Map<Size, List<Size>> = Map(),      // what it needed when it was made
   dropped: Set<Size> = Set(),
+  confirmed: Set<Size> = Set(),
   urgent: Set<Size> = Set(),  // those that were marked urgent, or replaced one that was
 }
 
@@ -161,6 +162,21 @@ fn Audit.check_piece(self, from: Side, piece: Piece) {
   }
 }
 
+// No bytes go on a replaced change that nothing needs, except to finish one that's under way. And
+// when its replacement goes ahead as urgent work, it has to be gone, or it would be sent in vain.
+fn Audit.check_waste(self, from: Side, piece: Piece) {
+  position = @made[Int(from)][piece.number - 1]
+  queue = @made[Int(from)].filter(each => not @dropped.has(each) and not @confirmed.has(each))
+  unneeded = queue.filter(each => queue.all(other => not @needs[other].has(each)))
+  if piece.offset == 0 and unneeded.has(position) {
+    expect queue.all(heir => not @replaces[heir].has(position))
+  }
+
+  if piece.is_urgent {
+    expect unneeded.all(each => @urgent.has(each) or not @replaces[position].has(each))
+  }
+}
+
 fn Audit.check(edit self, event: Event) {
   match event {
     :wrote(position) => @note_made(position)
@@ -175,8 +191,14 @@ fn Audit.check(edit self, event: Event) {
       expect @edits[position].needs.all(need => @knows(side, need))
       @applied[Int(side)].add(position)
     }
-    :confirmed(position) => expect @applied[Int(@edits[position].side.other())].has(position)
-    :sent(from, :piece(piece)) => @check_piece(from, piece)
+    :confirmed(position) => {
+      expect @applied[Int(@edits[position].side.other())].has(position)
+      @confirmed.add(position)
+    }
+    :sent(from, :piece(piece)) => {
+      @check_piece(from, piece)
+      @check_waste(from, piece)
+    }
     :sent(_, _) | :lost_in_crash(_, _) | :postponed(_) | :outage(_) | :crashed(_, _) => {}
   }
 }
