@@ -53,8 +53,8 @@ Replacing
 - A `set` takes over the urgency and the age of the changes that are dropped for it, but not their
   prerequisites.
 - A half-sent change is finished, and not dropped, if what's left of it is shorter than its
-  replacement, unless only the replacement is urgent. While a piece of it is unanswered, that
-  decision waits for the answer.
+  replacement, unless only the replacement is urgent or has been lent urgency. While a piece of it is
+  unanswered, that decision waits for the answer.
 
 The simulator
 - A run lasts up to 36,500 days, a change has up to 100,000,000 bytes, and an allowance up to a terabyte.

@@ -150,7 +150,10 @@ pub fn Node.write(edit self, draft: Draft, now: Minute) -> Written? {
   spec queued = @outbox
   @records.apply(id, change)
   @pacer.note_new_change(is_first_urgent, now)
-  replacements: List<Replacement> = if draft.kind is :set { @outbox.drop_replaced() } else { [] }
+
+  // An urgent `add` replaces nothing itself, but may lend its urgency to a `set` that does.
+  may_drop = draft.kind is :set or draft.urgency is :urgent
+  replacements: List<Replacement> = if may_drop { @outbox.drop_replaced() } else { [] }
   prove @outbox.accounts_for(queued)
   prove every number, entry in old @outbox.entries { queued.entries.get(number) == entry }
   prove @outbox.accounts_for(old @outbox)

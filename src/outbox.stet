@@ -17,6 +17,8 @@ pub data Entry {
 
 pub fn Entry.remaining(self) -> Int { @payload.size - @confirmed }
 
+fn Entry.sets(self, record: Str) -> Bool { @kind is :set and @record == record }
+
 pub type Outbox {
   pub readonly entries: Map<Size, Entry> = Map(),
 
@@ -117,9 +119,7 @@ pub fn Outbox.add(
 // Whether this change is queued, and so is a later `set` of its record.
 pub fn Outbox.is_replaced(self, number: Size) -> Bool {
   entry = @entries.get(number) else return false
-  @entries.any(
-    (later, heir) => later > number and heir.kind is :set and heir.record == entry.record
-  )
+  @entries.any((later, heir) => later > number and heir.sets(entry.record))
 }
 
 pub data Replacement { dropped: Size, heir: Size }
@@ -177,7 +177,7 @@ fn Outbox.find_replaced(self) -> Replacement? {
   needed = @all_needs()
   for number, entry in @entries {
     heir = heirs.get(entry.record) else continue
-    if number < heir and not needed.has(number) and not is_worth_finishing(entry, @entries[heir]) {
+    if number < heir and not needed.has(number) and not @is_worth_finishing(number, heir) {
       return Replacement { dropped: number, heir }
     }
   }
@@ -187,10 +187,17 @@ fn Outbox.find_replaced(self) -> Replacement? {
 
 // If a half-sent change always gave way, a record that's rewritten often would never arrive. While
 // a piece is unanswered, nobody knows how much is left, so the decision waits for the answer.
-fn is_worth_finishing(entry: Entry, heir: Entry) -> Bool {
-  is_overtaken = heir.urgency is :urgent and entry.urgency is :routine
-  is_shorter = entry.confirmed > 0 and entry.remaining() < heir.payload.size
-  (entry.in_doubt or is_shorter) and not is_overtaken
+fn Outbox.is_worth_finishing(self, number: Size, heir: Size) -> Bool {
+  entry = @entries[number]
+  is_shorter = entry.confirmed > 0 and entry.remaining() < @entries[heir].payload.size
+  (entry.in_doubt or is_shorter) and not @is_overtaken(number)
+}
+
+// Whether it's routine, and a change that replaces it is urgent, or has been lent urgency.
+fn Outbox.is_overtaken(self, number: Size) -> Bool {
+  entry = @entries[number]
+  entry.urgency is :routine
+    and @urgent_work().any(later => later > number and @entries[later].sets(entry.record))
 }
 
 // Returns the number of each record's latest queued `set`.
