@@ -109,7 +109,7 @@ data Audit {
   applied: [Set<Size>; 2] = [Set(), Set()],  // by Side
   replaces: Map<Size, Set<Size>> = Map(),    // what each edit that was made wipes out
   needs: Map<Size, List<Size>> = Map(),      // what it needed when it was made
-  dropped: Set<Size> = Set(),
+  heirs: Map<Size, Size> = Map(),            // what each edit that was dropped was dropped for
   confirmed: Set<Size> = Set(),
   urgent: Set<Size> = Set(),  // those that were marked urgent, or replaced one that was
 }
@@ -119,17 +119,17 @@ fn Audit.knows(self, side: Side, position: Size) -> Bool {
   @applied[Int(side)].any(other => other == position or @replaces[other].has(position))
 }
 
+// A change that was dropped will never arrive, so the one that it was dropped for stands for it.
+fn Audit.survivor(self, position: Size) -> Size {
+  if @heirs.get(position) is some(heir) { @survivor(heir) } else { position }
+}
+
 fn Audit.note_made(edit self, position: Size) {
   made = @edits[position]
   own = Int(made.side)
   expect made.needs.all(need => @knows(made.side, need))
 
-  // A prerequisite that its author has already replaced stands for the latest replacement.
-  var needs = made.needs.map(need => {
-    (@made[own].last_where(other => @replaces[other].has(need) and @edits[need].side == made.side)
-      else need)
-  })
-
+  var needs = made.needs.map(need => @survivor(need))
   previous = @made[own].last_where(other => @edits[other].record == made.record)
   if made.kind is :add and previous is some(earlier) { needs.push(earlier) }
   @needs[position] = needs
@@ -153,12 +153,12 @@ fn Audit.depends_on(self, position: Size, other: Size) -> Bool {
 
 fn Audit.check_piece(self, from: Side, piece: Piece) {
   position = @made[Int(from)][piece.number - 1]
-  expect not @dropped.has(position)
+  expect not @heirs.has(position)
   expect @needs[position].all(
     need => @applied[Int(from.other())].has(need) or @edits[need].side != from
   )
   if piece.is_urgent {
-    expect @urgent.any(goal => not @dropped.has(goal) and @depends_on(goal, position))
+    expect @urgent.any(goal => not @heirs.has(goal) and @depends_on(goal, position))
   }
 }
 
@@ -166,7 +166,7 @@ fn Audit.check_piece(self, from: Side, piece: Piece) {
 // when its replacement goes ahead as urgent work, it has to be gone, or it would be sent in vain.
 fn Audit.check_waste(self, from: Side, piece: Piece) {
   position = @made[Int(from)][piece.number - 1]
-  queue = @made[Int(from)].filter(each => not @dropped.has(each) and not @confirmed.has(each))
+  queue = @made[Int(from)].filter(each => not @heirs.has(each) and not @confirmed.has(each))
   unneeded = queue.filter(each => queue.all(other => not @needs[other].has(each)))
   if piece.offset == 0 and unneeded.has(position) {
     expect queue.all(heir => not @replaces[heir].has(position))
@@ -181,8 +181,8 @@ fn Audit.check(edit self, event: Event) {
   match event {
     :wrote(position) => @note_made(position)
     :dropped(position, heir) => {
-      expect @replaces[heir].has(position) and not @dropped.has(heir)
-      @dropped.add(position)
+      expect @replaces[heir].has(position) and not @heirs.has(heir)
+      @heirs[position] = heir
       if @urgent.has(position) { @urgent.add(heir) }
     }
     :arrived(position) => {
@@ -298,7 +298,7 @@ test "the rules hold in scenarios that haven't been tried before" (seed: u32) {
 }
 
 test "the random scenarios do drop changes" {
-  expect [0, 1, 2, 3, 4].sum(seed => audit(rough_scenario(seed)).dropped.size) > 10
+  expect [0, 1, 2, 3, 4].sum(seed => audit(rough_scenario(seed)).heirs.size) > 10
 }
 
 test "the rules hold under a flood of urgent work" { _ = audit(flooded_scenario(each(0..100))) }

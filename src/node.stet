@@ -139,6 +139,15 @@ pub fn Node.write(edit self, draft: Draft, now: Minute) -> Written? {
       }
   }
 
+  // A change that it names is never swapped for another, if it has got across or still can.
+  claim if result is some(Written { id, .. }) {
+    every need in draft.needs {
+      number = need.id.number
+      is_kept = (old @outbox).entries.has(number) or (old @outbox).delivered.has(number)
+      if need.id.author == @side and is_kept { @outbox.entries[id.number].needs.has(number) }
+    }
+  }
+
   needs = try @own_prerequisites(draft)
   change = @records.compose(@side, draft.record, draft.kind, draft.body)
 
