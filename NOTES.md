@@ -42,7 +42,8 @@ Order
   gets no answer, urgent work goes on, and the turn is tried again on a later day. Old work has had
   its turn on a day when it has spent over 21 bytes.
 - An `add` also needs its author's previous change to that record.
-- Needing a change that its author has already replaced means needing the replacement.
+- Needing a change that has been dropped means needing the one that it was dropped for. One that's
+  queued or has been delivered is needed itself, even if there's a later version.
 - An edit is postponed while its node is down, or hasn't received one of its prerequisites. That
   node's later edits of the same record wait behind it.
 - A change is unsynced until its acknowledgment gets back, even if it has been applied.

@@ -64,8 +64,8 @@ The nodes' rules are in src/node.stet and the modules that it imports, and use n
 
 *Urgency and prerequisites (rules 2 and 3)*
 - A draft is queued once all that it needs has got here, and not before. Its prerequisites are exactly
-  this end's changes that it names, or their replacements, and for an `add`, this end's previous change
-  to the record.
+  this end's changes that it names, and for an `add`, this end's previous change to the record. Only
+  if a named change was dropped does another stand for it, which is a later `set` of the same record.
 - No piece of a change is sent until the other end has said that it applied each of those.
 - A frame is for the change of its urgency that has waited longest, or for one that this needs,
   directly or not.

@@ -80,7 +80,7 @@ pub data Written { id: ChangeId, replacements: List<Replacement> }
 
 // Whether each of these changes, or one that replaced it, has taken effect here.
 pub fn Node.can_see(self, needs: [Prerequisite]) -> Bool {
-  needs.all(need => @records.stand_in(need.record, need.id) is not none)
+  needs.all(need => @records.has_seen(need.record, need.id))
 }
 
 // Makes a change here, and queues it for the other end. Returns none, and changes nothing, if one
@@ -108,10 +108,7 @@ pub fn Node.write(edit self, draft: Draft, now: Minute) -> Written? {
   }
 
   // Later drafts find it as this end's latest change to the record.
-  claim if result is some(Written { id, .. }) {
-    @records.latest(draft.record, @side) >= id.number
-      and (draft.kind == :add or @records.latest_set(draft.record, @side) >= id.number)
-  }
+  claim if result is some(Written { id, .. }) { @records.latest(draft.record, @side) >= id.number }
 
   // It has the draft's urgency and begins to wait now, unless it takes over from a dropped change.
   claim if result is some(Written { id, .. }) and @outbox.entries.get(id.number) is some(entry) {
@@ -148,7 +145,8 @@ pub fn Node.write(edit self, draft: Draft, now: Minute) -> Written? {
     }
   }
 
-  needs = try @own_prerequisites(draft)
+  if not @can_see(draft.needs) { return none }
+  needs = @own_prerequisites(draft)
   change = @records.compose(@side, draft.record, draft.kind, draft.body)
 
   // If every urgent change earned an early probe, a stream of them would undo the backoff.
@@ -170,30 +168,22 @@ pub fn Node.write(edit self, draft: Draft, now: Minute) -> Written? {
   Written { id, replacements }
 }
 
-// Whether a draft depends on this change of ours. It does if it names it, or names one that it has
-// replaced, or adds to the record that it was our latest change to.
+// Whether a draft depends on this change of ours. It does if it names it, or names one that was
+// dropped for it, or adds to the record that it was our latest change to.
 spec fn Node.calls_for(self, draft: Draft, number: Int) -> Bool {
   (draft.kind == :add and 0 < number and number == @records.latest(draft.record, @side))
     or any need in draft.needs {
-      need.id.author == @side
-        and number == max(need.id.number, @records.latest_set(need.record, @side))
+      need.id.author == @side and number == @outbox.survivor(need.id.number)
     }
 }
 
 // The other end has all of its own changes, so only this end's can hold a draft back.
-fn Node.own_prerequisites(self, draft: Draft) -> List<Size>? {
-  claim (result is not none) == every need in draft.needs {
-    need.id.number <= @records.latest(need.record, need.id.author)
-  }
-
-  claim if result is some(needs) {
-    every number: Size { needs.has(number) == @calls_for(draft, number) }
-  }
+fn Node.own_prerequisites(self, draft: Draft) -> List<Size> {
+  claim every number: Size { result.has(number) == @calls_for(draft, number) }
 
   var needs = List<Size>()
   for need in draft.needs {
-    id = try @records.stand_in(need.record, need.id)
-    if id.author == @side { needs.push_unique(id.number) }
+    if need.id.author == @side { needs.push_unique(@outbox.stand_in(need.id.number)) }
   }
 
   previous = @records.latest(draft.record, @side)

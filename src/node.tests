@@ -145,6 +145,16 @@ test "an urgent change doesn't wait for a later version of a prerequisite that h
   expect pair.applied == [1, 3, 2]
 }
 
+test "needing a dropped change means needing no version after the one that survived" {
+  var pair = Pair(10_000)
+  for _ in 0..3 { pair.write(draft(:set, "mast", 50)) }
+  pair.run(0, 60)
+  pair.write(draft(:set, "mast", 2000), 60)
+  pair.write(draft(:set, "fault", 50, :urgent).needing("mast", :remote, 1), 60)
+  pair.run(60, 120)
+  expect pair.applied == [3, 5, 4]
+}
+
 test "a change can't be made before its prerequisite has arrived" {
   var pair = Pair(10_000)
   reply = draft(:add, "fault", 20).needing("fault", :remote, 1)

@@ -25,9 +25,16 @@ pub type Outbox {
   // The changes that the other end has said it applied.
   pub readonly delivered: Set<Size> = Set(),
   pub readonly last_number: Size = 0,
+
+  // For each change that was dropped, the one that it was dropped for.
+  heirs: Map<Size, Size> = Map(),
 }
   claim every number, _ in @entries { 0 < number <= @last_number }
-  claim every number in @delivered { number <= @last_number }
+  claim every number in @delivered { number <= @last_number and not @entries.has(number) }
+  claim every number, heir in @heirs {
+    number < heir <= @last_number and not @entries.has(number) and not @delivered.has(number)
+  }
+
   claim every _, entry in @entries { entry.confirmed <= entry.payload.size }
 
   // Each prerequisite is an earlier change, which has been delivered or is still going to be.
@@ -39,6 +46,9 @@ pub type Outbox {
 
   // A change leaves the queue only if it was delivered, or a queued one fully replaces it.
   claim every method { @accounts_for(old self) }
+
+  // Only a `set` of the same record ever stands for a dropped change.
+  claim every method { @has_only_true_heirs(old self) }
 
   // What a queued change says, and what it needs, stay as they were when it was made.
   claim every method {
@@ -61,6 +71,16 @@ pub type Outbox {
 pub spec fn Outbox.accounts_for(self, before: Outbox) -> Bool {
   every number, entry in before.entries {
     @entries.has(number) or @delivered.has(number) or @has_heir(number, entry)
+  }
+}
+
+spec fn Outbox.has_only_true_heirs(self, before: Outbox) -> Bool {
+  every number, heir in @heirs {
+    before.heirs.get(number) == heir
+      or (before.entries.has(number)
+        and before.entries.has(heir)
+        and before.entries[heir].kind == :set
+        and before.entries[heir].record == before.entries[number].record)
   }
 }
 
@@ -129,7 +149,7 @@ pub data Replacement { dropped: Size, heir: Size }
 pub fn Outbox.drop_replaced(edit self) -> List<Replacement> {
   var replacements = List<Replacement>()
   while @find_replaced() is some(found) {
-    invariant @has_only_inherited(old self)
+    invariant @has_only_inherited(old self) and @has_only_true_heirs(old self)
     invariant every number, entry in old @entries {
       if @entries.get(number) is some(kept) {
         says_the_same(entry, kept) and is_as_pressing(kept, entry)
@@ -142,10 +162,33 @@ pub fn Outbox.drop_replaced(edit self) -> List<Replacement> {
     edit heir = @entries[found.heir]
     heir.since = min(heir.since, dropped.since)
     if dropped.urgency is :urgent { heir.urgency = :urgent }
+    @heirs[found.dropped] = found.heir
     replacements.push(found)
   }
 
   replacements
+}
+
+// The change itself, unless it was dropped, and then whatever survives of its heir.
+pub spec fn Outbox.survivor(self, number: Size) -> Size {
+  decreases max(@last_number - number, 0)
+
+  if @heirs.get(number) is some(heir) { @survivor(heir) } else { number }
+}
+
+// Returns the change that another has to wait for, if it needs this one.
+pub fn Outbox.stand_in(self, number: Size) -> Size {
+  claim result == @survivor(number)
+  claim if @entries.has(number) or @delivered.has(number) { result == number }
+
+  var latest = number
+  while @heirs.get(latest) is some(heir) {
+    invariant @survivor(latest) == @survivor(number)
+
+    latest = heir
+  }
+
+  latest
 }
 
 // Whether each change has its own urgency and age, or that of a dropped change to its record.

@@ -6,7 +6,7 @@ import ./change { Change, ChangeId, Kind, Side }
 pub data Part { id: ChangeId, kind: Kind, revision: Size, body: List<u8> }
 
 // The numbers of one author's changes to one record. 0 stands for no change.
-data Marks { latest: Size = 0, latest_set: Size = 0, replaced_up_to: Size = 0 }
+data Marks { latest: Size = 0, replaced_up_to: Size = 0 }
 
 data Record { parts: List<Part> = [], marks: [Marks; 2] = [Marks {}, Marks {}] }
 
@@ -32,20 +32,11 @@ fn Records.marks(self, name: Str, author: Side) -> Marks {
 // Returns the number of the author's latest change to the record, or 0 if there's none.
 pub fn Records.latest(self, name: Str, author: Side) -> Size { @marks(name, author).latest }
 
-// The same for the author's latest `set` of the record.
-pub spec fn Records.latest_set(self, name: Str, author: Side) -> Int {
-  @marks(name, author).latest_set
-}
-
-// Returns the change that speaks for this one now: its author's latest `set` of the record if that
-// came later, or else the change itself. Returns none if neither has been applied here.
-pub fn Records.stand_in(self, name: Str, id: ChangeId) -> ChangeId? {
-  marks = @marks(name, id.author)
-
-  // An `add` follows its author's previous change to the record, and a `set` replaces it, so
-  // nothing is missing before the latest one.
-  if id.number > marks.latest { return none }
-  ChangeId { ..id, number: max(id.number, marks.latest_set) }
+// Whether this change, or a `set` of its author's that replaced it, has been applied here. An `add`
+// follows its author's previous change to the record, and a `set` replaces it, so nothing is
+// missing before the latest one.
+pub fn Records.has_seen(self, name: Str, id: ChangeId) -> Bool {
+  id.number <= @latest(name, id.author)
 }
 
 // Returns the change that the author makes by editing this copy.
@@ -105,9 +96,7 @@ pub fn Records.apply(edit self, id: ChangeId, take change: Change) {
   // It becomes its author's latest change to its record, unless a later one got here first.
   claim every name: Text, author: Side {
     number = if name == (old change).record and author == id.author { id.number } else { 0 }
-    set_number = if (old change).kind == :set { number } else { 0 }
     @latest(name, author) == max((old self).latest(name, author), number)
-      and @latest_set(name, author) == max((old self).latest_set(name, author), set_number)
   }
 
   Change { record: name, kind, revision, seen, body } = take change
@@ -115,7 +104,6 @@ pub fn Records.apply(edit self, id: ChangeId, take change: Change) {
   edit own = record.marks[Int(id.author)]
   own.latest = max(own.latest, id.number)
   if kind is :set {
-    own.latest_set = max(own.latest_set, id.number)
     own.replaced_up_to = max(own.replaced_up_to, id.number - 1)
     edit other = record.marks[Int(id.author.other())]
     other.replaced_up_to = max(other.replaced_up_to, seen)

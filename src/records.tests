@@ -43,9 +43,9 @@ test "a change that arrives after its replacement stays hidden" {
   remote.write(:set, "iced")
   remote.write(:set, "thawed")
   first = ChangeId { author: :remote, number: 1 }
-  expect hq.records.stand_in("mast", first) is none
+  expect not hq.records.has_seen("mast", first)
   hq.hear(remote, 2)
-  expect hq.records.stand_in("mast", first) == ChangeId { author: :remote, number: 2 }
+  expect hq.records.has_seen("mast", first)
   hq.hear(remote, 1)
   expect hq.text() == "thawed" and remote.records == hq.records
 }
