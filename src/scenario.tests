@@ -85,6 +85,13 @@ test "a mistake is named, with its line" {
     == "1: a change can only end with: urgent needs CHANGE..."
 }
 
+test "shares that can't both be reserved are refused" {
+  message = "old-share and ack-share add up to more than 100%"
+  expect complaint("days 9\nold-share 100%\nseed 2") == "2: {message}"
+  expect complaint("old-share 60%\nack-share 41%") == "2: {message}"
+  expect complaint("old-share 95%\nack-share 5%") == "none"
+}
+
 test "a change can only need an earlier one" {
   name = each("b", "a@0", "a@2")
   expect complaint("08:00 hq set a 1\n08:00 hq set b 1 needs {name}")
