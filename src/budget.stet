@@ -106,6 +106,32 @@ pub fn Budget.room(self, purpose: Purpose, now: Minute, has_old_work: Bool) -> I
   max(usable, 0)
 }
 
+// The other end is never shut out. A day begins with enough for both reserved shares. While that's
+// so, either kind of answer can use all that's left of its share, and no traffic changes that.
+pub proof fn answers_keep_their_share(
+  before: Budget,
+  after: Budget,
+  purpose: Purpose,
+  now: Minute,
+  has_old_work: Bool,
+  bytes: Size,
+) {
+  spec was = before.standing(now, has_old_work)
+  claim if was.unspent == before.allowance { was.covers_shares() }
+  claim if was.covers_shares() {
+    was.limit(:urgent_ack) >= was.ack_share and was.limit(:routine_ack) >= was.ack_share
+  }
+
+  claim if was.covers_shares()
+      and bytes <= was.limit(purpose)
+      and is_charged(before, after, now, bytes)
+      and is_booked_as(purpose, before, after, now, bytes) {
+    after.standing(now, has_old_work).covers_shares()
+  }
+}
+
+spec fn Standing.covers_shares(self) -> Bool { @unspent >= @old_share + @ack_share }
+
 // Returns the next time that there may be more room than there is now.
 pub fn Budget.next_release(self, now: Minute) -> Minute {
   until_evening = @shares.evening - time_of_day(now)
