@@ -37,7 +37,7 @@ whole run:
 | `allowance remote 2000`, `allowance hq 2000` | the bytes that the node may send each day |
 | `old-after 2` | how many midnights it takes for a routine change to be old |
 | `old-share 20%` | reserved for old work, while there is any |
-| `ack-share 10%` | reserved for acknowledgments |
+| `ack-share 10%` | reserved for acknowledgments, and at most 100% together with `old-share` |
 | `standby 40%`, `evening 18:00` | what routine work leaves for urgent changes, until the evening |
 | `frame 340` | the largest frame, in bytes |
 | `delay 1m` | the longest that a frame takes |
@@ -61,6 +61,8 @@ The nodes' rules are in src/node.stet and the modules that it imports, and use n
 - Each kind of traffic leaves alone the shares that it has to. An answer to urgent work can use the
   standby share, and before the evening no other answer goes beyond its own share into that one. An
   answer that's due is withheld only when its kind has fewer than 21 bytes left to spend.
+- A day begins with enough for both old work's share and the acknowledgments'. Nothing that's sent
+  within its limit changes that, and so either kind of answer can use what's left of their share.
 
 *Urgency and prerequisites (rules 2 and 3)*
 - A draft is queued once all that it needs has got here, and not before. Its prerequisites are exactly

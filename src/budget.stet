@@ -9,7 +9,7 @@ pub data Shares {
   acks: Percent = 10,            // reserved for answering the other end
   standby: Percent = 40,         // left for urgent changes that haven't been made yet
   evening: TimeOfDay = 18 * 60,  // when routine work may use what's left of the standby share
-}
+} where old_work + acks <= 100
 
 pub type Purpose = urgent | old_work | routine | urgent_ack | routine_ack
 

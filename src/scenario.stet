@@ -1,5 +1,5 @@
 // A scenario: the settings and the timeline of a simulation, and how to read them from text.
-import ./budget { Allowance, Percent }
+import ./budget { Allowance, Percent, Shares }
 import ./change { Kind, Side }
 import ./clock { Minute, TimeOfDay, minutes_per_day }
 import ./link { Conditions, Delay }
@@ -43,19 +43,37 @@ type Problem { message: Text }
 
 type Parser {
   scenario: Scenario = Scenario {},
+  line: Int = 0,
   days: Days? = none,
   day: Days = 1,
   positions_by_record: Map<Text, List<Size>> = Map(),
+
+  // These may come in either order, so their sum is only checked at the end.
+  old_share: Percent = Shares {}.old_work,
+  ack_share: Percent = Shares {}.acks,
+  last_share_line: Int = 0,
 }
 
 pub fn parse(text: Str) -> Scenario {
   var parser = Parser {}
-  for index, line in text.lines() {
+  for line in text.lines() {
+    parser.line += 1
     words = line.cut('#').0.words().list()
-    parser.read_line(words) catch e { fail Mistake { line: index + 1, message: e.message } }
+    parser.read_line(words) catch e { fail Mistake { line: parser.line, message: e.message } }
   }
 
+  parser.reserve_shares()
   Scenario { ..parser.scenario, days: parser.days else parser.day }
+}
+
+fn Parser.reserve_shares(edit self) {
+  if @old_share + @ack_share > 100 {
+    message = "old-share and ack-share add up to more than 100%"
+    fail Mistake { line: @last_share_line, message }
+  }
+
+  edit shares = @scenario.policy.shares
+  shares = Shares { ..shares, old_work: @old_share, acks: @ack_share }
 }
 
 fn Parser.read_line(edit self, words: [Str]) {
@@ -78,8 +96,8 @@ fn Parser.read_setting(edit self, words: [Str]) {
       allowance = Allowance.of(number_in(word)) else fail not_a("size up to a terabyte", word)
       @scenario.allowances[Int(side_in(side))] = allowance
     }
-    ["old-share", word] => policy.shares.old_work = percent_in(word)
-    ["ack-share", word] => policy.shares.acks = percent_in(word)
+    ["old-share", word] => (@old_share, @last_share_line) = (percent_in(word), @line)
+    ["ack-share", word] => (@ack_share, @last_share_line) = (percent_in(word), @line)
     ["standby", word] => policy.shares.standby = percent_in(word)
     ["evening", word] => policy.shares.evening = time_in(word)
     ["old-after", word] => policy.old_after_days = days_in(word)
