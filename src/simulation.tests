@@ -88,3 +88,9 @@ test "however often a record is rewritten, it keeps arriving, and holds nothing 
   expect lines.count(line => line.contains("arrived weather")) >= 3
   expect lines.any(line => line.contains("arrived stock"))
 }
+
+test "an urgent change finds a link that's only up in the evenings" {
+  var text = "allowance remote 200\n0:00 remote set fault 50 urgent\n"
+  for day in 1..=30 { text += "day {day}\n0:00 outage 18h\n" }
+  expect story(text).any(line => line.contains("arrived fault"))
+}
