@@ -1,3 +1,5 @@
+import ./clock { TimeOfDay }
+
 // Returns the times in one day at which a node sends, if it's never answered.
 fn unanswered_times(allowance: Allowance) -> List<Minute> {
   var pacer = Pacer(4, allowance), times = List<Minute>()
@@ -33,4 +35,22 @@ test "only an urgent change cuts a long wait short" {
   expect not pacer.is_due(40)
   pacer.note_new_change(true, 40)
   expect pacer.is_due(40)
+}
+
+type SmallAllowance = Int where 0 <= it <= 3000  // Larger ones all wait half an hour at most.
+
+// Whatever hour of the day the link is up, or the other end can answer, a probe has to find it.
+test "a node that's never answered tries every hour of the day" (
+  allowance: SmallAllowance,
+  start: TimeOfDay,
+) {
+  var pacer = Pacer(4, allowance), hours = Set<Int>()
+  for now in start..365 * minutes_per_day {
+    if not pacer.is_due(now) { continue }
+    pacer.note_sent(1, 0, now)
+    hours.add(now % minutes_per_day / 60)
+    if hours.size == 24 { break }
+  }
+
+  expect hours.size == 24
 }
