@@ -32,7 +32,8 @@ Spending
 - A node sends one frame and waits for its answer. After a pause, a timeout or a restart it probes
   before it risks a piece.
 - Silence doubles the wait between probes, up to half an hour, or longer if a day of probes would cost
-  over a tenth of the allowance. A node's first urgent change cuts that wait short.
+  over a tenth of the allowance. That longest wait is cut by up to a quarter, by a different amount
+  each time, so that probes go round the clock. A node's first urgent change cuts the wait short.
 - An allowance or a share that's too small for a probe and a byte of data moves nothing, and nor
   does a node whose other end can't pay for one answer.
 

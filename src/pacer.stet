@@ -1,5 +1,6 @@
 // Decides when a node may send. One frame is out at a time, and silence makes the node wait longer
 // and longer, so that an outage doesn't use up the allowance. None of this survives a crash.
+import random
 import ./budget { Allowance }
 import ./clock { Minute, minutes_per_day }
 import ./frame { Frame }
@@ -34,8 +35,15 @@ pub fn Pacer.trusts_link(self, now: Minute) -> Bool {
   @answered_at is some(at) and now - at < @timeout
 }
 
+// A steady wait could hit the same times every day, and always miss the hours when the link is up
+// or the other end can answer. So it's cut short by up to a quarter, which varies with the time.
+fn Pacer.longest_wait_at(self, now: Minute) -> Minute {
+  var rng = random.new(now)
+  max(@longest_wait - rng.below(@longest_wait / 4 + 1), @timeout)
+}
+
 pub fn Pacer.note_sent(edit self, number: Size, count: Size, now: Minute) {
-  @wait = if @awaited is none { @timeout } else { min(2 * @wait, @longest_wait) }
+  @wait = if @awaited is none { @timeout } else { min(2 * @wait, @longest_wait_at(now)) }
   @awaited = Awaited { number, count, sent_at: now }
   @due_at = now + @wait
 }

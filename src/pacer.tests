@@ -14,8 +14,8 @@ fn unanswered_times(allowance: Allowance) -> List<Minute> {
 }
 
 test "silence doubles the wait, and a smaller allowance waits longer" {
-  expect unanswered_times(100_000)[..7] == [0, 4, 12, 28, 58, 88, 118]
-  expect unanswered_times(200) == [0, 4, 12, 28, 60, 124, 252, 508, 988]
+  expect unanswered_times(100_000)[..7] == [0, 4, 12, 28, 57, 86, 112]
+  expect unanswered_times(200) == [0, 4, 12, 28, 60, 124, 252, 508, 917, 1390]
 }
 
 test "a repeat of an earlier answer isn't taken for this one" {
