@@ -57,7 +57,7 @@ The nodes' rules are in src/node.stet and the modules that it imports, and use n
 *The allowance (rule 1)*
 - Each frame that a node gives out, whether a piece, a retry, a probe or an acknowledgment, is
   charged to that day at its full size and under its own kind of traffic, and no day's charges exceed
-  the allowance. A restart keeps the charges and the queue.
+  the allowance. No call takes a charge back, and a restart keeps the queue.
 - Each kind of traffic leaves alone the shares that it has to. An answer to urgent work can use the
   standby share, and before the evening no other answer goes beyond its own share into that one. An
   answer that's due is withheld only when its kind has fewer than 21 bytes left to spend.
@@ -95,6 +95,8 @@ The nodes' rules are in src/node.stet and the modules that it imports, and use n
 *Arriving whole, and once (rule 6)*
 - What's queued is the draft as it took effect here, each piece is cut from that, and changes and
   frames read back as they were written.
+- An answer is about the change that was sent or asked about, and says truly how much of it is held.
+  A probe never has the other end forget a queued change, and an applied one leaves the queue.
 - If a change's pieces were all cut from the same bytes, it can only be put together as those bytes.
 - A change that has been put together takes effect, and is never put together again.
 - A node answers `applied` only for such a change, which its records then show with those very bytes,

@@ -48,6 +48,13 @@ pub type Node {
     every number, change in old @inbox.history { @inbox.history.get(number) == change }
   }
 
+  // No call, including one that's added later, hands back bytes or raises the allowance.
+  claim every method {
+    @budget.allowance == old @budget.allowance and every day: Int {
+      @budget.spent_on(day).total() >= (old @budget).spent_on(day).total()
+    }
+  }
+
   claim every method { @outbox.accounts_for(old @outbox) }
   claim every method { @side == old @side and @policy == old @policy }
 
@@ -227,6 +234,11 @@ pub fn Node.poll(edit self, now: Minute) -> Frame? {
 
   claim if result is some(:piece(piece)) {
     (old @outbox).entries.get(piece.number) is some(entry) and piece.is_cut_from(entry.payload)
+  }
+
+  // A probe never tells the other end to forget a change that's still queued.
+  claim if result is some(:probe(probe)) {
+    every number, _ in @outbox.entries { probe.floor <= number }
   }
 
   // No part of a change is sent until the other end has confirmed all that it needs.
@@ -421,6 +433,13 @@ pub fn Node.receive(edit self, frame: Frame, now: Minute) -> Received {
   claim if succeeds and (old @inbox).owes_answer(frame) and limit >= longest_header {
     result.reply is not none
   }
+
+  // An answer is about the change that was sent or asked about, and says truly how much is held.
+  claim if succeeds and result.reply is some(reply) { number_of(reply) == number_of(frame) }
+  claim if succeeds and result.reply is some(:held(number, count)) { count == @inbox.held(number) }
+
+  // A change that the other end has applied isn't sent again.
+  claim if frame is :applied(number) { not @outbox.entries.has(number) }
 
   // It answers `applied` only for a change that has arrived whole, and has taken effect here.
   claim if succeeds and result.reply is some(:applied(number)) {
