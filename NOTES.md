@@ -12,6 +12,18 @@
 - **May an answer to old work use the other end's standby share?** It may not. So if urgent work's
   answers use up all the rest there, as they can with a tiny `ack-share` and a large `standby`, old
   work hears nothing and can't move on until the urgent work stops. Its own share stays unspent.
+  With `allowance hq 20`, `ack-share 20%` and `standby 100%`, a 600-byte note waits out a flood of 196
+  days. With the default shares it arrives on day 6. The alternative is to mark old work's frames, and
+  let their answers use the standby share, which leaves less of it for urgent changes.
+- **Should an urgent change lend its urgency across the link?** It doesn't. An urgent edit that needs
+  a routine change from the other end is postponed until that arrives in its ordinary turn, which can
+  take weeks. The alternative is a frame that asks for it.
+- **Should a large routine `set` replace a small urgent change?** It does, and takes over its urgency
+  and its place. So rewriting an 80-byte fault with 20,000 bytes holds up the fault, and any later
+  urgent change, for 11 days on the default allowance. The alternative is to send the urgent one first.
+- **May a change be dropped for a replacement that has already been delivered?** SPEC.md says "a
+  queued one", so it's still sent, though nobody will see it. That's rare, since it has to have been
+  needed or half-sent when its replacement went ahead.
 
 ## Rules that must always hold
 1. My node never sends more than its allowance in a day, counting retries and acknowledgments, even
@@ -35,7 +47,8 @@ Spending
   over a tenth of the allowance. That longest wait is cut by up to a quarter, by a different amount
   each time, so that probes go round the clock. A node's first urgent change cuts the wait short.
 - An allowance or a share that's too small for a probe and a byte of data moves nothing, and nor
-  does a node whose other end can't pay for one answer.
+  does a node whose other end can't pay for one answer, as with `old-share 100%` and old work at both
+  ends. If the shares leave routine work only the evening, that has to be longer than a round trip.
 
 Order
 - Within each urgency, the change that has waited longest goes first.
@@ -60,4 +73,6 @@ Replacing
 
 The simulator
 - A run lasts up to 36,500 days, a change has up to 100,000,000 bytes, and an allowance up to a terabyte.
+- A run's time grows with the square of its longest queue. 20,000 queued changes take about 10 seconds.
+- Within one minute, outages and crashes come before edits, whatever the order of their lines.
 - A random crash keeps a node down for 5 minutes, and a repeat comes up to 6 hours late.

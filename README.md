@@ -46,7 +46,8 @@ whole run:
 | `seed 1` | picks the delays, losses, repeats and crashes |
 
 In the report, `urgent`, `old`, `routine` and `acks` add up to `spent`. `retries` and `probes` are
-parts of the first three. A probe asks how much of a change has arrived.
+parts of the first three. A probe asks how much of a change has arrived. A frame that was paid for
+and then lost in a crash counts as spent, but not as a retry or a probe, and isn't shown.
 
 ## How sure it is
 
@@ -109,9 +110,10 @@ share that's left unspent isn't always spent either, since that takes answers fr
 **Only tested,** by examples and by an audit of hundreds of random scenarios and floods, which keeps its
 own queues and books, and checks all six rules again across the link:
 - that everything gets across in the end, and both ends then have the same records
-- that replaced changes do get dropped
+- that replaced changes do get dropped, and that a record that's rewritten all the time still arrives
 - that on a sound link with answers enough, old work spends all but 42 bytes of its share each day
 - that urgent work and old work's share never lie idle for longer than the longest wait between probes
+- that probes go round the clock, and so find a link that's up at the same hours each day
 - the backoff, reading a scenario, the simulator and the report
 
 **Checked at run time:** that a new change's prerequisites are queued or delivered.
