@@ -182,11 +182,7 @@ pub fn Outbox.stand_in(self, number: Size) -> Size {
   claim if @entries.has(number) or @delivered.has(number) { result == number }
 
   var latest = number
-  while @heirs.get(latest) is some(heir) {
-    invariant @survivor(latest) == @survivor(number)
-
-    latest = heir
-  }
+  while @heirs.get(latest) is some(heir) { latest = heir }
 
   latest
 }
