@@ -1,29 +1,9 @@
 # Notes
 
 ## Open questions
-- **Is the allowance one pool, or one for each node?** SPEC.md says both "share a tiny daily data
-  allowance" and "a node's daily allowance". Each node has its own here, so to share a pool, split it.
-- **Are there ever more than two nodes?** SPEC.md says "several nodes", but describes two ends of one
-  link. There are two here, `remote` and `hq`, and both follow the same rules.
-- **How many urgencies are there?** SPEC.md names urgent and routine, so there are those two.
-- **Which wins, urgent work or old work's share?** Urgent work goes first in time, but can't spend
-  the share. If old work got no turn on a day that urgent work did, because the link's time or the
-  other end's acknowledgments ran out, one piece of it goes first on the next day that the link works.
-- **May an answer to old work use the other end's standby share?** It may not. So if urgent work's
-  answers use up all the rest there, as they can with a tiny `ack-share` and a large `standby`, old
-  work hears nothing and can't move on until the urgent work stops. Its own share stays unspent.
-  With `allowance hq 20`, `ack-share 20%` and `standby 100%`, a 600-byte note waits out a flood of 196
-  days. With the default shares it arrives on day 6. The alternative is to mark old work's frames, and
-  let their answers use the standby share, which leaves less of it for urgent changes.
-- **Should an urgent change lend its urgency across the link?** It doesn't. An urgent edit that needs
-  a routine change from the other end is postponed until that arrives in its ordinary turn, which can
-  take weeks. The alternative is a frame that asks for it.
 - **Should a large routine `set` replace a small urgent change?** It does, and takes over its urgency
   and its place. So rewriting an 80-byte fault with 20,000 bytes holds up the fault, and any later
   urgent change, for 11 days on the default allowance. The alternative is to send the urgent one first.
-- **May a change be dropped for a replacement that has already been delivered?** SPEC.md says "a
-  queued one", so it's still sent, though nobody will see it. That's rare, since it has to have been
-  needed or half-sent when its replacement went ahead.
 
 ## Rules that must always hold
 1. My node never sends more than its allowance in a day, counting retries and acknowledgments, even
@@ -37,10 +17,12 @@
 
 ## Other rules
 Spending
+- There are two nodes, `remote` and `hq`, which follow the same rules. Each has its own allowance.
 - Unspent bytes don't carry over. Headers count, and so does a frame that was paid for and then lost
   in a crash.
 - Even urgent work leaves the acknowledgments' share alone, so that the other end is never shut out.
 - Acknowledgments may go beyond their share, but only those for urgent work may use the standby share.
+  An answer to old work may not.
 - A node sends one frame and waits for its answer. After a pause, a timeout or a restart it probes
   before it risks a piece.
 - Silence doubles the wait between probes, up to half an hour, or longer if a day of probes would cost
@@ -51,7 +33,10 @@ Spending
   ends. If the shares leave routine work only the evening, that has to be longer than a round trip.
 
 Order
-- Within each urgency, the change that has waited longest goes first.
+- There are two urgencies, urgent and routine. Within each, the change that has waited longest goes first.
+- Urgent work goes first in time, but can't spend old work's share. If old work got no turn on a day
+  that urgent work did, because the link's time or the other end's acknowledgments ran out, one piece
+  of it goes first on the next day that the link works.
 - A turn that's owed to old work lapses once there's no old work left. If it has to probe first and
   gets no answer, urgent work goes on, and the turn is tried again on a later day. Old work has had
   its turn on a day when it has spent over 21 bytes.
@@ -60,11 +45,13 @@ Order
   queued or has been delivered is needed itself, even if there's a later version.
 - An edit is postponed while its node is down, or hasn't received one of its prerequisites. That
   node's later edits of the same record wait behind it.
+- Urgency isn't lent across the link. An edit that's postponed isn't a change yet, and lends nothing.
 - A change is unsynced until its acknowledgment gets back, even if it has been applied.
 
 Replacing
 - A `set` replaces all that its author had seen of the record. What the other end wrote meanwhile is
   kept beside it, and two such `set`s are reported as a conflict until a later one replaces both.
+- A change is dropped only for a queued replacement, and never for one that has been delivered.
 - A `set` takes over the urgency and the age of the changes that are dropped for it, but not their
   prerequisites.
 - A half-sent change is finished, and not dropped, if what's left of it is shorter than its

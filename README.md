@@ -49,6 +49,16 @@ In the report, `urgent`, `old`, `routine` and `acks` add up to `spent`. `retries
 parts of the first three. A probe asks how much of a change has arrived. A frame that was paid for
 and then lost in a crash counts as spent, but not as a retry or a probe, and isn't shown.
 
+## Limits
+
+- **A tiny allowance with a large `standby` can stall the other end's old work.** An answer to old work
+  may not use the standby share. If answers to urgent work use up all the rest, old work hears nothing,
+  and can't move on until the urgent work stops. With `allowance hq 20`, `ack-share 20%` and
+  `standby 100%`, a 600-byte note can wait out a flood of urgent work that lasts for months.
+- **Urgency isn't lent across the link.** An urgent edit that needs a routine change from the other end
+  is postponed until that arrives in its ordinary turn, which can take weeks. Until then the edit isn't
+  a change, and lends nothing, even to its prerequisites at its own end.
+
 ## How sure it is
 
 The nodes' rules are in src/node.stet and the modules that it imports, and use no files or network.
