@@ -152,6 +152,9 @@ pub fn Node.write(edit self, draft: Draft, now: Minute) -> Written? {
     }
   }
 
+  // A routine edit never adds to the urgent bytes that are left to send.
+  claim if draft.urgency == :routine { @outbox.urgent_bytes() <= (old @outbox).urgent_bytes() }
+
   if not @can_see(draft.needs) { return none }
   needs = @own_prerequisites(draft)
   change = @records.compose(@side, draft.record, draft.kind, draft.body)

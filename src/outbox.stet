@@ -67,6 +67,9 @@ pub type Outbox {
   // Nor does it gain any, except from a change that's dropped.
   claim every method except [add] { @has_only_inherited(old self) }
 
+  // Only a new urgent change ever adds to the urgent bytes that are left to send.
+  claim every method except [add] { @urgent_bytes() <= (old self).urgent_bytes() }
+
 // Whether each change that was queued before is still queued, was delivered, or has an heir.
 pub spec fn Outbox.accounts_for(self, before: Outbox) -> Bool {
   every number, entry in before.entries {
@@ -122,6 +125,7 @@ pub fn Outbox.add(
   claim @entries[result].payload == change.encode()
   claim result == old @last_number + 1
   claim every number, entry in old @entries { @entries.get(number) == entry }
+  claim if urgency == :routine { @urgent_bytes() <= (old self).urgent_bytes() }
 
   @last_number += 1
   @entries[@last_number] = Entry {
@@ -275,6 +279,18 @@ pub spec fn Outbox.serves(self, number: Int, urgency: Urgency) -> Bool {
     and (@entries[number].urgency == urgency or any later, entry in @entries {
       number < later <= @last_number and entry.needs.has(number) and @serves(later, urgency)
     })
+}
+
+// What's left to send of the urgent changes and of all that they lend their urgency to, each once.
+pub spec fn Outbox.urgent_bytes(self) -> Int { @bytes_in(number => @serves(number, :urgent)) }
+
+spec fn Outbox.bytes_in(self, is_counted: fn(Int) -> Bool) -> Int {
+  range_list(0, @last_number + 1)
+    .sum(number => if is_counted(number) { @left_of(number) } else { 0 })
+}
+
+spec fn Outbox.left_of(self, number: Int) -> Int {
+  if @entries.get(number) is some(entry) { entry.payload.size - entry.confirmed } else { 0 }
 }
 
 pub spec fn Outbox.has_urgent(self) -> Bool {

@@ -1,3 +1,5 @@
+import random
+
 fn Outbox.queue(
   edit self,
   kind: Kind,
@@ -115,4 +117,87 @@ test "a half-sent change gives way only to a shorter or a more urgent one" {
   outbox.note_held(1, 60)
   outbox.queue(:set, "photo", urgency, size: size)
   expect outbox.drop().size == dropped
+}
+
+// A slow model of the queue, which judges a drop by making it and counting the urgent bytes again.
+data Model { queue: Map<Size, Entry> }
+
+fn Model.is_urgent_work(self, number: Size) -> Bool {
+  @queue[number].urgency is :urgent
+    or @queue.any((other, entry) => entry.needs.has(number) and @is_urgent_work(other))
+}
+
+fn Model.urgent_bytes(self) -> Int {
+  @queue.filter((number, _) => @is_urgent_work(number)).values().sum(entry => entry.remaining())
+}
+
+fn Model.replacements(self, number: Size) -> List<Size> {
+  @queue.keys().sorted().filter(later => {
+    later > number and @queue[later].kind is :set and @queue[later].record == @queue[number].record
+  })
+}
+
+fn Model.after_drop(self, number: Size, heir: Size) -> Model {
+  var queue = copy @queue
+  _ = queue.swap_remove(number)
+  queue[heir].since = min(@queue[heir].since, @queue[number].since)
+  if @queue[number].urgency is :urgent { queue[heir].urgency = :urgent }
+  Model { queue }
+}
+
+fn Model.may_drop(self, number: Size, heir: Size) -> Bool {
+  @after_drop(number, heir).urgent_bytes() <= @urgent_bytes()
+}
+
+// Whether nothing needs it, and it has a replacement that it isn't worth finishing for.
+fn Model.is_spare(self, number: Size, heir: Size) -> Bool {
+  entry = @queue[number]
+  @queue.all((_, other) => not other.needs.has(number))
+    and not entry.in_doubt
+    and (entry.confirmed == 0 or entry.remaining() >= @queue[heir].payload.size)
+}
+
+// Writes a change, or gets some way with sending one. The sizes are such that there are many ties.
+fn Outbox.take_random_step(edit self, edit rng: random.Rng, now: Minute) {
+  urgency: Urgency = if rng.chance(0.35) { :urgent } else { :routine }
+  if rng.chance(0.3) and @next(urgency) is some(number) {
+    match rng.below(4) {
+      0 => @note_piece_sent(number)
+      1 => @note_applied(number)
+      else => @note_held(number, 5 * rng.below(@entries[number].payload.size / 5))
+    }
+
+    return
+  }
+
+  needs = @entries.keys().filter(_ => rng.chance(0.1))
+  kind: Kind = if rng.chance(0.8) { :set } else { :add }
+  @queue(kind, "{rng.below(5)}", urgency, needs, now, size: 5 * rng.below(8) + rng.below(2))
+}
+
+fn check_drops(seed: Size) {
+  var outbox = Outbox(), rng = random.new(seed)
+  for now in 0..40 {
+    outbox.take_random_step(edit rng, now)
+    var model = Model { queue: outbox.entries }
+    for each in outbox.drop_replaced() {
+      expect model.replacements(each.dropped).has(each.heir)
+      expect model.may_drop(each.dropped, each.heir)
+      model = model.after_drop(each.dropped, each.heir)
+    }
+
+    expect outbox.entries == model.queue
+    for number, _ in model.queue {
+      heir = model.replacements(number).last() else continue
+      expect not (model.is_spare(number, heir) and model.may_drop(number, heir))
+    }
+  }
+}
+
+test "a spare change is dropped exactly when that adds no urgent bytes" {
+  check_drops(each(0..500))
+}
+
+test "drops add no urgent bytes in queues that haven't been tried before" (seed: u32) {
+  check_drops(seed)
 }
