@@ -1,9 +1,7 @@
 # Notes
 
 ## Open questions
-- **Should a large routine `set` replace a small urgent change?** It does, and takes over its urgency
-  and its place. So rewriting an 80-byte fault with 20,000 bytes holds up the fault, and any later
-  urgent change, for 11 days on the default allowance. The alternative is to send the urgent one first.
+There are none.
 
 ## Rules that must always hold
 1. My node never sends more than its allowance in a day, counting retries and acknowledgments, even
@@ -13,7 +11,8 @@
 4. My change is dropped only when a queued one fully replaces it.
 5. A stream of urgent changes can't take the share that's reserved for my old routine work.
 6. Whatever is lost, repeated or interrupted, each change arrives whole and takes effect once, and
-   when nothing is left to sync, both ends have the same records.
+   when nothing is left to sync, both ends have the same records, whichever version arrived first.
+7. A routine edit never adds to the urgent bytes that my node has left to send.
 
 ## Other rules
 Spending
@@ -54,6 +53,13 @@ Replacing
 - A change is dropped only for a queued replacement, and never for one that has been delivered.
 - A `set` takes over the urgency and the age of the changes that are dropped for it, but not their
   prerequisites.
+- An urgent change is dropped only if that leaves the node no more urgent bytes than it had, so on a tie
+  it's dropped. Urgent bytes are what's left to send of each queued urgent change, and of each queued
+  change that these lend their urgency to, counted once. Changes are judged one at a time.
+- An urgent change that's kept goes in its own turn. Its replacement takes over nothing from it, and
+  goes as routine work, or as old work once it's old.
+- A kept change is judged again whenever the node looks for changes to drop: at each `set`, at each
+  urgent edit, and when an answer says how much of a replaced change is held.
 - A half-sent change is finished, and not dropped, if what's left of it is shorter than its
   replacement, unless only the replacement is urgent or has been lent urgency. While a piece of it is
   unanswered, that decision waits for the answer.

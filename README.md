@@ -2,9 +2,9 @@
 
 A remote workstation and headquarters sync their records over a narrow link, each on a small daily
 allowance of bytes. Urgent changes go first, along with the earlier changes that they depend on.
-Replaced changes are dropped, large ones go in pieces that resume, and old routine work has a share
-of its own. The command runs both nodes through outages, losses, repeats and crashes, and reports
-each day's spending and what remains unsynced.
+Replaced changes are dropped, unless that would leave more urgent bytes to send. Large ones go in
+pieces that resume, and old routine work has a share of its own. The command runs both nodes through
+outages, losses, repeats and crashes, and reports each day's spending and what remains unsynced.
 
     stet build
     tmp/main examples/settlement.txt

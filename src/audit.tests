@@ -162,14 +162,24 @@ fn Audit.check_piece(self, from: Side, piece: Piece) {
   }
 }
 
-// No bytes go on a replaced change that nothing needs, except to finish one that's under way. And
-// when its replacement goes ahead as urgent work, it has to be gone, or it would be sent in vain.
+// Whether dropping this change could have made more bytes urgent. The model in outbox.tests counts
+// them exactly. Here all the changes to a record have headers of the same size.
+fn Audit.may_cost_more(self, position: Size, heir: Size, queue: [Size]) -> Bool {
+  @urgent.has(position)
+    and not queue.any(goal => @urgent.has(goal) and @depends_on(goal, heir))
+    and (@edits[heir].size > @edits[position].size or not @needs[heir].is_empty())
+}
+
+// No bytes go on a replaced change that nothing needs, except to finish one that's under way, or to
+// keep routine bytes from becoming urgent. And when its replacement goes ahead as urgent work, it
+// has to be gone, or it would be sent in vain.
 fn Audit.check_waste(self, from: Side, piece: Piece) {
   position = @made[Int(from)][piece.number - 1]
   queue = @made[Int(from)].filter(each => not @heirs.has(each) and not @confirmed.has(each))
   unneeded = queue.filter(each => queue.all(other => not @needs[other].has(each)))
   if piece.offset == 0 and unneeded.has(position) {
-    expect queue.all(heir => not @replaces[heir].has(position))
+    latest = queue.last_where(heir => @replaces[heir].has(position))
+    if latest is some(heir) { expect @may_cost_more(position, heir, queue) }
   }
 
   if piece.is_urgent {

@@ -125,6 +125,19 @@ test "a half-sent change gives way to a replacement that an urgent change needs"
   expect pair.applied == [2, 3]
 }
 
+test "a kept change that arrives after its replacement is still sent, and stays hidden" {
+  var pair = Pair(1000)
+  pair.write(draft(:set, "flood", 5000, :urgent))
+  pair.write(draft(:set, "fault", 80, :urgent))
+  pair.write(draft(:set, "fault", 150))
+  pair.run(0, 4 * 1440)
+  expect pair.applied == [3]
+  pair.write(draft(:set, "stock", 50), 4 * 1440)
+  pair.run(4 * 1440, 9 * 1440)
+  expect pair.applied == [3, 1, 2, 4] and pair.remote.records == pair.hq.records
+  expect pair.hq.records.parts("fault").map(part => part.body.size) == [150]
+}
+
 test "needing a dropped change means needing the one that replaced it" {
   var pair = Pair(10_000)
   pair.write(draft(:set, "stock", 50))

@@ -218,14 +218,37 @@ fn Outbox.find_replaced(self) -> Replacement? {
 
   heirs = @latest_sets()
   needed = @all_needs()
+  var known_loans: Loans? = none  // They take a pass over the queue, and most calls need none.
   for number, entry in @entries {
     heir = heirs.get(entry.record) else continue
-    if number < heir and not needed.has(number) and not @is_worth_finishing(number, heir) {
-      return Replacement { dropped: number, heir }
+    if heir <= number or needed.has(number) { continue }
+    if entry.urgency is :urgent and @entries[heir].urgency is :routine {
+      if known_loans is none { known_loans = @loans() }
+      loans = known_loans else panic("they were just worked out")
+      if @adds_urgent_bytes(number, heir, loans) { continue }
     }
+
+    if not @is_worth_finishing(number, heir) { return Replacement { dropped: number, heir } }
   }
 
   none
+}
+
+// Whether the heir, and all that it needs, would bring more urgent bytes than dropping this urgent
+// change would save. What's urgent for the sake of another change counts on neither side.
+fn Outbox.adds_urgent_bytes(self, dropped: Size, heir: Size, loans: Loans) -> Bool {
+  saved = loans.sole_bytes.get(dropped) else 0
+  var added = 0, counted = Set<Size>(), to_visit: List<Size> = [heir]
+  while to_visit.pop() is some(number) {
+    entry = @entries.get(number) else continue
+    if counted.has(number) or loans.is_urgent_without(number, dropped) { continue }
+    added += entry.remaining()
+    if added > saved { return true }
+    counted.add(number)
+    to_visit.extend(entry.needs)
+  }
+
+  false
 }
 
 // If a half-sent change always gave way, a record that's rewritten often would never arrive. While
@@ -363,17 +386,44 @@ pub spec fn Outbox.is_ready(self, number: Size) -> Bool {
   @entries.has(number) and every need in @entries[number].needs { @delivered.has(need) }
 }
 
-// Returns the urgent changes, and all the queued ones that they lend their urgency to.
-pub fn Outbox.urgent_work(self) -> Set<Size> {
-  var found = Set<Size>()
+// Which urgent changes a change has its urgency from. An urgent change is one of its own lenders.
+type Lenders = only(Size) | several
+
+data Loans {
+  lenders: Map<Size, Lenders> = Map(),  // for each change in the urgent work
+  sole_bytes: Map<Size, Int> = Map(),   // what's left of the work that each is the only lender to
+}
+
+fn Loans.lend(edit self, number: Size, from: Lenders) {
+  edit lenders = @lenders.get_or_insert(number, from)
+  if lenders != from { lenders = :several }
+}
+
+fn Loans.is_urgent_without(self, number: Size, lender: Size) -> Bool {
+  @lenders.get(number) is some(lenders) and lenders != :only(lender)
+}
+
+// A change only needs earlier ones, so going backward finds all of its lenders before it's reached.
+fn Outbox.loans(self) -> Loans {
+  var loans = Loans {}
   for number in reverse @entries.keys().sorted() {
     entry = @entries[number]
-    if entry.urgency is :urgent { found.add(number) }
-    if found.has(number) { found.extend(entry.needs.filter(need => @entries.has(need))) }
+    if entry.urgency is :urgent { loans.lend(number, :only(number)) }
+    lenders = loans.lenders.get(number) else continue
+    if lenders is :only(lender) {
+      loans.sole_bytes.get_or_insert(lender, 0) += entry.remaining()
+    }
+
+    for need in entry.needs {
+      if @entries.has(need) { loans.lend(need, lenders) }
+    }
   }
 
-  found
+  loans
 }
+
+// Returns the urgent changes, and all the queued ones that they lend their urgency to.
+pub fn Outbox.urgent_work(self) -> Set<Size> { Set.of(@loans().lenders.keys()) }
 
 // Whether it's routine, and has waited through this many midnights.
 pub spec fn Entry.is_old(self, now: Minute, midnights: Size) -> Bool {

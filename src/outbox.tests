@@ -119,6 +119,36 @@ test "a half-sent change gives way only to a shorter or a more urgent one" {
   expect outbox.drop().size == dropped
 }
 
+test "a kept change's replacement takes over nothing, and a shorter one later drops them both" {
+  var outbox = Outbox()
+  outbox.queue(:set, "fault", :urgent, size: 80)
+  outbox.queue(:set, "fault", now: 90, size: 81)
+  expect outbox.drop() == []
+  expect outbox.entries[2].since == 90 and outbox.urgent_work() == Set.of([1])
+  outbox.queue(:set, "fault", now: 95, size: 80)
+  expect outbox.drop() == [1, 2]
+  expect outbox.entries[3].since == 0 and outbox.urgent_work() == Set.of([3])
+}
+
+test "only what's left of a prerequisite counts, and only once" {
+  (held, dropped) = each((89, 0), (90, 1))
+  var outbox = Outbox()
+  outbox.queue(:set, "photo", size: 100)
+  outbox.note_held(1, held)
+  outbox.queue(:set, "notes", needs: [1])
+  outbox.queue(:set, "fault", :urgent, size: 48)
+  outbox.queue(:set, "fault", needs: [1, 2])
+  expect outbox.drop().size == dropped
+}
+
+test "urgent changes are judged one at a time, though together they outweigh their replacement" {
+  var outbox = Outbox()
+  outbox.queue(:set, "fault", :urgent, size: 80)
+  outbox.queue(:add, "fault", :urgent, needs: [1], size: 80)
+  outbox.queue(:set, "fault", size: 100)
+  expect outbox.drop() == []
+}
+
 // A slow model of the queue, which judges a drop by making it and counting the urgent bytes again.
 data Model { queue: Map<Size, Entry> }
 
