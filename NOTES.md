@@ -56,6 +56,8 @@ Replacing
 - An urgent change is dropped only if that leaves the node no more urgent bytes than it had, so on a tie
   it's dropped. Urgent bytes are what's left to send of each queued urgent change, and of each queued
   change that these lend their urgency to, counted once. Changes are judged one at a time.
+- A change is dropped for its record's latest queued `set`. If that would add urgent bytes, it's dropped
+  for the latest of its replacements that's urgent or has been lent urgency, if there is one.
 - An urgent change that's kept goes in its own turn. Its replacement takes over nothing from it, and
   goes as routine work, or as old work once it's old.
 - A kept change is judged again whenever the node looks for changes to drop: at each `set`, at each

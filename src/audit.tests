@@ -162,11 +162,14 @@ fn Audit.check_piece(self, from: Side, piece: Piece) {
   }
 }
 
+fn Audit.is_urgent_work(self, position: Size, queue: [Size]) -> Bool {
+  queue.any(goal => @urgent.has(goal) and @depends_on(goal, position))
+}
+
 // Whether dropping this change could have made more bytes urgent. The model in outbox.tests counts
 // them exactly. Here all the changes to a record have headers of the same size.
-fn Audit.may_cost_more(self, position: Size, heir: Size, queue: [Size]) -> Bool {
+fn Audit.may_cost_more(self, position: Size, heir: Size) -> Bool {
   @urgent.has(position)
-    and not queue.any(goal => @urgent.has(goal) and @depends_on(goal, heir))
     and (@edits[heir].size > @edits[position].size or not @needs[heir].is_empty())
 }
 
@@ -179,7 +182,8 @@ fn Audit.check_waste(self, from: Side, piece: Piece) {
   unneeded = queue.filter(each => queue.all(other => not @needs[other].has(each)))
   if piece.offset == 0 and unneeded.has(position) {
     latest = queue.last_where(heir => @replaces[heir].has(position))
-    if latest is some(heir) { expect @may_cost_more(position, heir, queue) }
+    if latest is some(heir) { expect @may_cost_more(position, heir) }
+    expect queue.all(heir => not (@replaces[heir].has(position) and @is_urgent_work(heir, queue)))
   }
 
   if piece.is_urgent {

@@ -220,12 +220,16 @@ fn Outbox.find_replaced(self) -> Replacement? {
   needed = @all_needs()
   var known_loans: Loans? = none  // They take a pass over the queue, and most calls need none.
   for number, entry in @entries {
-    heir = heirs.get(entry.record) else continue
+    var heir = heirs.get(entry.record) else continue
     if heir <= number or needed.has(number) { continue }
     if entry.urgency is :urgent and @entries[heir].urgency is :routine {
       if known_loans is none { known_loans = @loans() }
       loans = known_loans else panic("they were just worked out")
-      if @adds_urgent_bytes(number, heir, loans) { continue }
+      if @adds_urgent_bytes(number, heir, loans) {
+        // An earlier replacement costs nothing if it's urgent work already.
+        heir = loans.latest_sets.get(entry.record) else continue
+        if heir <= number { continue }
+      }
     }
 
     if not @is_worth_finishing(number, heir) { return Replacement { dropped: number, heir } }
@@ -390,8 +394,9 @@ pub spec fn Outbox.is_ready(self, number: Size) -> Bool {
 type Lenders = only(Size) | several
 
 data Loans {
-  lenders: Map<Size, Lenders> = Map(),  // for each change in the urgent work
-  sole_bytes: Map<Size, Int> = Map(),   // what's left of the work that each is the only lender to
+  lenders: Map<Size, Lenders> = Map(),   // for each change in the urgent work
+  sole_bytes: Map<Size, Int> = Map(),    // what's left of the work that each is the only lender to
+  latest_sets: Map<Text, Size> = Map(),  // each record's latest `set` in the urgent work
 }
 
 fn Loans.lend(edit self, number: Size, from: Lenders) {
@@ -414,6 +419,7 @@ fn Outbox.loans(self) -> Loans {
       loans.sole_bytes.get_or_insert(lender, 0) += entry.remaining()
     }
 
+    if entry.kind is :set { _ = loans.latest_sets.get_or_insert(entry.record, number) }
     for need in entry.needs {
       if @entries.has(need) { loans.lend(need, lenders) }
     }

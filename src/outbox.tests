@@ -218,8 +218,15 @@ fn check_drops(seed: Size) {
 
     expect outbox.entries == model.queue
     for number, _ in model.queue {
-      heir = model.replacements(number).last() else continue
-      expect not (model.is_spare(number, heir) and model.may_drop(number, heir))
+      replacements = model.replacements(number)
+      latest = replacements.last() else continue
+      heir = if model.may_drop(number, latest) {
+        latest
+      } else {
+        replacements.last_where(later => model.is_urgent_work(later)) else continue
+      }
+
+      expect not model.is_spare(number, heir)
     }
   }
 }

@@ -31,6 +31,31 @@ test "a rewritten change whose piece was lost is dropped as soon as that's known
     == ["0 wrote mast@1", "3 wrote mast@2", "8 dropped mast@1 for mast@2", "9 arrived mast@2"]
 }
 
+test "a routine rewrite doesn't keep a change from being dropped for an urgent one before it" {
+  text = """
+    0:00 remote set fault 20000 urgent
+    0:03 remote set fault 80 urgent
+    0:03 remote set fault 30000
+    """
+  expect story(text).last_items(2) == ["4 dropped fault@1 for fault@2", "5 arrived fault@2"]
+}
+
+test "a kept change is dropped for an earlier replacement that's lent urgency" {
+  text = """
+    0:00 remote set fault 80 urgent
+    0:00 remote set fault 200
+    0:00 remote set notes 9 needs fault
+    0:00 remote set fault 20000
+    0:00 remote set alarm 60 urgent needs fault@2
+    """
+  expect story(text).filter(line => not line.contains("wrote")) == [
+    "0 dropped fault@1 for fault@2",
+    "3 arrived fault@2",
+    "5 arrived alarm@1",
+    "7 arrived notes@1",
+  ]
+}
+
 test "a reply waits for what it answers, and holds back only its own record" {
   text = "0:00 remote set a 9\n0:00 hq set b 9 needs a\n0:00 hq add b 9\n0:00 hq set c 9"
   expect story(text).filter(line => line.contains("wrote"))
