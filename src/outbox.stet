@@ -429,7 +429,16 @@ fn Outbox.loans(self) -> Loans {
 }
 
 // Returns the urgent changes, and all the queued ones that they lend their urgency to.
-pub fn Outbox.urgent_work(self) -> Set<Size> { Set.of(@loans().lenders.keys()) }
+pub fn Outbox.urgent_work(self) -> Set<Size> {
+  var found = Set<Size>()
+  for number in reverse @entries.keys().sorted() {
+    entry = @entries[number]
+    if entry.urgency is :urgent { found.add(number) }
+    if found.has(number) { found.extend(entry.needs.filter(need => @entries.has(need))) }
+  }
+
+  found
+}
 
 // Whether it's routine, and has waited through this many midnights.
 pub spec fn Entry.is_old(self, now: Minute, midnights: Size) -> Bool {

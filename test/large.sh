@@ -32,3 +32,14 @@ awk 'BEGIN {
 awk '$1 == "remote" || $1 == "hq" { if ($7 == 2000) { rows++; if ($6 > 2000) over++ } }
   END { exit !(rows == 200 && over == 0) }' out
 grep -qx 'Still unsynced' out
+
+# Thousands of urgent changes that are kept, since each one's short rewrite needs the same long log.
+awk 'BEGIN {
+  for (n = 0; n < 1500; n++) print "0:00 remote add log 5"
+  for (n = 0; n < 1500; n++) {
+    print "0:00 remote set fault-" n " 80 urgent\n0:00 remote set fault-" n " 20 needs log"
+  }
+}' > rewrites
+"$PROGRAM" rewrites > out
+grep -qx '  00:03  hq gets fault-0@1' out
+[ "$(grep -c ' drops ' out)" = 0 ]
