@@ -2,6 +2,8 @@
 import ./change { Change, Kind }
 import ./clock { Minute, day_of }
 
+part loans, proofs/urgent_bytes
+
 pub type Urgency = urgent | routine
 
 pub data Entry {
@@ -137,6 +139,7 @@ pub fn Outbox.add(
     since: now,
   }
 
+  proof if urgency is :routine { adds_no_urgent_bytes(old self, self) }
   @last_number
 }
 
@@ -162,12 +165,19 @@ pub fn Outbox.drop_replaced(edit self) -> List<Replacement> {
       }
     }
 
+    invariant @urgent_bytes() <= (old self).urgent_bytes()
+
+    spec before = self
     dropped = @entries.swap_remove(found.dropped) else panic("the change was just found")
     edit heir = @entries[found.heir]
     heir.since = min(heir.since, dropped.since)
     if dropped.urgency is :urgent { heir.urgency = :urgent }
     @heirs[found.dropped] = found.heir
     replacements.push(found)
+    prove @has_only_inherited(before)
+    prove @urgent_bytes() <= before.urgent_bytes() by {
+      drop_adds_no_urgent_bytes(before, self, found.dropped, found.heir)
+    }
   }
 
   replacements
@@ -216,10 +226,16 @@ fn Outbox.find_replaced(self) -> Replacement? {
       and every _, entry in @entries { not entry.needs.has(dropped) }
   }
 
-  heirs = @latest_sets()
+  claim if result is some(Replacement { dropped, heir }) {
+    @entries[dropped].urgency == :routine or @serves(heir, :urgent) or @may_trade(dropped, heir)
+  }
+
+  heirs = @latest_sets(_ => true)
   needed = @all_needs()
   var known_loans: Loans? = none  // They take a pass over the queue, and most calls need none.
   for number, entry in @entries {
+    invariant if known_loans is some(loans) { @is_described_by(loans) }
+
     var heir = heirs.get(entry.record) else continue
     if heir <= number or needed.has(number) { continue }
     if entry.urgency is :urgent and @entries[heir].urgency is :routine {
@@ -238,23 +254,6 @@ fn Outbox.find_replaced(self) -> Replacement? {
   none
 }
 
-// Whether the heir, and all that it needs, would bring more urgent bytes than dropping this urgent
-// change would save. What's urgent for the sake of another change counts on neither side.
-fn Outbox.adds_urgent_bytes(self, dropped: Size, heir: Size, loans: Loans) -> Bool {
-  saved = loans.sole_bytes.get(dropped) else 0
-  var added = 0, counted = Set<Size>(), to_visit: List<Size> = [heir]
-  while to_visit.pop() is some(number) {
-    entry = @entries.get(number) else continue
-    if counted.has(number) or loans.is_urgent_without(number, dropped) { continue }
-    added += entry.remaining()
-    if added > saved { return true }
-    counted.add(number)
-    to_visit.extend(entry.needs)
-  }
-
-  false
-}
-
 // If a half-sent change always gave way, a record that's rewritten often would never arrive. While
 // a piece is unanswered, nobody knows how much is left, so the decision waits for the answer.
 fn Outbox.is_worth_finishing(self, number: Size, heir: Size) -> Bool {
@@ -270,15 +269,16 @@ fn Outbox.is_overtaken(self, number: Size) -> Bool {
     and @urgent_work().any(later => later > number and @entries[later].sets(entry.record))
 }
 
-// Returns the number of each record's latest queued `set`.
-fn Outbox.latest_sets(self) -> Map<Text, Size> {
+// Returns the number of each record's latest queued `set`, of those that are wanted.
+fn Outbox.latest_sets(self, is_wanted: fn(Size) -> Bool) -> Map<Text, Size> {
+  claim every _, number in result { is_wanted(number) }
   claim every record, number in result {
     @entries.get(number) is some(entry) and entry.kind == :set and entry.record == record
   }
 
   var latest = Map<Text, Size>()
   for number, entry in @entries {
-    if entry.kind is :set and number > (latest.get(entry.record) else 0) {
+    if entry.kind is :set and is_wanted(number) and number > (latest.get(entry.record) else 0) {
       latest[entry.record] = number
     }
   }
@@ -309,7 +309,10 @@ pub spec fn Outbox.serves(self, number: Int, urgency: Urgency) -> Bool {
 }
 
 // What's left to send of the urgent changes and of all that they lend their urgency to, each once.
-pub spec fn Outbox.urgent_bytes(self) -> Int { @bytes_in(number => @serves(number, :urgent)) }
+pub spec fn Outbox.urgent_bytes(self) -> Int {
+  opaque
+  @bytes_in(number => @serves(number, :urgent))
+}
 
 spec fn Outbox.bytes_in(self, is_counted: fn(Int) -> Bool) -> Int {
   range_list(0, @last_number + 1)
@@ -390,44 +393,6 @@ pub spec fn Outbox.is_ready(self, number: Size) -> Bool {
   @entries.has(number) and every need in @entries[number].needs { @delivered.has(need) }
 }
 
-// Which urgent changes a change has its urgency from. An urgent change is one of its own lenders.
-type Lenders = only(Size) | several
-
-data Loans {
-  lenders: Map<Size, Lenders> = Map(),   // for each change in the urgent work
-  sole_bytes: Map<Size, Int> = Map(),    // what's left of the work that each is the only lender to
-  latest_sets: Map<Text, Size> = Map(),  // each record's latest `set` in the urgent work
-}
-
-fn Loans.lend(edit self, number: Size, from: Lenders) {
-  edit lenders = @lenders.get_or_insert(number, from)
-  if lenders != from { lenders = :several }
-}
-
-fn Loans.is_urgent_without(self, number: Size, lender: Size) -> Bool {
-  @lenders.get(number) is some(lenders) and lenders != :only(lender)
-}
-
-// A change only needs earlier ones, so going backward finds all of its lenders before it's reached.
-fn Outbox.loans(self) -> Loans {
-  var loans = Loans {}
-  for number in reverse @entries.keys().sorted() {
-    entry = @entries[number]
-    if entry.urgency is :urgent { loans.lend(number, :only(number)) }
-    lenders = loans.lenders.get(number) else continue
-    if lenders is :only(lender) {
-      loans.sole_bytes.get_or_insert(lender, 0) += entry.remaining()
-    }
-
-    if entry.kind is :set { _ = loans.latest_sets.get_or_insert(entry.record, number) }
-    for need in entry.needs {
-      if @entries.has(need) { loans.lend(need, lenders) }
-    }
-  }
-
-  loans
-}
-
 // Returns the urgent changes, and all the queued ones that they lend their urgency to.
 pub fn Outbox.urgent_work(self) -> Set<Size> {
   var found = Set<Size>()
@@ -456,7 +421,10 @@ pub fn Outbox.has_old_work(self, now: Minute, old_after_days: Size) -> Bool {
 // Returns the lowest number that may still be sent.
 pub fn Outbox.floor(self) -> Size { @entries.keys().min() else @last_number + 1 }
 
-pub fn Outbox.note_piece_sent(edit self, number: Size) { @entries[number].in_doubt = true }
+pub fn Outbox.note_piece_sent(edit self, number: Size) {
+  @entries[number].in_doubt = true
+  proof adds_no_urgent_bytes(old self, self)
+}
 
 // Records that the other end holds the start of a change. Late news changes nothing.
 pub fn Outbox.note_held(edit self, number: Size, held: Size) {
@@ -465,8 +433,11 @@ pub fn Outbox.note_held(edit self, number: Size, held: Size) {
     entry.confirmed = held
     entry.in_doubt = false
   }
+
+  proof adds_no_urgent_bytes(old self, self)
 }
 
 pub fn Outbox.note_applied(edit self, number: Size) {
   if @entries.swap_remove(number) is not none { @delivered.add(number) }
+  proof adds_no_urgent_bytes(old self, self)
 }

@@ -1,0 +1,120 @@
+// Who lends urgency to whom, and so what dropping an urgent change would do to the urgent bytes.
+part of outbox
+
+// The urgent changes that a change has its urgency from. An urgent change is one of its own
+// lenders.
+type Lenders = only(Size) | several
+
+data Loans {
+  lenders: Map<Size, Lenders>,   // for each change in the urgent work
+  sole_bytes: Map<Size, Int>,    // what's left of the work that each is the only lender to
+  latest_sets: Map<Text, Size>,  // each record's latest `set` in the urgent work
+}
+
+fn lend(edit lenders: Map<Size, Lenders>, number: Size, from: Lenders) {
+  edit known = lenders.get_or_insert(number, from)
+  if known != from { known = :several }
+}
+
+// A change only needs earlier ones, so going backward finds all of its lenders before it's reached.
+fn Outbox.lenders(self) -> Map<Size, Lenders> {
+  claim every number, _ in result { @serves(number, :urgent) }
+  claim every number, _ in @entries { @has_lent(number, result) }
+
+  var lenders = Map<Size, Lenders>()
+  numbers = @entries.keys().sorted()
+  for at, number in reverse numbers {
+    invariant every each, _ in lenders { @serves(each, :urgent) }
+    invariant every i in at..numbers.size { @has_lent(numbers[i], lenders) }
+
+    entry = @entries[number]
+    if entry.urgency is :urgent { lend(edit lenders, number, :only(number)) }
+    from = lenders.get(number) else continue
+    for done, need in entry.needs {
+      invariant every each, _ in lenders { @serves(each, :urgent) }
+      invariant every i in at + 1..numbers.size { @has_lent(numbers[i], lenders) }
+      invariant lenders.get(number) == from
+      invariant every each in entry.needs[..done] {
+        if @entries.has(each) { includes(lenders.get(each), from) }
+      }
+
+      if @entries.has(need) { lend(edit lenders, need, from) }
+    }
+  }
+
+  lenders
+}
+
+fn Outbox.loans(self) -> Loans {
+  claim @is_described_by(result)
+
+  lenders = @lenders()
+  var sole_bytes = Map<Size, Int>()
+  spec var done = SpecSet<Int>()
+  for number, from in lenders {
+    invariant every each: Int {
+      done.has(each) == (lenders.has(each) and not _rest.has(each))
+    }
+
+    invariant every lender: Size {
+      (sole_bytes.get(lender) else 0)
+        == @bytes_in(each => done.has(each) and is_only(lenders.get(each), lender))
+    }
+
+    if from is :only(lender) {
+      sole_bytes.get_or_insert(lender, 0) += @entries[number].remaining()
+    }
+
+    spec was = done
+    spec done = done.with_key(number)
+    prove every lender: Size {
+      @bytes_in(each => done.has(each) and is_only(lenders.get(each), lender))
+        == @bytes_in(each => was.has(each) and is_only(lenders.get(each), lender))
+          + if is_only(from, lender) { @left_of(number) } else { 0 }
+    } by {
+      differs_at(
+        self,
+        number,
+        each => was.has(each) and is_only(lenders.get(each), lender),
+        each => done.has(each) and is_only(lenders.get(each), lender),
+      )
+    }
+  }
+
+  Loans { lenders, sole_bytes, latest_sets: @latest_sets(number => lenders.has(number)) }
+}
+
+fn Loans.is_urgent_without(self, number: Size, lender: Size) -> Bool {
+  @lenders.get(number) is some(from) and from != :only(lender)
+}
+
+// Whether the heir, and all that it needs, would bring more urgent bytes than dropping this urgent
+// change would save. What's urgent for the sake of another change counts on neither side.
+fn Outbox.adds_urgent_bytes(self, dropped: Size, heir: Size, loans: Loans) -> Bool {
+  proved require @is_described_by(loans)
+  claim result or @may_trade(dropped, heir)
+
+  saved = loans.sole_bytes.get(dropped) else 0
+  var added = 0, counted = Set<Size>(), to_visit: List<Size> = [heir]
+  while to_visit.pop() is some(number) {
+    invariant added == @bytes_in(each => counted.has(each)) and added <= saved
+    invariant @is_reached(heir, dropped, loans, counted) or to_visit.has(heir)
+    invariant every each in counted {
+      @entries.has(each) and every need in @entries[each].needs {
+        @is_reached(need, dropped, loans, counted) or to_visit.has(need)
+      }
+    }
+
+    entry = @entries.get(number) else continue
+    if counted.has(number) or loans.is_urgent_without(number, dropped) { continue }
+    added += entry.remaining()
+    if added > saved { return true }
+    spec was = counted
+    counted.add(number)
+    to_visit.extend(entry.needs)
+    proof differs_at(self, number, each => was.has(each), each => counted.has(each))
+  }
+
+  proof trade_is_fair(self, dropped, heir, loans, counted)
+  false
+}

@@ -1,0 +1,239 @@
+// Why nothing but a new urgent change adds to the urgent bytes.
+part of outbox
+
+// Whether this change would be urgent work, if the heir took over the dropped change's urgency.
+spec fn Outbox.would_serve(self, number: Int, dropped: Size, heir: Size) -> Bool {
+  decreases max(@last_number - number, 0)
+
+  0 < number <= @last_number
+    and @entries.has(number)
+    and number != dropped
+    and (number == heir or @entries[number].urgency == :urgent or any later, entry in @entries {
+      number < later <= @last_number
+        and entry.needs.has(number)
+        and @would_serve(later, dropped, heir)
+    })
+}
+
+spec fn Outbox.may_trade(self, dropped: Size, heir: Size) -> Bool {
+  opaque
+  @bytes_in(number => @would_serve(number, dropped, heir)) <= @urgent_bytes()
+}
+
+spec fn includes(lenders: Lenders?, from: Lenders) -> Bool {
+  lenders is some(known) and (known == from or known is :several)
+}
+
+spec fn is_only(lenders: Lenders?, lender: Size) -> Bool {
+  lenders is some(:only(one)) and one == lender
+}
+
+// Whether this change has lent its own urgency to itself, and all that it has to what it needs.
+spec fn Outbox.has_lent(self, number: Size, lenders: Map<Size, Lenders>) -> Bool {
+  @entries.get(number) is some(entry)
+    and (entry.urgency == :routine or includes(lenders.get(number), :only(number)))
+    and every need in entry.needs {
+      if @entries.has(need) and lenders.get(number) is some(from) {
+        includes(lenders.get(need), from)
+      }
+    }
+}
+
+spec fn Outbox.is_described_by(self, loans: Loans) -> Bool {
+  (every number, _ in loans.lenders { @serves(number, :urgent) })
+    and (every number, _ in @entries { @has_lent(number, loans.lenders) })
+    and (every lender: Size {
+      (loans.sole_bytes.get(lender) else 0)
+        == @bytes_in(each => is_only(loans.lenders.get(each), lender))
+    })
+    and every record, number in loans.latest_sets {
+      loans.lenders.has(number)
+        and @entries.get(number) is some(entry)
+        and entry.kind == :set
+        and entry.record == record
+    }
+}
+
+spec fn Loans.stays(self, number: Int, dropped: Size) -> Bool {
+  @lenders.has(number) and not is_only(@lenders.get(number), dropped)
+}
+
+spec fn Outbox.is_reached(
+  self,
+  number: Int,
+  dropped: Size,
+  loans: Loans,
+  counted: Set<Size>,
+) -> Bool {
+  not @entries.has(number) or counted.has(number) or loans.stays(number, dropped)
+}
+
+proof fn differs_at(outbox: Outbox, number: Size, was: fn(Int) -> Bool, now: fn(Int) -> Bool) {
+  require outbox.entries.has(number) and not was(number)
+  require every each: Int { each == number or was(each) == now(each) }
+  claim outbox.bytes_in(now)
+    == outbox.bytes_in(was) + if now(number) { outbox.left_of(number) } else { 0 }
+
+  sum_differs_at(
+    range_list(0, outbox.last_number + 1),
+    number,
+    each => if was(each) { outbox.left_of(each) } else { 0 },
+    each => if now(each) { outbox.left_of(each) } else { 0 },
+  )
+}
+
+proof fn trade_is_fair(
+  outbox: Outbox,
+  dropped: Size,
+  heir: Size,
+  loans: Loans,
+  counted: Set<Size>,
+) {
+  require outbox.is_described_by(loans)
+  require outbox.bytes_in(each => counted.has(each)) <= (loans.sole_bytes.get(dropped) else 0)
+  require outbox.is_reached(heir, dropped, loans, counted)
+  require every each in counted {
+    outbox.entries.has(each) and every need in outbox.entries[each].needs {
+      outbox.is_reached(need, dropped, loans, counted)
+    }
+  }
+
+  claim outbox.may_trade(dropped, heir)
+
+  prove every number: Int {
+    if outbox.would_serve(number, dropped, heir) {
+      counted.has(number) or loans.stays(number, dropped)
+    }
+  } by {
+    would_serve_within(
+      outbox,
+      number,
+      dropped,
+      heir,
+      each => counted.has(each) or loans.stays(each, dropped),
+    )
+  }
+
+  prove outbox.bytes_in(each => outbox.would_serve(each, dropped, heir))
+      + outbox.bytes_in(each => is_only(loans.lenders.get(each), dropped))
+    <= outbox.urgent_bytes() + outbox.bytes_in(each => counted.has(each))
+}
+
+proof fn would_serve_within(
+  outbox: Outbox,
+  number: Int,
+  dropped: Size,
+  heir: Size,
+  is_in: fn(Int) -> Bool,
+) {
+  require every each, entry in outbox.entries {
+    if each == heir or (each != dropped and entry.urgency == :urgent) { is_in(each) }
+  }
+
+  require outbox.is_closed(is_in)
+  claim if outbox.would_serve(number, dropped, heir) { is_in(number) }
+  decreases max(outbox.last_number - number, 0)
+
+  prove every later, _ in outbox.entries {
+    if number < later and outbox.would_serve(later, dropped, heir) { is_in(later) }
+  } by {
+    would_serve_within(outbox, later, dropped, heir, is_in)
+  }
+}
+
+// Whether these changes include all that they need.
+spec fn Outbox.is_closed(self, is_in: fn(Int) -> Bool) -> Bool {
+  every number, entry in @entries {
+    every need in entry.needs {
+      if is_in(number) and @entries.has(need) { is_in(need) }
+    }
+  }
+}
+
+proof fn serves_within(outbox: Outbox, number: Int, is_in: fn(Int) -> Bool) {
+  require every each, entry in outbox.entries {
+    if entry.urgency == :urgent { is_in(each) }
+  }
+
+  require outbox.is_closed(is_in)
+  claim if outbox.serves(number, :urgent) { is_in(number) }
+  decreases max(outbox.last_number - number, 0)
+
+  prove every later, _ in outbox.entries {
+    if number < later and outbox.serves(later, :urgent) { is_in(later) }
+  } by {
+    serves_within(outbox, later, is_in)
+  }
+}
+
+proof fn urgent_bytes_within(before: Outbox, after: Outbox, is_in: fn(Int) -> Bool) {
+  require before.last_number <= after.last_number
+  require every each, entry in after.entries {
+    if entry.urgency == :urgent { is_in(each) }
+  }
+
+  require after.is_closed(is_in)
+  require every each, _ in after.entries {
+    if is_in(each) { after.left_of(each) <= before.left_of(each) }
+  }
+
+  claim after.urgent_bytes() <= before.bytes_in(is_in)
+
+  prove every number: Int {
+    if after.serves(number, :urgent) { is_in(number) }
+  } by {
+    serves_within(after, number, is_in)
+  }
+
+  spec was = range_list(0, after.last_number + 1)
+    .sum(number => if is_in(number) { before.left_of(number) } else { 0 })
+  prove after.urgent_bytes() <= was
+  prove was == before.bytes_in(is_in)
+}
+
+// Whether each change is as it was, but for its urgency and its progress, or else is new and
+// routine.
+spec fn Outbox.follows(self, before: Outbox) -> Bool {
+  before.last_number <= @last_number and every number, entry in @entries {
+    if before.entries.get(number) is some(was) {
+      entry.needs == was.needs and @left_of(number) <= before.left_of(number)
+    } else {
+      entry.urgency == :routine and number > before.last_number
+    }
+  }
+}
+
+proof fn adds_no_urgent_bytes(before: Outbox, after: Outbox) {
+  require after.follows(before)
+  require every number, entry in after.entries {
+    if entry.urgency == :urgent { before.serves(number, :urgent) }
+  }
+
+  claim after.urgent_bytes() <= before.urgent_bytes()
+
+  urgent_bytes_within(before, after, number => before.serves(number, :urgent))
+}
+
+proof fn drop_adds_no_urgent_bytes(before: Outbox, after: Outbox, dropped: Size, heir: Size) {
+  require after.follows(before)
+    and before.entries.has(dropped)
+    and before.entries.has(heir)
+    and not after.entries.has(dropped)
+  require every number, entry in after.entries {
+    if entry.urgency == :urgent {
+      before.entries[number].urgency == :urgent
+        or (number == heir and before.entries[dropped].urgency == :urgent)
+    }
+  }
+
+  require before.entries[dropped].urgency == :routine
+    or before.serves(heir, :urgent)
+    or before.may_trade(dropped, heir)
+  claim after.urgent_bytes() <= before.urgent_bytes()
+
+  if before.entries[dropped].urgency == :routine or before.serves(heir, :urgent) {
+    adds_no_urgent_bytes(before, after)
+  } else {
+    urgent_bytes_within(before, after, number => before.would_serve(number, dropped, heir))
+  }
+}
