@@ -1,7 +1,10 @@
 # Notes
 
 ## Open questions
-There are none.
+- **May an urgent change be dropped for a replacement that isn't the latest?** It may, if that one is
+  urgent or has been lent urgency, and the latest would add urgent bytes. Otherwise a large routine
+  rewrite could keep a large stale version ahead of a short urgent one. The alternative is to judge it
+  only against the latest, and send it.
 
 ## Rules that must always hold
 1. My node never sends more than its allowance in a day, counting retries and acknowledgments, even
@@ -68,6 +71,8 @@ Replacing
 
 The simulator
 - A run lasts up to 36,500 days, a change has up to 100,000,000 bytes, and an allowance up to a terabyte.
-- A run's time grows with the square of its longest queue. 20,000 queued changes take about 10 seconds.
+- A run's time grows with the square of its longest queue. 20,000 queued changes take about 10 seconds,
+  or 30 if half are urgent changes that are kept. It takes longer still if those are large, and their
+  replacements need long chains of small changes.
 - Within one minute, outages and crashes come before edits, whatever the order of their lines.
 - A random crash keeps a node down for 5 minutes, and a repeat comes up to 6 hours late.

@@ -63,7 +63,7 @@ and then lost in a crash counts as spent, but not as a retry or a probe, and isn
 
 The nodes' rules are in src/node.stet and the modules that it imports, and use no files or network.
 
-**Proved,** of one node, for any frames, edits and times. Rules 1 to 6 are those in NOTES.md.
+**Proved,** of one node, for any frames, edits and times. Rules 1 to 7 are those in NOTES.md.
 
 *The allowance (rule 1)*
 - Each frame that a node gives out, whether a piece, a retry, a probe or an acknowledgment, is
@@ -113,14 +113,21 @@ The nodes' rules are in src/node.stet and the modules that it imports, and use n
 - A node answers `applied` only for such a change, which its records then show with those very bytes,
   unless a `set` has replaced it.
 
+*Urgent bytes (rule 7)*
+- A routine edit never adds to what's left to send of the urgent changes and of all that they lend
+  their urgency to. Nor does dropping changes, whenever that happens.
+
 **Where the proofs stop.** They're about each node's calls, and don't join the two ends. That one's
 `applied` is what the other hears, and so that rules 3 and 6 hold across the link, is only tested. A
 share that's left unspent isn't always spent either, since that takes answers from the other end.
 
 **Only tested,** by examples and by an audit of hundreds of random scenarios and floods, which keeps its
-own queues and books, and checks all six rules again across the link:
-- that everything gets across in the end, and both ends then have the same records
+own queues and books, and checks rules 1 to 6 again across the link:
+- that everything gets across in the end, and both ends then have the same records, whichever version
+  arrived first
 - that replaced changes do get dropped, and that a record that's rewritten all the time still arrives
+- that an urgent change is dropped when that would add no urgent bytes, ties included, and nothing else
+  keeps it, which a slow model of the queue checks
 - that on a sound link with answers enough, old work spends all but 42 bytes of its share each day
 - that urgent work and old work's share never lie idle for longer than the longest wait between probes
 - that probes go round the clock, and so find a link that's up at the same hours each day

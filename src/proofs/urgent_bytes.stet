@@ -15,6 +15,7 @@ spec fn Outbox.would_serve(self, number: Int, dropped: Size, heir: Size) -> Bool
     })
 }
 
+// Whether that would leave no more urgent bytes than there are now.
 spec fn Outbox.may_trade(self, dropped: Size, heir: Size) -> Bool {
   opaque
   @bytes_in(number => @would_serve(number, dropped, heir)) <= @urgent_bytes()
@@ -54,6 +55,7 @@ spec fn Outbox.is_described_by(self, loans: Loans) -> Bool {
     }
 }
 
+// Whether it would still be urgent work without the dropped change.
 spec fn Loans.stays(self, number: Int, dropped: Size) -> Bool {
   @lenders.has(number) and not is_only(@lenders.get(number), dropped)
 }
@@ -82,6 +84,7 @@ proof fn differs_at(outbox: Outbox, number: Size, was: fn(Int) -> Bool, now: fn(
   )
 }
 
+// After the drop, each change in the urgent work is one that stays, or one that was counted.
 proof fn trade_is_fair(
   outbox: Outbox,
   dropped: Size,
