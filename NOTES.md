@@ -1,10 +1,10 @@
 # Notes
 
 ## Open questions
-- **May an urgent change be dropped for a replacement that isn't the latest?** It may, if that one is
-  urgent or has been lent urgency, and the latest would add urgent bytes. Otherwise a large routine
-  rewrite could keep a large stale version ahead of a short urgent one. The alternative is to judge it
-  only against the latest, and send it.
+- **Should a long urgent change give way at once to an express replacement, even with a piece
+  unanswered?** For now it doesn't, since the rule that the decision waits for the answer still stands.
+  But if that answer is lost, the replacement passes it in the lane and is delivered, and the stale
+  change is then sent in full. The alternative is to drop it, as a routine change is for an urgent one.
 
 ## Rules that must always hold
 1. My node never sends more than its allowance in a day, counting retries and acknowledgments, even
@@ -16,6 +16,9 @@
 6. Whatever is lost, repeated or interrupted, each change arrives whole and takes effect once, and
    when nothing is left to sync, both ends have the same records, whichever version arrived first.
 7. A routine edit never adds to the urgent bytes that my node has left to send.
+8. Before `express-until`, nothing but my express work can spend the bytes of its share.
+9. Express work passes my earlier urgent changes by no more than that share in a day.
+10. No later edit pushes my express change out of the lane: it's sent, or an express replacement is.
 
 ## Other rules
 Spending
@@ -29,13 +32,15 @@ Spending
   before it risks a piece.
 - Silence doubles the wait between probes, up to half an hour, or longer if a day of probes would cost
   over a tenth of the allowance. That longest wait is cut by up to a quarter, by a different amount
-  each time, so that probes go round the clock. A node's first urgent change cuts the wait short.
+  each time, so that probes go round the clock. A node's first urgent change cuts the wait short, and
+  so does its first express one, whether an edit or an answer made it express.
 - An allowance or a share that's too small for a probe and a byte of data moves nothing, and nor
   does a node whose other end can't pay for one answer, as with `old-share 100%` and old work at both
   ends. If the shares leave routine work only the evening, that has to be longer than a round trip.
 
 Order
-- There are two urgencies, urgent and routine. Within each, the change that has waited longest goes first.
+- There are two urgencies, urgent and routine. Within each, the change that has waited longest goes first,
+  except in the express lane.
 - Urgent work goes first in time, but can't spend old work's share. If old work got no turn on a day
   that urgent work did, because the link's time or the other end's acknowledgments ran out, one piece
   of it goes first on the next day that the link works.
@@ -50,6 +55,23 @@ Order
 - Urgency isn't lent across the link. An edit that's postponed isn't a change yet, and lends nothing.
 - A change is unsynced until its acknowledgment gets back, even if it has been applied.
 
+The express lane
+- A queued urgent change is express while it and all the queued changes that it depends on, directly or
+  not, come to at most `express-size`. Each counts once, at its whole size, however much is sent. It
+  lends that standing to what it depends on, and together these are express work.
+- At `express-share 0%` nothing is express. Any other share has express work, even if it rounds to 0 bytes.
+- Express work goes before other urgent work while the day's share lasts, longest waiting first, and
+  prerequisites before that. It cuts in between a long change's pieces.
+- Its pieces, retries and probes are paid from the share first, and a piece is cut to fit. When what's
+  left won't get a byte across, after a probe if one is needed, it takes its ordinary urgent turn, paid
+  as urgent. That's judged for each frame, so bytes too few for a probe may still go on a piece.
+- Before `express-until`, all other traffic leaves what's left of the share unspent, even acknowledgments,
+  and even if nothing is express. Traffic that has to leave the standby share too leaves the larger.
+- From `express-until`, waiting work starts on what's left at once, though not in a wait between probes.
+  Express work still goes first, within the share and whatever urgent work may still spend.
+- In every other way it's urgent work. It leaves old work's and the acknowledgments' shares alone, a turn
+  that's owed to old work comes first, and answers to it are answers to urgent work.
+
 Replacing
 - A `set` replaces all that its author had seen of the record. What the other end wrote meanwhile is
   kept beside it, and two such `set`s are reported as a conflict until a later one replaces both.
@@ -60,9 +82,12 @@ Replacing
   it's dropped. Urgent bytes are what's left to send of each queued urgent change, and of each queued
   change that these lend their urgency to, counted once. Changes are judged one at a time.
 - A change is dropped for its record's latest queued `set`. If that would add urgent bytes, it's dropped
-  for the latest of its replacements that's urgent or has been lent urgency, if there is one.
+  for the latest of its replacements that's urgent or has been lent urgency, if there is one. So an
+  urgent change may be dropped for a replacement that isn't the latest.
+- An express change is dropped only if the replacement that those rules pick would then be express too.
+  Otherwise it's kept and sent, even if that replacement is urgent.
 - An urgent change that's kept goes in its own turn. Its replacement takes over nothing from it, and
-  goes as routine work, or as old work once it's old.
+  unless it's urgent itself, goes as routine work, or as old work once it's old.
 - A kept change is judged again whenever the node looks for changes to drop: at each `set`, at each
   urgent edit, and when an answer says how much of a replaced change is held.
 - A half-sent change is finished, and not dropped, if what's left of it is shorter than its
