@@ -5,22 +5,27 @@ pub type Allowance = Int where 0 <= it <= 1_000_000_000_000
 pub type Percent = Int where 0 <= it <= 100
 
 pub data Shares {
-  old_work: Percent = 20,        // reserved for old routine work, while there is any
-  acks: Percent = 10,            // reserved for answering the other end
-  standby: Percent = 40,         // left for urgent changes that haven't been made yet
-  evening: TimeOfDay = 18 * 60,  // when routine work may use what's left of the standby share
-} where old_work + acks <= 100
+  old_work: Percent = 20,              // reserved for old routine work, while there is any
+  acks: Percent = 10,                  // reserved for answering the other end
+  standby: Percent = 40,               // left for urgent changes that haven't been made yet
+  evening: TimeOfDay = 18 * 60,        // when routine work may use what's left of the standby share
+  express: Percent = 0,                // the express lane's, for short urgent changes
+  express_until: TimeOfDay = 23 * 60,  // when other traffic may use what's left of that
+} where old_work + acks + express <= 100
 
-pub type Purpose = urgent | old_work | routine | urgent_ack | routine_ack
+pub fn Shares.has_lane(self) -> Bool { @express > 0 }
+
+pub type Purpose = express | urgent | old_work | routine | urgent_ack | routine_ack
 
 pub data Spending {
+  express: Allowance = 0,
   urgent: Allowance = 0,
   old_work: Allowance = 0,
   routine: Allowance = 0,
   acks: Allowance = 0,
 }
 
-pub fn Spending.total(self) -> Int { @urgent + @old_work + @routine + @acks }
+pub fn Spending.total(self) -> Int { @express + @urgent + @old_work + @routine + @acks }
 
 pub type Budget {
   pub readonly allowance: Allowance,
@@ -30,6 +35,7 @@ pub type Budget {
   days: Map<Int, Spending> = Map(),
 }
   claim every _, spending in @days { spending.total() <= @allowance }
+  claim every _, spending in @days { spending.express <= @allowance * @shares.express / 100 }
 
 pub fn Budget.new(allowance: Allowance, shares: Shares) -> Budget {
   claim result.allowance == allowance and result.shares == shares
@@ -51,28 +57,41 @@ pub fn Budget.owed_to_old_work(self, now: Minute) -> Int {
 }
 
 // How today's allowance stands. Each share counts only for what's still left of it.
-pub spec data Standing { unspent: Int, old_share: Int, ack_share: Int, standby: Int }
+pub spec data Standing {
+  unspent: Int,
+  old_share: Int,
+  ack_share: Int,
+  standby: Int,
+  express_share: Int,
+  reserved: Int,  // how much of the express share other traffic has to leave
+}
 
 pub spec fn Budget.standing(self, now: Minute, has_old_work: Bool) -> Standing {
   today = @spent_on(day_of(now))
   old_share = max(@allowance * @shares.old_work / 100 - today.old_work, 0)
+  express_share = max(@allowance * @shares.express / 100 - today.express, 0)
   Standing {
     unspent: @allowance - today.total(),
     old_share: if has_old_work { old_share } else { 0 },
     ack_share: max(@allowance * @shares.acks / 100 - today.acks, 0),
     standby: if now % 1440 < @shares.evening { @allowance * @shares.standby / 100 } else { 0 },
+    express_share,
+    reserved: if now % 1440 < @shares.express_until { express_share } else { 0 },
   }
 }
 
 // What NOTES.md lets each kind of traffic spend. It's negative if the shares take more than is
 // left.
 pub spec fn Standing.limit(self, purpose: Purpose) -> Int {
+  open = @unspent - @reserved
+  past_standby = @unspent - max(@standby, @reserved)
   match purpose {
-    :urgent => @unspent - @old_share - @ack_share
-    :routine => @unspent - @old_share - @ack_share - @standby
-    :old_work => max(min(@old_share, @unspent), @unspent - @ack_share - @standby)
-    :urgent_ack => @unspent - @old_share
-    :routine_ack => max(min(@ack_share, @unspent - @old_share), @unspent - @old_share - @standby)
+    :express => min(@express_share, @unspent - @old_share - @ack_share)
+    :urgent => open - @old_share - @ack_share
+    :routine => past_standby - @old_share - @ack_share
+    :old_work => max(min(@old_share, open), past_standby - @ack_share)
+    :urgent_ack => open - @old_share
+    :routine_ack => max(min(@ack_share, open - @old_share), past_standby - @old_share)
   }
 }
 
@@ -86,28 +105,34 @@ pub fn Budget.room(self, purpose: Purpose, now: Minute, has_old_work: Bool) -> I
 
   // What old work is still owed is out of everything else's reach, and within its own.
   claim if has_old_work and purpose != :old_work and result > 0 { unspent - result >= owed }
-  claim if has_old_work and purpose == :old_work { result >= min(owed, unspent) }
+  claim if has_old_work and purpose == :old_work {
+    result >= min(owed, unspent - @standing(now, has_old_work).reserved)
+  }
 
   spent = @spent_on(day_of(now))
   left = @allowance - spent.total()
   for_old_work = if has_old_work { @owed_to_old_work(now) } else { 0 }
   for_acks = max(@bytes_in(@shares.acks) - spent.acks, 0)
   standby = if time_of_day(now) < @shares.evening { @bytes_in(@shares.standby) } else { 0 }
-  spare = left - for_old_work - for_acks - standby
+  for_express = @bytes_in(@shares.express) - spent.express
+  reserved = if time_of_day(now) < @shares.express_until { for_express } else { 0 }
+  spare = left - for_old_work - for_acks - max(standby, reserved)
 
   usable = match purpose {
-    :urgent => left - for_old_work - for_acks
-    :old_work => min(for_old_work + max(spare, 0), left)
+    :express => min(for_express, left - for_old_work - for_acks)
+    :urgent => left - for_old_work - for_acks - reserved
+    :old_work => min(for_old_work + max(spare, 0), left - reserved)
     :routine => spare
-    :urgent_ack => left - for_old_work
-    :routine_ack => min(for_acks + max(spare, 0), left - for_old_work)
+    :urgent_ack => left - for_old_work - reserved
+    :routine_ack => min(for_acks + max(spare, 0), left - for_old_work - reserved)
   }
 
   max(usable, 0)
 }
 
-// The other end is never shut out. A day begins with enough for both reserved shares. While that's
-// so, either kind of answer can use all that's left of its share, and no traffic changes that.
+// The other end is never shut out. A day begins with enough for all the reserved shares. While
+// that's so, either kind of answer can use all that's left of its share, and no traffic changes
+// that.
 pub proof fn answers_keep_their_share(
   before: Budget,
   after: Budget,
@@ -130,21 +155,33 @@ pub proof fn answers_keep_their_share(
   }
 }
 
-spec fn Standing.covers_shares(self) -> Bool { @unspent >= @old_share + @ack_share }
+spec fn Standing.covers_shares(self) -> Bool { @unspent >= @old_share + @ack_share + @reserved }
 
 // Returns the next time that there may be more room than there is now.
 pub fn Budget.next_release(self, now: Minute) -> Minute {
-  until_evening = @shares.evening - time_of_day(now)
-  if until_evening > 0 { now + until_evening } else { next_midnight(now) }
+  evening = time_or_midnight(@shares.evening, now)
+  if @shares.has_lane() {
+    min(evening, time_or_midnight(@shares.express_until, now))
+  } else {
+    evening
+  }
+}
+
+// Returns that time today, or the next midnight if it has come already.
+fn time_or_midnight(time: TimeOfDay, now: Minute) -> Minute {
+  wait = time - time_of_day(now)
+  if wait > 0 { now + wait } else { next_midnight(now) }
 }
 
 pub fn Budget.charge(edit self, purpose: Purpose, now: Minute, bytes: Size) {
   proved require @spent_on(day_of(now)).total() + bytes <= @allowance
+  proved require purpose != :express or bytes <= @standing(now, false).express_share
   claim is_charged(old self, self, now, bytes)
   claim is_booked_as(purpose, old self, self, now, bytes)
 
   var spent = @spent_on(day_of(now))
   match purpose {
+    :express => spent.express += bytes
     :urgent => spent.urgent += bytes
     :old_work => spent.old_work += bytes
     :routine => spent.routine += bytes
@@ -172,7 +209,8 @@ pub spec fn is_booked_as(
 ) -> Bool {
   was = before.spent_on(day_of(now))
   today = after.spent_on(day_of(now))
-  today.urgent - was.urgent == (if purpose is :urgent { bytes } else { 0 })
+  today.express - was.express == (if purpose is :express { bytes } else { 0 })
+    and today.urgent - was.urgent == (if purpose is :urgent { bytes } else { 0 })
     and today.old_work - was.old_work == (if purpose is :old_work { bytes } else { 0 })
     and today.routine - was.routine == (if purpose is :routine { bytes } else { 0 })
     and today.acks - was.acks == (if purpose is :urgent_ack | :routine_ack { bytes } else { 0 })

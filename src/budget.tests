@@ -7,8 +7,8 @@ fn rooms(budget: Budget, now: Minute, has_old_work: Bool) -> List<Int> {
 
 test "each purpose leaves the other shares alone" {
   budget = Budget(1000, Shares {})
-  expect rooms(budget, noon, false) == [900, 500, 500, 1000, 600]
-  expect rooms(budget, noon, true) == [700, 500, 300, 800, 400]
+  expect rooms(budget, noon, false) == [0, 900, 500, 500, 1000, 600]
+  expect rooms(budget, noon, true) == [0, 700, 500, 300, 800, 400]
 }
 
 test "routine work gets the standby share in the evening" {
@@ -21,7 +21,33 @@ test "routine work gets the standby share in the evening" {
 test "old work and acknowledgments keep their shares after urgent work has taken the rest" {
   var budget = Budget(1000, Shares {})
   budget.charge(:urgent, noon, 700)
-  expect rooms(budget, noon, true) == [0, 200, 0, 100, 100]
+  expect rooms(budget, noon, true) == [0, 0, 200, 0, 100, 100]
+}
+
+test "all other traffic leaves the express share, or the standby share if that's larger" {
+  var budget = Budget(1000, Shares { express: 20 })
+  expect rooms(budget, noon, true) == [200, 500, 500, 300, 600, 400]
+  expect rooms(budget, evening, true) == [200, 500, 700, 500, 600, 600]
+  budget.charge(:express, evening, 150)
+  expect rooms(budget, evening, true) == [50, 500, 700, 500, 600, 600]
+  expect rooms(Budget(1000, Shares { express: 50 }), noon, true) == [500, 200, 400, 200, 300, 300]
+  expect Budget(199, Shares { express: 1 }).room(:express, noon, false) == 1
+}
+
+test "from express-until the share is anyone's, and express work gets only what urgent work may" {
+  var budget = Budget(1000, Shares { express: 20 })
+  expect budget.room(:urgent, 23 * 60 - 1, true) == 500
+  expect rooms(budget, 23 * 60, true) == [200, 700, 900, 700, 800, 800]
+  budget.charge(:urgent, 23 * 60, 650)
+  expect budget.room(:express, 23 * 60, true) == 50
+}
+
+test "express-until is a release, before or after the evening, but only if there's a lane" {
+  late = Budget(1000, Shares { express: 20 })
+  expect [noon, evening, 23 * 60].map(now => late.next_release(now)) == [evening, 23 * 60, 1440]
+  early = Budget(1000, Shares { express: 20, express_until: noon })
+  expect [0, noon, evening].map(now => early.next_release(now)) == [noon, evening, 1440]
+  expect Budget(1000, Shares { express_until: noon }).next_release(0) == evening
 }
 
 test "nothing carries over, and going back to a day doesn't refill it" {

@@ -284,3 +284,25 @@ test "an urgent change is dropped for a longer one that's urgent too" with scena
     """
   expect_report(input, expected)
 }
+
+test "an express share that doesn't fit is a mistake in the scenario" with scenarios {
+  input = "old-share 50%\nexpress-share 41%\n08:00 remote set alarm 60 urgent\n"
+  stderr = "bytesync: line 2: old-share, ack-share and express-share add up to more than 100%\n"
+  with_tool(() => {
+    expect run_command("-", input: input) == CommandResult { exit_code: 1, stderr }
+  })
+}
+
+test "any express share has a column, even if it rounds down to nothing" with scenarios {
+  expected = """
+    Day 1
+              express  urgent  old  routine  acks  spent  allowance  (retries  probes)
+      remote        0       0    0        0     0      0         99         0        0
+      hq            0       0    0        0     0      0      2,000         0        0
+
+    Everything is synced.
+    Both ends have the same records.
+
+    """
+  expect_report("express-share 1%\nallowance remote 99", expected)
+}

@@ -285,3 +285,17 @@ test "a turn that gets no answer doesn't keep urgent work from moving" {
   pair.run(0, 200 * 1440)
   expect pair.applied == [2, 1]
 }
+
+fn Pair.with_lane(allowance: Allowance, hq_allowance: Allowance = 10_000) -> Pair {
+  policy = Policy { shares: Shares { express: 20 } }
+  Pair { remote: Node(:remote, allowance, policy), hq: Node(:hq, hq_allowance, policy) }
+}
+
+test "a long change leaves the express share until express-until, and then starts on it at once" {
+  var pair = Pair.with_lane(1000)
+  pair.write(draft(:set, "photo", 5000, each(Urgency.all)))
+  pair.run(0, 23 * 60)
+  expect pair.remote.budget.spent_on(1).total() == 700
+  pair.run(23 * 60, 23 * 60 + 2)
+  expect pair.remote.budget.spent_on(1).total() == 900
+}

@@ -79,14 +79,17 @@ fn indented_table(rows: [List<Text>], alignments: [unicode.Align]) -> Text {
 
 fn spending_table(simulation: Simulation, day: Day) -> Text {
   var rows: List<List<Text>> = [
-    ["", "urgent", "old", "routine", "acks", "spent", "allowance", "(retries", "probes)"],
+    [
+      "", "express", "urgent", "old", "routine", "acks", "spent", "allowance", "(retries",
+      "probes)",
+    ],
   ]
   for side in Side.all {
     budget = simulation.node(side).budget
     spent = budget.spent_on(day.number)
     traffic = day.traffic[Int(side)]
     var row: List<Text> = ["{side}"]
-    by_purpose = [spent.urgent, spent.old_work, spent.routine, spent.acks]
+    by_purpose = [spent.express, spent.urgent, spent.old_work, spent.routine, spent.acks]
     for bytes in by_purpose { row.push(bytes.with_commas()) }
     for bytes in [spent.total(), budget.allowance, traffic.retries, traffic.probes] {
       row.push(bytes.with_commas())
@@ -95,7 +98,15 @@ fn spending_table(simulation: Simulation, day: Day) -> Text {
     rows.push(row)
   }
 
-  indented_table(rows, List.filled_by(9, column => if column == 0 { :left } else { :right }))
+  if not simulation.scenario.policy.shares.has_lane() {
+    for edit row in rows { _ = row.remove(1) }
+  }
+
+  indented_table(rows, List.filled_by(rows[0].size, column => if column == 0 {
+    :left
+  } else {
+    :right
+  }))
 }
 
 data Unsynced { name: Text, entry: read Entry, is_urgent: Bool }

@@ -48,9 +48,10 @@ type Parser {
   day: Days = 1,
   positions_by_record: Map<Text, List<Size>> = Map(),
 
-  // These may come in either order, so their sum is only checked at the end.
+  // These may come in any order, so their sum is only checked at the end.
   old_share: Percent = Shares {}.old_work,
   ack_share: Percent = Shares {}.acks,
+  express_share: Percent = Shares {}.express,
   last_share_line: Int = 0,
 }
 
@@ -67,13 +68,18 @@ pub fn parse(text: Str) -> Scenario {
 }
 
 fn Parser.reserve_shares(edit self) {
-  if @old_share + @ack_share > 100 {
-    message = "old-share and ack-share add up to more than 100%"
-    fail Mistake { line: @last_share_line, message }
+  if @old_share + @ack_share + @express_share > 100 {
+    names = if @express_share > 0 {
+      "old-share, ack-share and express-share"
+    } else {
+      "old-share and ack-share"
+    }
+
+    fail Mistake { line: @last_share_line, message: "{names} add up to more than 100%" }
   }
 
   edit shares = @scenario.policy.shares
-  shares = Shares { ..shares, old_work: @old_share, acks: @ack_share }
+  shares = Shares { ..shares, old_work: @old_share, acks: @ack_share, express: @express_share }
 }
 
 fn Parser.read_line(edit self, words: [Str]) {
@@ -98,6 +104,8 @@ fn Parser.read_setting(edit self, words: [Str]) {
     }
     ["old-share", word] => (@old_share, @last_share_line) = (percent_in(word), @line)
     ["ack-share", word] => (@ack_share, @last_share_line) = (percent_in(word), @line)
+    ["express-share", word] => (@express_share, @last_share_line) = (percent_in(word), @line)
+    ["express-until", word] => policy.shares.express_until = time_in(word)
     ["standby", word] => policy.shares.standby = percent_in(word)
     ["evening", word] => policy.shares.evening = time_in(word)
     ["old-after", word] => policy.old_after_days = days_in(word)

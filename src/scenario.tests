@@ -6,6 +6,8 @@ const sample = """
   allowance hq 900
   old-share 25%
   ack-share 5%
+  express-share 15%
+  express-until 22:30
   standby 0%
   evening 20:15
   old-after 3
@@ -26,7 +28,15 @@ const sample = """
 test "a scenario with everything in it" {
   scenario = parse(sample)
   expect scenario.days == 2 and scenario.seed == 7 and scenario.allowances == [2000, 900]
-  shares = Shares { old_work: 25, acks: 5, standby: 0, evening: 1215 }
+  shares = Shares {
+    old_work: 25,
+    acks: 5,
+    standby: 0,
+    evening: 1215,
+    express: 15,
+    express_until: 1350,
+  }
+
   expect scenario.policy == Policy { shares, old_after_days: 3, frame_size: 100, timeout: 8 }
   expect scenario.conditions == Conditions { loss: 1, repeats: 2, delay: 3 }
   expect scenario.crashes == 3
@@ -60,6 +70,8 @@ test "the allowances and the shares are taken as they're written" (
     old-after {days}
     old-share {shares.old_work}%
     ack-share {shares.acks}%
+    express-share {shares.express}%
+    express-until {shares.express_until / 60}:{(shares.express_until % 60).zero_pad(2)}
     standby {shares.standby}%
     evening {shares.evening / 60}:{(shares.evening % 60).zero_pad(2)}
     """)
@@ -90,6 +102,13 @@ test "shares that can't both be reserved are refused" {
   expect complaint("days 9\nold-share 100%\nseed 2") == "2: {message}"
   expect complaint("old-share 60%\nack-share 41%") == "2: {message}"
   expect complaint("old-share 95%\nack-share 5%") == "none"
+}
+
+test "the express share has to fit beside the other two" {
+  message = "old-share, ack-share and express-share add up to more than 100%"
+  expect complaint("express-share 71%\nseed 2") == "1: {message}"
+  expect complaint("express-share 41%\nold-share 50%") == "2: {message}"
+  expect complaint("express-share 100%\nold-share 0%\nack-share 0%") == "none"
 }
 
 test "a change can only need an earlier one" {
