@@ -306,3 +306,28 @@ test "any express share has a column, even if it rounds down to nothing" with sc
     """
   expect_report("express-share 1%\nallowance remote 99", expected)
 }
+
+test "unsynced express work is marked, and listed first" with scenarios {
+  input = """
+    express-share 20%
+    allowance remote 0
+    08:00 remote set note 10
+    08:00 remote set photo 900 urgent
+    09:00 remote set part 40
+    09:00 remote set order 60 urgent needs part
+    """
+  expected = """
+      unsynced at remote, 1,044 bytes: part@1 (express), order@1 (express), photo@1 (urgent), note@1
+
+    Still unsynced
+      remote  part@1   express (lent)  48 of 48 bytes left    waiting since day 1, 09:00
+      remote  order@1  express         69 of 69 bytes left    waiting since day 1, 09:00
+      remote  photo@1  urgent          909 of 909 bytes left  waiting since day 1, 08:00
+      remote  note@1   routine         18 of 18 bytes left    waiting since day 1, 08:00
+    The records differ.
+
+    """
+  with_tool(() => {
+    expect run_command("-", input: input).stdout.ends_with(expected)
+  })
+}

@@ -6,7 +6,7 @@ import ./change { Change, ChangeId, Kind, Side }
 import ./clock { Minute, day_of }
 import ./frame { Frame, Piece, Probe, piece_overhead }
 import ./inbox { Inbox }
-import ./outbox { Outbox, Replacement, Urgency }
+import ./outbox { ExpressSize, Outbox, Replacement, Urgency }
 import ./pacer { Pacer, Timeout }
 import ./records { Records }
 
@@ -19,6 +19,7 @@ pub type FrameSize = Size where it >= 32
 pub data Policy {
   shares: Shares = Shares {},
   old_after_days: Size = 2,
+  express_size: ExpressSize = 300,
   frame_size: FrameSize = 340,
   timeout: Timeout = 4,  // how many minutes to wait for an answer
 }
@@ -34,7 +35,7 @@ pub type Node {
   pub readonly policy: Policy,
   pub readonly budget: Budget,
   pub readonly records: Records = Records.new(),
-  pub readonly outbox: Outbox = Outbox.new(),
+  pub readonly outbox: Outbox,
   inbox: Inbox = Inbox.new(),
   pacer: Pacer,
   passed_over: PassedOver? = none,
@@ -63,7 +64,8 @@ pub fn Node.new(side: Side, allowance: Allowance, policy: Policy) -> Node {
   claim result.side == side and result.policy == policy and result.passed_over is none
 
   budget = Budget(allowance, policy.shares)
-  Node { side, policy, budget, pacer: Pacer(policy.timeout, allowance) }
+  outbox = Outbox(if policy.shares.has_lane() { policy.express_size } else { none })
+  Node { side, policy, budget, outbox, pacer: Pacer(policy.timeout, allowance) }
 }
 
 // Forgets what a crash would lose.

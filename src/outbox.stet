@@ -2,8 +2,9 @@
 import ./change { Change, Kind }
 import ./clock { Minute, day_of }
 
-part loans, proofs/urgent_bytes
+part express, loans, proofs/urgent_bytes
 
+pub type ExpressSize = Int where it >= 0
 pub type Urgency = urgent | routine
 
 pub data Entry {
@@ -22,6 +23,7 @@ pub fn Entry.remaining(self) -> Int { @payload.size - @confirmed }
 fn Entry.sets(self, record: Str) -> Bool { @kind is :set and @record == record }
 
 pub type Outbox {
+  pub readonly express_size: ExpressSize?,  // none if there's no express lane
   pub readonly entries: Map<Size, Entry> = Map(),
 
   // The changes that the other end has said it applied.
@@ -108,7 +110,7 @@ spec fn Outbox.has_heir(self, number: Size, entry: Entry) -> Bool {
   }
 }
 
-pub fn Outbox.new() -> Outbox { Outbox {} }
+pub fn Outbox.new(express_size: ExpressSize? = none) -> Outbox { Outbox { express_size } }
 
 // Queues a change, and returns its number.
 pub fn Outbox.add(
@@ -395,11 +397,16 @@ pub spec fn Outbox.is_ready(self, number: Size) -> Bool {
 
 // Returns the urgent changes, and all the queued ones that they lend their urgency to.
 pub fn Outbox.urgent_work(self) -> Set<Size> {
+  @work_for(number => @entries[number].urgency is :urgent)
+}
+
+// Returns the goals, and all the queued changes that they need, directly or through others.
+fn Outbox.work_for(self, is_goal: fn(Size) -> Bool) -> Set<Size> {
   var found = Set<Size>()
   for number in reverse @entries.keys().sorted() {
-    entry = @entries[number]
-    if entry.urgency is :urgent { found.add(number) }
-    if found.has(number) { found.extend(entry.needs.filter(need => @entries.has(need))) }
+    if not found.has(number) and not is_goal(number) { continue }
+    found.add(number)
+    found.extend(@entries[number].needs.filter(need => @entries.has(need)))
   }
 
   found

@@ -238,3 +238,32 @@ test "a spare change is dropped exactly when that adds no urgent bytes" {
 test "drops add no urgent bytes in queues that haven't been tried before" (seed: u32) {
   check_drops(seed)
 }
+
+// A record with a one-letter name has a header of 5 bytes.
+test "a change is express if it and all that it needs fit, each counted once" {
+  express_size = each(99, 100)
+  var outbox = Outbox(express_size)
+  outbox.queue(:set, "a", size: 35)
+  outbox.queue(:set, "b", needs: [1], size: 15)
+  outbox.queue(:set, "c", needs: [1], size: 15)
+  outbox.queue(:set, "d", :urgent, needs: [2, 3], size: 15)
+  outbox.queue(:set, "e")
+  work: List<Size> = if express_size == 100 { [1, 2, 3, 4] } else { [] }
+  expect outbox.express_work() == Set.of(work)
+}
+
+test "a prerequisite counts whole until it's acknowledged, however much is sent" {
+  var outbox = Outbox(300)
+  outbox.queue(:set, "photo", :urgent, size: 3000)
+  outbox.queue(:set, "ticket", :urgent, needs: [1])
+  outbox.note_held(1, 3008)
+  expect outbox.express_work().is_empty()
+  outbox.note_applied(1)
+  expect outbox.express_work() == Set.of([2])
+}
+
+test "with no lane, nothing is express" {
+  var outbox = Outbox()
+  outbox.queue(:set, "alarm", :urgent, size: 0)
+  expect outbox.express_work().is_empty()
+}

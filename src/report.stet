@@ -109,20 +109,25 @@ fn spending_table(simulation: Simulation, day: Day) -> Text {
   }))
 }
 
-data Unsynced { name: Text, entry: read Entry, is_urgent: Bool }
+// The kind of work that a change is part of, in the order that they're listed.
+type Work = express | urgent | routine
 
-// Returns the node's queue, with its urgent work first.
+data Unsynced { name: Text, entry: read Entry, work: Work }
+
+// Returns the node's queue, with its express work first, and then its other urgent work.
 fn unsynced(simulation: Simulation, side: Side) -> List<Unsynced> {
   outbox = simulation.node(side).outbox
-  urgent = outbox.urgent_work()
-  numbers = outbox.entries.keys().sorted_by(number => {
-    (not urgent.has(number), outbox.entries[number].since, number)
-  })
+  var work = Map<Size, Work>()
+  for number, _ in outbox.entries { work[number] = :routine }
+  for number in outbox.urgent_work() { work[number] = :urgent }
+  for number in outbox.express_work() { work[number] = :express }
+  numbers = outbox.entries.keys()
+    .sorted_by(number => { (Int(work[number]), outbox.entries[number].since, number) })
 
   var queue = List<Unsynced>()
   for number in numbers {
     name = name_of(simulation, side, number)
-    queue.push(Unsynced { name, entry: outbox.entries[number], is_urgent: urgent.has(number) })
+    queue.push(Unsynced { name, entry: outbox.entries[number], work: work[number] })
   }
 
   queue
@@ -134,7 +139,7 @@ fn unsynced_line(simulation: Simulation, side: Side) -> Text {
 
   var names = queue.first_items(most_names_in_a_line)
     .map(each => {
-      if each.is_urgent { "{each.name} (urgent)" } else { copy each.name }
+      if each.work is :routine { copy each.name } else { "{each.name} ({each.work})" }
     })
     .join(", ")
   if queue.size > most_names_in_a_line { names += " and {queue.size - most_names_in_a_line} more" }
@@ -169,11 +174,11 @@ pub fn describe_end(simulation: Simulation) -> Text {
 
 fn unsynced_row(side: Side, each: Unsynced) -> List<Text> {
   entry = each.entry
-  is_borrowed = each.is_urgent and entry.urgency is :routine
+  is_borrowed = each.work is not :routine and entry.urgency is :routine
   [
     "{side}",
     each.name,
-    if is_borrowed { "urgent (lent)" } else { "{entry.urgency}" },
+    if is_borrowed { "{each.work} (lent)" } else { "{each.work}" },
     "{entry.remaining().with_commas()} of {byte_count(entry.payload.size)} left",
     "waiting since day {day_of(entry.since)}, {clock_time(entry.since)}",
   ]

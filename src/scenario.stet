@@ -105,6 +105,7 @@ fn Parser.read_setting(edit self, words: [Str]) {
     ["old-share", word] => (@old_share, @last_share_line) = (percent_in(word), @line)
     ["ack-share", word] => (@ack_share, @last_share_line) = (percent_in(word), @line)
     ["express-share", word] => (@express_share, @last_share_line) = (percent_in(word), @line)
+    ["express-size", word] => policy.express_size = number_in(word)
     ["express-until", word] => policy.shares.express_until = time_in(word)
     ["standby", word] => policy.shares.standby = percent_in(word)
     ["evening", word] => policy.shares.evening = time_in(word)

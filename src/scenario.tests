@@ -7,6 +7,7 @@ const sample = """
   old-share 25%
   ack-share 5%
   express-share 15%
+  express-size 120
   express-until 22:30
   standby 0%
   evening 20:15
@@ -37,7 +38,8 @@ test "a scenario with everything in it" {
     express_until: 1350,
   }
 
-  expect scenario.policy == Policy { shares, old_after_days: 3, frame_size: 100, timeout: 8 }
+  expect scenario.policy
+    == Policy { shares, old_after_days: 3, express_size: 120, frame_size: 100, timeout: 8 }
   expect scenario.conditions == Conditions { loss: 1, repeats: 2, delay: 3 }
   expect scenario.crashes == 3
   expect scenario.edits.map(each => each.name) == ["mast@1", "mast@2", "fault@1"]
@@ -90,6 +92,7 @@ test "a mistake is named, with its line" {
   expect complaint("frame 31") == `1: expected a size from 32 up, but found "31"`
   expect complaint("24:00 outage 1h") == `1: expected a time such as 08:30, but found "24:00"`
   expect complaint("08:00 hq set a -1") == `1: expected a whole number, but found "-1"`
+  expect complaint("express-size 1k") == `1: expected a whole number, but found "1k"`
   expect complaint("day 2\nday 1") == "2: the days have to be in order"
   expect complaint("09:00 outage 1h\n08:00 outage 1h")
     == "2: a day's events have to be in order of time"
