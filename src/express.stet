@@ -18,6 +18,31 @@ fn Outbox.fits_lane(self, goal: Size) -> Bool {
   true
 }
 
+// Returns the express change that has waited longest.
+fn Outbox.oldest_express(self) -> Size? {
+  limit = try @express_size
+  var candidates = List<(Minute, Size)>()
+  for number, entry in @entries {
+    if entry.urgency is :urgent and entry.payload.size <= limit {
+      candidates.push((entry.since, number))
+    }
+  }
+
+  // What needs a change that doesn't fit can't fit either, so a chain isn't walked at every link.
+  var too_long = Set<Size>()
+  for (_, number) in candidates.sorted() {
+    needs_too_much = @entries[number].needs.any(need => too_long.has(need))
+    if not needs_too_much and @fits_lane(number) { return number }
+    too_long.add(number)
+  }
+
+  none
+}
+
+// Returns the change to send next in the lane: the express one that has waited longest, or before
+// it, whatever it needs.
+pub fn Outbox.next_express(self) -> Size? { @first_step(try @oldest_express()) }
+
 // Returns the express changes, and all the queued ones that they lend that standing to.
 pub fn Outbox.express_work(self) -> Set<Size> {
   @work_for(number => @entries[number].urgency is :urgent and @fits_lane(number))

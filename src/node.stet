@@ -345,7 +345,7 @@ fn Node.note_turn(edit self, purpose: Purpose, frame: Frame, now: Minute) {
   if frame is :probe(_) {
     is_turn = purpose is :old_work and @owes_old_work_a_turn(now) and @pacer.trusts_link(now)
     if is_turn and edit @passed_over is some(passed) { passed.has_probed = true }
-  } else if purpose is not :urgent {
+  } else if purpose is :old_work | :routine {
     @passed_over = none
   } else if @has_old_work(now) and not @has_old_work_had_a_turn(now) {
     @passed_over = PassedOver { day: day_of(now) }
@@ -370,6 +370,11 @@ fn Node.choose(self, now: Minute) -> (Purpose, Frame)? {
     }
   }
 
+  if @outbox.next_express() is some(number)
+      and @frame_of(number, :urgent, @room(:express, now), now) is some(frame) {
+    return (:express, frame)
+  }
+
   if @frame_for(:urgent, @room(:urgent, now), now) is some(frame) { return (:urgent, frame) }
 
   purpose: Purpose = if @has_old_work(now) { :old_work } else { :routine }
@@ -377,8 +382,7 @@ fn Node.choose(self, now: Minute) -> (Purpose, Frame)? {
   (purpose, try @frame_for(:routine, @room(purpose, now), now))
 }
 
-// Returns the next piece of work of this urgency, or a probe if the piece might be wasted. Returns
-// none if there's no such work, or the room wouldn't get a byte of it across.
+// Returns a frame for the next work of this urgency, if there is any and the room is enough.
 fn Node.frame_for(self, urgency: Urgency, room: Int, now: Minute) -> Frame? {
   claim if result is not none { size_of(result) <= min(room, @policy.frame_size) }
   claim if result is none {
@@ -391,7 +395,12 @@ fn Node.frame_for(self, urgency: Urgency, room: Int, now: Minute) -> Frame? {
       and (frame is :probe(_) or (frame is :piece(_) and @pacer.trusts_link(now)))
   }
 
-  number = try @outbox.next(urgency)
+  @frame_of(try @outbox.next(urgency), urgency, room, now)
+}
+
+// Returns the next piece of this queued change, or a probe if the piece might be wasted. Returns
+// none if the room wouldn't get a byte of it across.
+fn Node.frame_of(self, number: Size, urgency: Urgency, room: Int, now: Minute) -> Frame? {
   entry = @outbox.entries[number]
   offset = entry.confirmed
   fits = min(room, @policy.frame_size) - piece_overhead(number, offset)

@@ -299,3 +299,24 @@ test "a long change leaves the express share until express-until, and then start
   pair.run(23 * 60, 23 * 60 + 2)
   expect pair.remote.budget.spent_on(1).total() == 900
 }
+
+test "a turn that's owed to old work comes before express work, which can earn it one too" {
+  var pair = Pair.with_lane(10_000)
+  pair.write(draft(:set, "stock", 50))
+  pair.write(draft(:set, "alarm", 50, :urgent), 3 * 1440 - 2)
+  pair.run(3 * 1440 - 2, 3 * 1440)
+  pair.write(draft(:set, "fire", 50, :urgent), 3 * 1440)
+  pair.run(3 * 1440, 4 * 1440)
+  expect pair.applied == [2, 1, 3]
+}
+
+test "a stream of express changes passes an earlier urgent one by no more than the share" {
+  var pair = Pair.with_lane(1000)
+  pair.write(draft(:set, "photo", 5000, :urgent))
+  for number in 0..50 { pair.write(draft(:set, "alarm-{number}", 20, :urgent)) }
+  pair.run(0, 1440)
+  expect pair.remote.budget.spent_on(1).express == 200 and pair.applied == [2, 3, 4, 5, 6]
+
+  // The photo has all that the two shares leave, less the headers of its three pieces.
+  expect pair.remote.outbox.entries[1].confirmed == 700 - 11
+}

@@ -380,10 +380,18 @@ pub fn Outbox.next(self, urgency: Urgency) -> Size? {
   claim if result is some(number) { @is_ready(number) and @serves(number, urgency) }
   claim if result is some(number) { @is_next(number, urgency) }
 
-  goal = try @oldest(urgency)
+  @first_step(try @oldest(urgency))
+}
+
+// Returns this queued change if it's ready, and otherwise a ready one that it needs.
+fn Outbox.first_step(self, goal: Size) -> Size {
+  proved require @entries.has(goal)
+  spec urgency = @entries[goal].urgency
+  claim @is_ready(result) and @serves(result, urgency) and @leads_to(result, goal)
+
   var number = goal
   loop {
-    // Each step is to a prerequisite, so it never leaves the work that this urgency calls for.
+    // Each step is to a prerequisite, so it never leaves the work that the goal calls for.
     invariant @entries.has(number) and @serves(number, urgency) and @leads_to(number, goal)
 
     number = @entries[number].needs.first_where(need => @entries.has(need)) else return number

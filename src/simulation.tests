@@ -119,3 +119,10 @@ test "an urgent change finds a link that's only up in the evenings" {
   for day in 1..=30 { text += "day {day}\n0:00 outage 18h\n" }
   expect story(text).any(line => line.contains("arrived fault"))
 }
+
+test "an express change's retries and probes are paid from the share" {
+  text = "express-share 20%\n0:00 remote set a 100 urgent\n0:03 outage 1m"
+  var simulation = Simulation(parse(text))
+  expect simulation.run_day().traffic[0] == Traffic { bytes: 222, retries: 108, probes: 6 }
+  expect simulation.node(:remote).budget.spent_on(1).express == 222
+}
