@@ -163,6 +163,7 @@ pub fn Node.write(edit self, draft: Draft, now: Minute) -> Written? {
 
   // If every urgent change earned an early probe, a stream of them would undo the backoff.
   is_first_urgent = draft.urgency is :urgent and @outbox.next(:urgent) is none
+  had_express = @outbox.next_express() is not none
 
   // allow(slow-guard): it only looks up this change's own prerequisites
   id = ChangeId { author: @side, number: @outbox.add(change, needs, draft.urgency, now) }
@@ -176,8 +177,15 @@ pub fn Node.write(edit self, draft: Draft, now: Minute) -> Written? {
   prove @outbox.accounts_for(queued)
   prove every number, entry in old @outbox.entries { queued.entries.get(number) == entry }
   prove @outbox.accounts_for(old @outbox)
+  @notice_express(had_express, now)
   @forget_needless_turn(now)
   Written { id, replacements }
+}
+
+// The first express change earns an early probe too. A change that's already queued can become
+// express, when what it needs is acknowledged, or when it takes over from a dropped one.
+fn Node.notice_express(edit self, had_express: Bool, now: Minute) {
+  if not had_express and @outbox.next_express() is not none { @pacer.note_new_change(true, now) }
 }
 
 // Whether a draft depends on this change of ours. It does if it names it, or names one that was
@@ -500,7 +508,9 @@ pub fn Node.receive(edit self, frame: Frame, now: Minute) -> Received {
   match frame {
     :held(number, count) => return @receive_held(number, count, now)
     :applied(number) => {
+      had_express = @outbox.next_express() is not none
       @outbox.note_applied(number)
+      @notice_express(had_express, now)
       @forget_needless_turn(now)
     }
     :probe(probe) => {
@@ -517,7 +527,12 @@ pub fn Node.receive(edit self, frame: Frame, now: Minute) -> Received {
 fn Node.receive_held(edit self, number: Size, count: Size, now: Minute) -> Received {
   @outbox.note_held(number, count)
   var received = Received {}
-  if @outbox.is_replaced(number) { received.replacements = @outbox.drop_replaced() }
+  if @outbox.is_replaced(number) {
+    had_express = @outbox.next_express() is not none
+    received.replacements = @outbox.drop_replaced()
+    @notice_express(had_express, now)
+  }
+
   @forget_needless_turn(now)
   received
 }

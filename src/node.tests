@@ -320,3 +320,47 @@ test "a stream of express changes passes an earlier urgent one by no more than t
   // The photo has all that the two shares leave, less the headers of its three pieces.
   expect pair.remote.outbox.entries[1].confirmed == 700 - 11
 }
+
+// Returns a node whose urgent photo has gone unanswered, and whose next probe is half an hour off.
+fn backed_off_node() -> Node {
+  var node = Pair.with_lane(10_000).remote
+  _ = node.write(draft(:set, "photo", 5000, :urgent), 0)
+  for now in 0..40 { _ = node.poll(now) }
+  expect node.poll(40) is none
+  node
+}
+
+test "the first express change cuts the wait between probes short, and the second doesn't" {
+  var node = backed_off_node()
+
+  // A short routine rewrite is express too, once it has taken over the photo's urgency.
+  _ = node.write(each(draft(:set, "alarm", 50, :urgent), draft(:set, "photo", 50)), 40)
+  expect node.poll(40) is some(:probe(Probe { number: 2, .. }))
+  _ = node.write(draft(:set, "fire", 50, :urgent), 50)
+  expect node.poll(50) is none
+}
+
+test "an urgent change that isn't express doesn't cut the wait short for being second" {
+  var node = backed_off_node()
+  _ = node.write(draft(:set, "ticket", 50, :urgent).needing("photo", :remote, 1), 40)
+  expect node.poll(40) is none
+}
+
+test "a resting node starts on a change that a late answer makes express" {
+  (later, answer) = each(
+    (draft(:set, "ticket", 50, :urgent).needing("photo", :remote, 1), Frame.applied(1)),
+    (draft(:set, "photo", 0), Frame.held(1, 673)),
+  )
+
+  // The photo's third piece takes the last of urgent work's bytes, and isn't answered in time.
+  var pair = Pair.with_lane(1000)
+  pair.write(draft(:set, "photo", 677, :urgent))
+  pair.run(0, 3)
+  expect pair.remote.poll(3) is some(:piece(Piece { is_last: true, .. }))
+  pair.write(later, 3)
+  pair.remote.restart()
+  expect pair.remote.poll(10) is none
+
+  _ = pair.remote.receive(answer, 20)
+  expect pair.remote.poll(20) is some(:probe(Probe { number: 2, .. }))
+}

@@ -66,12 +66,13 @@ pub fn Pacer.note_heard(edit self, frame: Frame, now: Minute) {
 // There's nothing that the node can afford to send until then, unless its queue changes.
 pub fn Pacer.rest_until(edit self, time: Minute) { @due_at = time }
 
-// The first urgent change is worth an early probe. Others don't shorten the wait for an answer.
-pub fn Pacer.note_new_change(edit self, is_first_urgent: Bool, now: Minute) {
+// The first urgent change is worth an early probe, and so is the first express one. Others don't
+// shorten the wait for an answer.
+pub fn Pacer.note_new_change(edit self, is_first: Bool, now: Minute) {
   awaited = @awaited else {
     @due_at = now
     return
   }
 
-  @due_at = min(@due_at, awaited.sent_at + if is_first_urgent { @timeout } else { @wait })
+  @due_at = min(@due_at, awaited.sent_at + if is_first { @timeout } else { @wait })
 }
