@@ -542,3 +542,30 @@ test "express work goes on as urgent work, and has no bytes of its own from expr
     """
   expect_report(input, expected)
 }
+
+test "an express change is dropped only for a replacement that's express too" with scenarios {
+  input = """
+    express-share 20%
+    08:00 remote set fault 80 urgent
+    08:00 remote set fault 90 urgent
+    08:00 remote set fault 5000 urgent
+    """
+  expected = """
+    Day 1
+      08:00  remote writes fault@1 (urgent, 80 bytes)
+      08:00  remote writes fault@2 (urgent, 90 bytes)
+      08:00  remote drops fault@1, replaced by fault@2
+      08:00  remote writes fault@3 (urgent, 5,000 bytes)
+      08:03  hq gets fault@2
+              express  urgent  old  routine  acks  spent  allowance  (retries  probes)
+      remote      105   1,695    0        0     0  1,800      2,000         0        6
+      hq            0       0    0        0    33     33      2,000         0        0
+      unsynced at remote, 3,340 bytes: fault@3 (urgent)
+
+    Still unsynced
+      remote  fault@3  urgent  3,340 of 5,009 bytes left  waiting since day 1, 08:00
+    The records differ.
+
+    """
+  expect_report(input, expected)
+}

@@ -250,6 +250,8 @@ fn Outbox.find_replaced(self) -> Replacement? {
       }
     }
 
+    // The heir would take over its urgency, so only its size could keep it out of the lane.
+    if entry.urgency is :urgent and @fits_lane(number) and not @fits_lane(heir) { continue }
     if not @is_worth_finishing(number, heir) { return Replacement { dropped: number, heir } }
   }
 

@@ -150,7 +150,22 @@ test "urgent changes are judged one at a time, though together they outweigh the
 }
 
 // A slow model of the queue, which judges a drop by making it and counting the urgent bytes again.
-data Model { queue: Map<Size, Entry> }
+data Model { queue: Map<Size, Entry>, express_size: Int? }
+
+fn Model.depends_on(self, number: Size, other: Size) -> Bool {
+  number == other or @queue[number].needs.any(need => @queue.has(need) and @depends_on(need, other))
+}
+
+fn Model.is_express(self, number: Size) -> Bool {
+  work = @queue.filter((other, _) => @depends_on(number, other)).values()
+  @queue[number].urgency is :urgent
+    and @express_size is some(most)
+    and work.sum(entry => entry.payload.size) <= most
+}
+
+fn Model.would_leave_lane(self, number: Size, heir: Size) -> Bool {
+  @is_express(number) and not @after_drop(number, heir).is_express(heir)
+}
 
 fn Model.is_urgent_work(self, number: Size) -> Bool {
   @queue[number].urgency is :urgent
@@ -172,7 +187,7 @@ fn Model.after_drop(self, number: Size, heir: Size) -> Model {
   _ = queue.swap_remove(number)
   queue[heir].since = min(@queue[heir].since, @queue[number].since)
   if @queue[number].urgency is :urgent { queue[heir].urgency = :urgent }
-  Model { queue }
+  Model { ..self, queue }
 }
 
 fn Model.may_drop(self, number: Size, heir: Size) -> Bool {
@@ -205,18 +220,27 @@ fn Outbox.take_random_step(edit self, edit rng: random.Rng, now: Minute) {
   @queue(kind, "{rng.below(5)}", urgency, needs, now, size: 5 * rng.below(8) + rng.below(2))
 }
 
-fn check_drops(seed: Size) {
-  var outbox = Outbox(), rng = random.new(seed)
+fn Model.check_lane(self, outbox: Outbox) {
+  express = @queue.keys().filter(number => @is_express(number))
+  work = @queue.keys().filter(number => express.any(goal => @depends_on(goal, number)))
+  expect outbox.express_work() == Set.of(work)
+  expect outbox.oldest_express() == express.min_by(number => (@queue[number].since, number))
+}
+
+fn check_drops(seed: Size, express_size: ExpressSize? = none) {
+  var outbox = Outbox(express_size), rng = random.new(seed)
   for now in 0..40 {
     outbox.take_random_step(edit rng, now)
-    var model = Model { queue: outbox.entries }
+    var model = Model { queue: outbox.entries, express_size }
     for each in outbox.drop_replaced() {
       expect model.replacements(each.dropped).has(each.heir)
       expect model.may_drop(each.dropped, each.heir)
+      expect not model.would_leave_lane(each.dropped, each.heir)
       model = model.after_drop(each.dropped, each.heir)
     }
 
     expect outbox.entries == model.queue
+    model.check_lane(outbox)
     for number, _ in model.queue {
       replacements = model.replacements(number)
       latest = replacements.last() else continue
@@ -226,7 +250,7 @@ fn check_drops(seed: Size) {
         replacements.last_where(later => model.is_urgent_work(later)) else continue
       }
 
-      expect not model.is_spare(number, heir)
+      expect not model.is_spare(number, heir) or model.would_leave_lane(number, heir)
     }
   }
 }
@@ -266,4 +290,29 @@ test "with no lane, nothing is express" {
   var outbox = Outbox()
   outbox.queue(:set, "alarm", :urgent, size: 0)
   expect outbox.express_work().is_empty()
+}
+
+test "with a lane, a spare change is also kept exactly when its heir wouldn't be express" {
+  seed = each(0..500)
+  check_drops(seed, 10 + seed % 100)
+}
+
+test "the lane follows the model in queues that haven't been tried before" (seed: u32, size: u8) {
+  check_drops(seed, Int(size))
+}
+
+test "an express change is kept while its shorter replacement needs a long urgent change" {
+  var outbox = Outbox(300)
+  outbox.queue(:set, "photo", :urgent, size: 3000)
+  outbox.queue(:set, "fault", :urgent, size: 80)
+  outbox.queue(:set, "fault", each(Urgency.all), needs: [1], size: 20)
+  expect outbox.drop() == []
+  outbox.note_applied(1)
+  expect outbox.drop() == [2] and outbox.express_work() == Set.of([3])
+}
+
+test "an express change isn't dropped for an earlier replacement when the latest is too long" {
+  var outbox = Outbox(300)
+  for size in [80, 90, 5000] { outbox.queue(:set, "fault", :urgent, size: size) }
+  expect outbox.drop() == []
 }

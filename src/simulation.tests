@@ -126,3 +126,14 @@ test "an express change's retries and probes are paid from the share" {
   expect simulation.run_day().traffic[0] == Traffic { bytes: 222, retries: 108, probes: 6 }
   expect simulation.node(:remote).budget.spent_on(1).express == 222
 }
+
+// This is the open question in NOTES.md.
+test "a long change whose piece was lost is still sent, once an express replacement has passed it" {
+  text = """
+    express-share 20%
+    0:00 remote set fault 900 urgent
+    0:03 outage 1m
+    0:03 remote set fault 80 urgent
+    """
+  expect story(text).last_items(2) == ["9 arrived fault@2", "17 arrived fault@1"]
+}
