@@ -102,6 +102,20 @@ fn calm_scenario(seed: Size) -> Scenario {
   scenario
 }
 
+// The same scenario with an express lane, and with many of its changes short enough for that.
+// Nothing express is over 127 bytes, so that the ledger knows how long its headers are.
+fn with_lane(take scenario: Scenario) -> Scenario {
+  var laned = scenario, rng = random.stream(laned.seed, 3)
+  edit shares = laned.policy.shares
+  shares = Shares { ..shares, express: 1 + rng.below(25), express_until: rng.below(1440) }
+  laned.policy.express_size = 40 + rng.below(88)
+  for edit planned in laned.edits {
+    if planned.size < 200 { planned.size /= 3 }
+  }
+
+  laned
+}
+
 data Audit {
   edits: List<Edit>,
   ledgers: [Ledger; 2],                      // by Side
@@ -173,14 +187,28 @@ fn Audit.may_cost_more(self, position: Size, heir: Size) -> Bool {
     and (@edits[heir].size > @edits[position].size or not @needs[heir].is_empty())
 }
 
-// No bytes go on a replaced change that nothing needs, except to finish one that's under way, or to
-// keep routine bytes from becoming urgent. And when its replacement goes ahead as urgent work, it
-// has to be gone, or it would be sent in vain.
+// Whether the change is express, and may have been kept because a replacement wouldn't have been.
+fn Audit.may_be_kept_in_lane(self, position: Size, queue: [Size]) -> Bool {
+  ledger = @ledgers[@author(position)]
+  ledger.is_express(position) and queue.any(heir => {
+    @replaces[heir].has(position)
+      and (not @needs[heir].is_empty() or not ledger.lane_takes(@bytes_of(heir)))
+  })
+}
+
+// With so few changes, each of a header's four numbers is one byte.
+fn Audit.bytes_of(self, position: Size) -> Size {
+  4 + @edits[position].record.size + @edits[position].size
+}
+
+// No bytes go on a replaced change that nothing needs, except to finish one that's under way, to
+// keep it in the lane, or to keep routine bytes from becoming urgent. And when its replacement goes
+// ahead as urgent work, it has to be gone, or it would be sent in vain.
 fn Audit.check_waste(self, from: Side, piece: Piece) {
   position = @made[Int(from)][piece.number - 1]
   queue = @made[Int(from)].filter(each => not @heirs.has(each) and not @confirmed.has(each))
   unneeded = queue.filter(each => queue.all(other => not @needs[other].has(each)))
-  if piece.offset == 0 and unneeded.has(position) {
+  if piece.offset == 0 and unneeded.has(position) and not @may_be_kept_in_lane(position, queue) {
     latest = queue.last_where(heir => @replaces[heir].has(position))
     if latest is some(heir) { expect @may_cost_more(position, heir) }
     expect queue.all(heir => not (@replaces[heir].has(position) and @is_urgent_work(heir, queue)))
@@ -225,6 +253,7 @@ fn Audit.check_order(self, from: Side, frame: Frame) {
     :held(_, _) | :applied(_) => return
   }
 
+  if @ledgers[Int(from)].is_in_lane(frame) { return }  // The ledger checks the lane's own order.
   firsts = @ledgers[Int(from)].firsts(if is_urgent { :urgent } else { :routine })
   expect firsts.any(goal => @depends_on(goal, @made[Int(from)][number - 1]))
 }
@@ -234,7 +263,15 @@ fn Audit.author(self, position: Size) -> Int { Int(@edits[position].side) }
 fn Audit.check_priorities(edit self, now: Int, event: Event) {
   for edit ledger in @ledgers { ledger.advance(now) }
   match event {
-    :wrote(position) => @ledgers[@author(position)].note_made(position, @edits[position].urgency)
+    :wrote(position) => {
+      bytes = @bytes_of(position)
+      @ledgers[@author(position)].note_made(
+        position,
+        @edits[position].urgency,
+        bytes,
+        @needs[position],
+      )
+    }
     :dropped(position, heir) => @ledgers[@author(position)].note_dropped(position, heir)
     :confirmed(position) => @ledgers[@author(position)].note_confirmed(position)
     :crashed(side, length) => @ledgers[Int(side)].note_down_until(now + length)
@@ -340,4 +377,28 @@ test "the floods do set urgent work against old work" {
     and calm.sum(tally => tally.shortfalls.size) > 10
   turns = List.filled_by(25, seed => audit(starved_scenario(seed)).ledgers[0].tally.turns)
   expect turns.sum() > 20
+}
+
+test "the rules hold with an express lane" { _ = audit(with_lane(rough_scenario(each(0..200)))) }
+
+test "the rules hold with an express lane in a flood, even when answers are scarce" {
+  seed = each(0..100)
+  _ = audit(
+    with_lane(if each(true, false) { starved_scenario(seed) } else { flooded_scenario(seed) })
+  )
+}
+
+test "the rules hold in lanes that haven't been tried before" (seed: u32, is_flooded: Bool) {
+  _ = audit(with_lane(if is_flooded { flooded_scenario(seed) } else { rough_scenario(seed) }))
+}
+
+test "on a sound link, old work spends its share every day, whatever express work there is" {
+  tally = audit(with_lane(calm_scenario(each(0..100)))).ledgers[0].tally
+  expect tally.shortfalls.all(left => left <= crumbs)
+}
+
+test "in the floods, express work does pass urgent work, and does use up its share" {
+  tallies = List.filled_by(20, seed => audit(with_lane(flooded_scenario(seed))).ledgers[0].tally)
+  expect tallies.sum(tally => tally.express_went_first) > 50
+  expect tallies.sum(tally => tally.lane_was_full) > 50
 }

@@ -1,5 +1,5 @@
-// The part of the audit that judges how one node spends its allowance: urgent work first, and a
-// share for old work. It keeps its own queue and books, from the events alone.
+// The part of the audit that judges how one node spends its allowance: urgent work first, and
+// shares for old work and express work. It keeps its own queue and books, from the events alone.
 import ./budget { Spending }
 import ./frame { Frame }
 import ./node { Policy }
@@ -11,13 +11,18 @@ pub const crumbs = 42
 // Old work has had a turn on a day when it has spent more than this.
 const least_turn = 21
 
-data Waiting { urgency: Urgency, since: Int }
+// In the audit, an express change's probe and the header of its piece are each this long.
+const short_header = 3
+
+data Waiting { number: Size, urgency: Urgency, since: Int, bytes: Size, needs: List<Size> }
 
 // The days and frames on which each rule had something to decide.
 pub data Tally {
   urgent_went_first: Int = 0,
   share_was_kept: Int = 0,
   turns: Int = 0,
+  express_went_first: Int = 0,
+  lane_was_full: Int = 0,
   shortfalls: List<Int> = [],  // what was left of the share, on each day that ended with old work
 }
 
@@ -25,6 +30,8 @@ pub type Ledger {
   allowance: Int,
   policy: Policy,
   queue: Map<Size, Waiting> = Map(),  // by position in the scenario
+  made: Size = 0,
+  next_express: Size? = none,  // the position of what the lane should send
   now: Int = 0,
   pub readonly spent: Spending = Spending {},
   passed_over_on: Int? = none,
@@ -51,9 +58,58 @@ fn Ledger.old_share_left(self) -> Int {
   if @has_old_work() { max(share - @spent.old_work, 0) } else { 0 }
 }
 
+fn Ledger.express_share_left(self) -> Int {
+  @allowance * @policy.shares.express / 100 - @spent.express
+}
+
+fn Ledger.reserved(self) -> Int {
+  if @now % 1440 < @policy.shares.express_until { @express_share_left() } else { 0 }
+}
+
+fn Ledger.express_room(self) -> Int {
+  if @next_express is none { 0 } else { min(@express_share_left(), @urgent_room() + @reserved()) }
+}
+
 fn Ledger.urgent_room(self) -> Int {
   ack_share_left = max(@allowance * @policy.shares.acks / 100 - @spent.acks, 0)
-  @allowance - @spent.total() - @old_share_left() - ack_share_left
+  @allowance - @spent.total() - @old_share_left() - ack_share_left - @reserved()
+}
+
+fn Ledger.depends_on(self, position: Size, other: Size) -> Bool {
+  position == other
+    or @queue[position].needs.any(need => @queue.has(need) and @depends_on(need, other))
+}
+
+pub fn Ledger.lane_takes(self, bytes: Int) -> Bool {
+  @policy.shares.express > 0 and bytes <= @policy.express_size
+}
+
+pub fn Ledger.is_express(self, position: Size) -> Bool {
+  if @queue[position].urgency is :routine { return false }
+  work = @queue.keys().filter(other => @depends_on(position, other))
+  @lane_takes(work.sum(each => @queue[each].bytes))
+}
+
+fn Ledger.find_next_express(self) -> Size? {
+  express = @queue.keys().filter(position => @is_express(position))
+  var next = try express.min_by(position => (@queue[position].since, @queue[position].number))
+  loop {
+    next = @queue[next].needs.first_where(need => @queue.has(need)) else return next
+  }
+}
+
+// Whether this frame has to be the lane's. With too little left for a probe and a byte, a piece of
+// express work is only the lane's if it fits.
+pub fn Ledger.is_in_lane(self, frame: Frame) -> Bool {
+  next = @next_express else return false
+  has_room = @express_room() > 2 * short_header
+  match frame {
+    :piece(piece) => piece.is_urgent
+      and (has_room
+        or (piece.number == @queue[next].number and frame.encode().size <= @express_room()))
+    :probe(probe) => probe.is_urgent and has_room
+    :held(_, _) | :applied(_) => false
+  }
 }
 
 fn Ledger.owes_turn(self) -> Bool {
@@ -73,13 +129,14 @@ pub fn Ledger.firsts(self, urgency: Urgency) -> List<Size> {
   })
 }
 
-// Call this before each event. Urgent work or old work's share may lie idle only for the longest
-// wait between probes.
+// Call this before each event. Urgent work, express work or old work's share may lie idle only for
+// the longest wait between probes.
 pub fn Ledger.advance(edit self, now: Int) {
+  release = @today() * 1440 + @policy.shares.express_until
+  if @now < release < now { @advance(release) }
   if not @has_old_work() { @set_passed_over(none) }
-  if not (@old_share_left() > crumbs or (@has(:urgent) and @urgent_room() > crumbs)) {
-    @idle_since = max(@idle_since, now)
-  }
+  has_urgent_room = (@has(:urgent) and @urgent_room() > crumbs) or @express_room() > crumbs
+  if not (@old_share_left() > crumbs or has_urgent_room) { @idle_since = max(@idle_since, now) }
 
   probes_per_day = max(@allowance / 60, 1)
   expect now - @idle_since <= max(1440 / probes_per_day, max(30, @policy.timeout))
@@ -94,28 +151,38 @@ pub fn Ledger.end_day(edit self) {
 
 pub fn Ledger.note_down_until(edit self, time: Int) { @idle_since = max(@idle_since, time) }
 
-pub fn Ledger.note_made(edit self, position: Size, urgency: Urgency) {
-  @queue[position] = Waiting { urgency, since: @now }
+pub fn Ledger.note_made(edit self, position: Size, urgency: Urgency, bytes: Size, needs: [Size]) {
+  @made += 1
+  @queue[position] = Waiting { number: @made, urgency, since: @now, bytes, needs }
+  @next_express = @find_next_express()
 }
 
 pub fn Ledger.note_dropped(edit self, position: Size, heir: Size) {
+  was_express = @is_express(position)
   dropped = @queue.swap_remove(position) else panic("only a queued change is dropped")
   @queue[heir].since = min(@queue[heir].since, dropped.since)
   if dropped.urgency is :urgent { @queue[heir].urgency = :urgent }
+  if was_express { expect @is_express(heir) }
+  @next_express = @find_next_express()
 }
 
-pub fn Ledger.note_confirmed(edit self, position: Size) { _ = @queue.swap_remove(position) }
+pub fn Ledger.note_confirmed(edit self, position: Size) {
+  _ = @queue.swap_remove(position)
+  @next_express = @find_next_express()
+}
 
 pub fn Ledger.note_paid(edit self, frame: Frame) {
   size = frame.encode().size
   match frame {
+    :piece(piece) if @is_in_lane(frame) => @note_express(piece.number, size, is_piece: true)
+    :probe(probe) if @is_in_lane(frame) => @note_express(probe.number, size, is_piece: false)
     :piece(piece) => @note_work(piece.is_urgent, size, is_piece: true)
     :probe(probe) => @note_work(probe.is_urgent, size, is_piece: false)
     :held(_, _) | :applied(_) => @spent.acks += size
   }
 
-  // Whatever has been sent, the rest of old work's share is still there.
-  expect @allowance - @spent.total() >= @old_share_left()
+  // Whatever has been sent, the rest of old work's share is still there, and so is the lane's.
+  expect @allowance - @spent.total() >= @old_share_left() + @reserved()
 }
 
 fn Ledger.note_work(edit self, is_urgent: Bool, size: Size, is_piece: Bool = false) {
@@ -123,23 +190,35 @@ fn Ledger.note_work(edit self, is_urgent: Bool, size: Size, is_piece: Bool = fal
   if is_urgent { @note_urgent(size, is_piece) } else { @note_routine(size, is_piece) }
 }
 
+fn Ledger.note_express(edit self, number: Size, size: Size, is_piece: Bool) {
+  expect @next_express is some(next) and @queue[next].number == number
+  expect size <= @express_room()
+  if not @firsts(:urgent).any(goal => @is_express(goal)) { @tally.express_went_first += 1 }
+  @idle_since = @now
+  @pass_old_work(is_piece)
+  @spent.express += size
+}
+
 fn Ledger.note_urgent(edit self, size: Size, is_piece: Bool) {
   expect size <= @urgent_room()
   if @has(:routine) { @tally.urgent_went_first += 1 }
+  if @next_express is not none { @tally.lane_was_full += 1 }
+  @pass_old_work(is_piece)
+  @spent.urgent += size
+}
 
+fn Ledger.pass_old_work(edit self, is_piece: Bool) {
   // A piece shows that the link works, so any turn that's owed has to have been tried first.
   if is_piece and @has_old_work() {
     if @owes_turn() and @old_share_left() > crumbs { expect @has_turn_begun }
     if @spent.old_work <= least_turn { @set_passed_over(@today()) }
   }
-
-  @spent.urgent += size
 }
 
 fn Ledger.note_routine(edit self, size: Size, is_piece: Bool) {
   if @has(:urgent) {
     expect @has_old_work()
-    if @urgent_room() > crumbs {
+    if @urgent_room() > crumbs or @express_room() > 2 * short_header {
       if not is_piece { @probes_in_turn += 1 }
       expect @owes_turn() and size <= @old_share_left() and @probes_in_turn <= 1
       @tally.turns += 1
