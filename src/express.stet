@@ -18,6 +18,23 @@ fn Outbox.fits_lane(self, goal: Size) -> Bool {
   true
 }
 
+// Returns the bytes in each change's longest chain of prerequisites, with its own. That rules most
+// changes out in one pass, where thousands might each have walked the same long log.
+fn Outbox.longest_chains(self) -> Map<Size, Int> {
+  var chains = Map<Size, Int>()
+  for number in @entries.keys().sorted() {
+    entry = @entries[number]
+    var longest = 0
+    for need in entry.needs {
+      if chains.get(need) is some(bytes) { longest = max(longest, bytes) }
+    }
+
+    chains[number] = entry.payload.size + longest
+  }
+
+  chains
+}
+
 // Returns the express change that has waited longest.
 fn Outbox.oldest_express(self) -> Size? {
   limit = try @express_size
@@ -28,12 +45,13 @@ fn Outbox.oldest_express(self) -> Size? {
     }
   }
 
-  // What needs a change that doesn't fit can't fit either, so a chain isn't walked at every link.
-  var too_long = Set<Size>()
-  for (_, number) in candidates.sorted() {
-    needs_too_much = @entries[number].needs.any(need => too_long.has(need))
-    if not needs_too_much and @fits_lane(number) { return number }
-    too_long.add(number)
+  candidates.sort()
+  (_, first) = try candidates.first()
+  if @fits_lane(first) { return first }
+
+  chains = @longest_chains()
+  for (_, number) in candidates {
+    if chains[number] <= limit and @fits_lane(number) { return number }
   }
 
   none
@@ -45,5 +63,9 @@ pub fn Outbox.next_express(self) -> Size? { @first_step(try @oldest_express()) }
 
 // Returns the express changes, and all the queued ones that they lend that standing to.
 pub fn Outbox.express_work(self) -> Set<Size> {
-  @work_for(number => @entries[number].urgency is :urgent and @fits_lane(number))
+  limit = @express_size else return Set()
+  chains = @longest_chains()
+  @work_for(number => {
+    @entries[number].urgency is :urgent and chains[number] <= limit and @fits_lane(number)
+  })
 }

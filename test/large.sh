@@ -43,3 +43,13 @@ awk 'BEGIN {
 "$PROGRAM" rewrites > out
 grep -qx '  00:03  hq gets fault-0@1' out
 [ "$(grep -c ' drops ' out)" = 0 ]
+
+# Thousands of short tickets that a long log keeps out of the express lane, and an alarm behind them.
+awk 'BEGIN {
+  print "express-share 20%\nexpress-size 10000"
+  for (n = 0; n < 2000; n++) print "0:00 remote add log 5"
+  for (n = 0; n < 2000; n++) print "0:00 remote set fault-" n " 20 urgent needs log"
+  print "10:00 remote set alarm 60 urgent"
+}' > tickets
+"$PROGRAM" tickets > out
+grep -qx '  10:03  hq gets alarm@1' out
