@@ -89,9 +89,9 @@ pub spec fn Standing.limit(self, purpose: Purpose) -> Int {
     :express => min(@express_share, @unspent - @old_share - @ack_share)
     :urgent => open - @old_share - @ack_share
     :routine => past_standby - @old_share - @ack_share
-    :old_work => max(min(@old_share, open), past_standby - @ack_share)
-    :urgent_ack => open - @old_share
-    :routine_ack => max(min(@ack_share, open - @old_share), past_standby - @old_share)
+    :old_work => max(min(@old_share, @unspent), past_standby - @ack_share)
+    :urgent_ack => max(min(@ack_share, @unspent - @old_share), open - @old_share)
+    :routine_ack => max(min(@ack_share, @unspent - @old_share), past_standby - @old_share)
   }
 }
 
@@ -105,9 +105,7 @@ pub fn Budget.room(self, purpose: Purpose, now: Minute, has_old_work: Bool) -> I
 
   // What old work is still owed is out of everything else's reach, and within its own.
   claim if has_old_work and purpose != :old_work and result > 0 { unspent - result >= owed }
-  claim if has_old_work and purpose == :old_work {
-    result >= min(owed, unspent - @standing(now, has_old_work).reserved)
-  }
+  claim if has_old_work and purpose == :old_work { result >= min(owed, unspent) }
 
   spent = @spent_on(day_of(now))
   left = @allowance - spent.total()
@@ -116,21 +114,22 @@ pub fn Budget.room(self, purpose: Purpose, now: Minute, has_old_work: Bool) -> I
   standby = if time_of_day(now) < @shares.evening { @bytes_in(@shares.standby) } else { 0 }
   for_express = @bytes_in(@shares.express) - spent.express
   reserved = if time_of_day(now) < @shares.express_until { for_express } else { 0 }
+  for_urgent = left - for_old_work - for_acks - reserved
   spare = left - for_old_work - for_acks - max(standby, reserved)
 
   usable = match purpose {
     :express => min(for_express, left - for_old_work - for_acks)
-    :urgent => left - for_old_work - for_acks - reserved
-    :old_work => min(for_old_work + max(spare, 0), left - reserved)
+    :urgent => for_urgent
+    :old_work => min(for_old_work + max(spare, 0), left)
     :routine => spare
-    :urgent_ack => left - for_old_work - reserved
-    :routine_ack => min(for_acks + max(spare, 0), left - for_old_work - reserved)
+    :urgent_ack => min(for_acks + max(for_urgent, 0), left - for_old_work)
+    :routine_ack => min(for_acks + max(spare, 0), left - for_old_work)
   }
 
   max(usable, 0)
 }
 
-// The other end is never shut out. A day begins with enough for all the reserved shares. While
+// The other end is never shut out. A day begins with enough for both reserved shares. While
 // that's so, either kind of answer can use all that's left of its share, and no traffic changes
 // that.
 pub proof fn answers_keep_their_share(
@@ -155,7 +154,7 @@ pub proof fn answers_keep_their_share(
   }
 }
 
-spec fn Standing.covers_shares(self) -> Bool { @unspent >= @old_share + @ack_share + @reserved }
+spec fn Standing.covers_shares(self) -> Bool { @unspent >= @old_share + @ack_share }
 
 // Returns the next time that there may be more room than there is now.
 pub fn Budget.next_release(self, now: Minute) -> Minute {

@@ -50,6 +50,12 @@ test "express-until is a release, before or after the evening, but only if there
   expect Budget(1000, Shares { express_until: noon }).next_release(0) == evening
 }
 
+test "going back to before express-until takes nothing from old work or acknowledgments" {
+  var budget = Budget(1000, Shares { express: 20 })
+  budget.charge(:urgent, 23 * 60, 700)
+  expect rooms(budget, noon, true) == [0, 0, 200, 0, 100, 100]
+}
+
 test "nothing carries over, and going back to a day doesn't refill it" {
   var budget = Budget(1000, Shares {})
   budget.charge(:urgent_ack, noon, 990)
