@@ -45,7 +45,7 @@ pub fn Budget.new(allowance: Allowance, shares: Shares) -> Budget {
 }
 
 pub fn Budget.spent_on(self, day: Int) -> Spending {
-  claim result.total() <= @allowance
+  claim result.total() <= @allowance and result.express <= @allowance * @shares.express / 100
 
   @days.get(day) else Spending {}
 }
@@ -155,6 +155,28 @@ pub proof fn answers_keep_their_share(
 }
 
 spec fn Standing.covers_shares(self) -> Bool { @unspent >= @old_share + @ack_share }
+
+// Express work may spend its whole share as a day begins. Before express-until, that only goes down
+// by what's paid from the share.
+pub proof fn express_keeps_its_share(
+  before: Budget,
+  after: Budget,
+  purpose: Purpose,
+  now: Minute,
+  has_old_work: Bool,
+  bytes: Size,
+) {
+  spec was = before.standing(now, has_old_work)
+  spec share = before.allowance * before.shares.express / 100
+  claim if was.unspent == before.allowance { was.limit(:express) == share }
+  claim if now % 1440 < before.shares.express_until
+      and bytes <= was.limit(purpose)
+      and is_charged(before, after, now, bytes)
+      and is_booked_as(purpose, before, after, now, bytes) {
+    paid = if purpose is :express { bytes } else { 0 }
+    after.standing(now, has_old_work).limit(:express) >= was.limit(:express) - paid
+  }
+}
 
 // Returns the next time that there may be more room than there is now.
 pub fn Budget.next_release(self, now: Minute) -> Minute {

@@ -1,32 +1,94 @@
 // Which urgent changes are short enough for the express lane.
 part of outbox
 
+// The whole size of this change and of all the queued ones that it depends on, each counted once.
+pub spec fn Outbox.bytes_with_needs(self, goal: Int) -> Int {
+  opaque
+  @whole_bytes_in(number => @leads_to(number, goal))
+}
+
+spec fn Outbox.is_short(self, number: Int) -> Bool {
+  @express_size is some(limit) and @bytes_with_needs(number) <= limit
+}
+
+pub spec fn Outbox.is_express(self, number: Int) -> Bool {
+  @entries.get(number) is some(entry) and entry.urgency == :urgent and @is_short(number)
+}
+
+pub spec fn Outbox.has_express(self) -> Bool {
+  any number, _ in @entries { @is_express(number) }
+}
+
+// Whether it's express, and no other change that is has waited longer.
+pub spec fn Outbox.is_first_express(self, number: Size) -> Bool {
+  @is_express(number) and every other, entry in @entries {
+    if @is_express(other) { @entries[number].since <= entry.since }
+  }
+}
+
+// Whether this change is the first express one, or one that the first needs.
+pub spec fn Outbox.is_next_express(self, number: Size) -> Bool {
+  any goal, _ in @entries { @is_first_express(goal) and @leads_to(number, goal) }
+}
+
 // Whether this queued change and all the queued ones that it depends on, each counted once and
 // whole, come to no more than the lane takes.
 fn Outbox.fits_lane(self, goal: Size) -> Bool {
+  proved require @entries.has(goal)
+  claim result == @is_short(goal)
+
   limit = @express_size else return false
   var bytes = 0, counted = Set<Size>(), to_visit: List<Size> = [goal]
   while to_visit.pop() is some(number) {
+    invariant bytes == @whole_bytes_in(each => counted.has(each)) and bytes <= limit
+    invariant counted.has(goal) or to_visit.has(goal)
+    invariant every each in to_visit {
+      if @entries.has(each) { @leads_to(each, goal) }
+    }
+
+    invariant every each in counted {
+      @entries.has(each) and @leads_to(each, goal) and every need in @entries[each].needs {
+        not @entries.has(need) or counted.has(need) or to_visit.has(need)
+      }
+    }
+
     entry = @entries.get(number) else continue
     if counted.has(number) { continue }
     bytes += entry.payload.size
-    if bytes > limit { return false }
+    spec was = counted
     counted.add(number)
+    proof counts_one_more(self, number, each => was.has(each), each => counted.has(each))
+    proof needs_at_least(self, goal, each => counted.has(each))
+    if bytes > limit { return false }
     to_visit.extend(entry.needs)
   }
 
+  proof needs_at_most(self, self, goal, each => counted.has(each))
   true
 }
 
 // Returns the bytes in each change's longest chain of prerequisites, with its own. That rules most
 // changes out in one pass, where thousands might each have walked the same long log.
 fn Outbox.longest_chains(self) -> Map<Size, Int> {
+  claim every number, bytes in result {
+    @entries.has(number) and bytes <= @bytes_with_needs(number)
+  }
+
   var chains = Map<Size, Int>()
   for number in @entries.keys().sorted() {
+    invariant every each, bytes in chains {
+      @entries.has(each) and bytes <= @bytes_with_needs(each)
+    }
+
     entry = @entries[number]
     var longest = 0
+    proof counts_itself(self, number)
     for need in entry.needs {
-      if chains.get(need) is some(bytes) { longest = max(longest, bytes) }
+      invariant entry.payload.size + longest <= @bytes_with_needs(number)
+
+      bytes = chains.get(need) else continue
+      proof counts_its_need(self, number, need)
+      longest = max(longest, bytes)
     }
 
     chains[number] = entry.payload.size + longest
@@ -35,22 +97,53 @@ fn Outbox.longest_chains(self) -> Map<Size, Int> {
   chains
 }
 
-// Returns the express change that has waited longest.
-fn Outbox.oldest_express(self) -> Size? {
-  limit = try @express_size
-  var candidates = List<(Minute, Size)>()
-  for number, entry in @entries {
-    if entry.urgency is :urgent and entry.payload.size <= limit {
-      candidates.push((entry.since, number))
+// Returns the urgent changes that are this short by themselves, each after when it began to wait.
+fn Outbox.urgent_up_to(self, limit: Int) -> List<(Minute, Size)> {
+  claim every (since, number) in result {
+    @entries.get(number) is some(entry) and entry.urgency == :urgent and entry.since == since
+  }
+
+  claim every number, entry in @entries {
+    if entry.urgency == :urgent and entry.payload.size <= limit {
+      result.has((entry.since, number))
     }
   }
 
-  candidates.sort()
+  var found = List<(Minute, Size)>()
+  for number, entry in @entries {
+    if entry.urgency is :urgent and entry.payload.size <= limit {
+      found.push((entry.since, number))
+    }
+  }
+
+  found
+}
+
+// Returns the express change that has waited longest.
+fn Outbox.oldest_express(self) -> Size? {
+  claim (result is not none) == @has_express()
+  claim if result is some(number) { @is_first_express(number) }
+
+  limit = try @express_size
+  candidates = @urgent_up_to(limit).sorted()
+  prove every number, entry in @entries {
+    if @is_express(number) { candidates.has((entry.since, number)) }
+  } by {
+    counts_itself(self, number)
+  }
+
+  prove every (since, number) in candidates {
+    @entries.get(number) is some(entry) and entry.urgency == :urgent and entry.since == since
+  }
+
   (_, first) = try candidates.first()
+  prove every (since, _) in candidates { @entries[first].since <= since }
   if @fits_lane(first) { return first }
 
   chains = @longest_chains()
-  for (_, number) in candidates {
+  for at, (_, number) in candidates {
+    invariant every i in 0..at { not @is_express(candidates[i].1) }
+
     if chains[number] <= limit and @fits_lane(number) { return number }
   }
 
@@ -59,7 +152,14 @@ fn Outbox.oldest_express(self) -> Size? {
 
 // Returns the change to send next in the lane: the express one that has waited longest, or before
 // it, whatever it needs.
-pub fn Outbox.next_express(self) -> Size? { @first_step(try @oldest_express()) }
+pub fn Outbox.next_express(self) -> Size? {
+  claim (result is not none) == @has_express()
+  claim if result is some(number) {
+    @is_ready(number) and @serves(number, :urgent) and @is_next_express(number)
+  }
+
+  @first_step(try @oldest_express())
+}
 
 // Returns the express changes, and all the queued ones that they lend that standing to.
 pub fn Outbox.express_work(self) -> Set<Size> {

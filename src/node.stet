@@ -40,6 +40,10 @@ pub type Node {
   pacer: Pacer,
   passed_over: PassedOver? = none,
 }
+  // There's an express lane exactly when it has a share.
+  claim @outbox.express_size
+    == if @policy.shares.express > 0 { some(@policy.express_size) } else { none }
+
   // Each change that has arrived whole has taken effect in the records, and stays so.
   claim every number, change in @inbox.history {
     @records.has_taken_effect(ChangeId { author: @side.other(), number }, change)
@@ -276,14 +280,32 @@ pub fn Node.poll(edit self, now: Minute) -> Frame? {
     covers_old_share(old @budget, @budget, now)
   }
 
-  // A frame is for the change of its urgency that has waited longest, or for what that one needs.
-  claim if result is some(frame) {
+  // Only express work is paid from the express share, longest waiting first, and it goes as urgent.
+  claim if used_lane(old @budget, @budget, now) {
+    result is some(frame) and is_urgent(frame) and (old @outbox).is_next_express(number_of(frame))
+  }
+
+  // Any other frame is for the change of its urgency that has waited longest, or for what that one
+  // needs. So express work passes an earlier urgent change only on bytes from its share.
+  claim if result is some(frame) and not used_lane(old @budget, @budget, now) {
     (old @outbox).is_next(number_of(frame), if is_urgent(frame) { :urgent } else { :routine })
+  }
+
+  // While express work has room, nothing goes ahead of it but a turn that's owed to old work.
+  claim if result is some(frame)
+      and not used_lane(old @budget, @budget, now)
+      and (old self).has_affordable_express(now) {
+    not is_urgent(frame) and (old self).has_old_work(now) and (old self).owes_old_work_a_turn(now)
   }
 
   // It's paid for by its own kind of work, within that kind's limit.
   claim if result is some(frame) {
-    purpose = (old self).purpose_of(frame, now)
+    purpose = if used_lane(old @budget, @budget, now) {
+      Purpose.express
+    } else {
+      (old self).purpose_of(frame, now)
+    }
+
     size_of(frame) <= (old self).limit(purpose, now)
       and is_booked_as(purpose, old @budget, @budget, now, size_of(frame))
   }
@@ -409,6 +431,14 @@ fn Node.frame_for(self, urgency: Urgency, room: Int, now: Minute) -> Frame? {
 // Returns the next piece of this queued change, or a probe if the piece might be wasted. Returns
 // none if the room wouldn't get a byte of it across.
 fn Node.frame_of(self, number: Size, urgency: Urgency, room: Int, now: Minute) -> Frame? {
+  claim if result is not none { size_of(result) <= min(room, @policy.frame_size) }
+  claim if result is none { room <= 2 * longest_header }
+  claim if result is some(frame) {
+    number_of(frame) == number
+      and is_urgent(frame) == (urgency == :urgent)
+      and (frame is :probe(_) or (frame is :piece(_) and @pacer.trusts_link(now)))
+  }
+
   entry = @outbox.entries[number]
   offset = entry.confirmed
   fits = min(room, @policy.frame_size) - piece_overhead(number, offset)
@@ -588,8 +618,13 @@ spec fn Node.can_afford(self, purpose: Purpose, now: Minute) -> Bool {
   @limit(purpose, now) > 2 * longest_header
 }
 
+spec fn Node.has_affordable_express(self, now: Minute) -> Bool {
+  @outbox.has_express() and @can_afford(:express, now)
+}
+
 spec fn Node.has_affordable_work(self, now: Minute) -> Bool {
-  (@outbox.has_urgent() and @can_afford(:urgent, now))
+  @has_affordable_express(now)
+    or (@outbox.has_urgent() and @can_afford(:urgent, now))
     or (@has_old_work(now) and @can_afford(:old_work, now))
     or (not @outbox.entries.is_empty() and @can_afford(:routine, now))
 }
@@ -600,4 +635,8 @@ spec fn covers_old_share(before: Budget, after: Budget, now: Minute) -> Bool {
   today = after.spent_on(day_of(now))
   today.old_work == before.spent_on(day_of(now)).old_work
     and after.allowance - today.total() >= owed
+}
+
+spec fn used_lane(before: Budget, after: Budget, now: Minute) -> Bool {
+  after.spent_on(day_of(now)).express != before.spent_on(day_of(now)).express
 }

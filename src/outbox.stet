@@ -2,7 +2,7 @@
 import ./change { Change, Kind }
 import ./clock { Minute, day_of }
 
-part express, loans, proofs/urgent_bytes
+part express, loans, proofs/express_bytes, proofs/urgent_bytes
 
 pub type ExpressSize = Int where it >= 0
 pub type Urgency = urgent | routine
