@@ -31,6 +31,22 @@ pub spec fn Outbox.is_next_express(self, number: Size) -> Bool {
   any goal, _ in @entries { @is_first_express(goal) and @leads_to(number, goal) }
 }
 
+// Whether each change that was express before still is, was delivered, or has an express heir.
+pub spec fn Outbox.keeps_lane(self, before: Outbox) -> Bool {
+  opaque
+  every number, entry in before.entries {
+    if before.is_express(number) {
+      @is_express(number) or @delivered.has(number) or @has_express_heir(number, entry.record)
+    }
+  }
+}
+
+spec fn Outbox.has_express_heir(self, number: Size, record: Str) -> Bool {
+  any later, heir in @entries {
+    later > number and heir.kind == :set and heir.record == record and @is_express(later)
+  }
+}
+
 // Whether this queued change and all the queued ones that it depends on, each counted once and
 // whole, come to no more than the lane takes.
 fn Outbox.fits_lane(self, goal: Size) -> Bool {

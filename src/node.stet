@@ -6,7 +6,7 @@ import ./change { Change, ChangeId, Kind, Side }
 import ./clock { Minute, day_of }
 import ./frame { Frame, Piece, Probe, piece_overhead }
 import ./inbox { Inbox }
-import ./outbox { ExpressSize, Outbox, Replacement, Urgency }
+import ./outbox { ExpressSize, Outbox, Replacement, Urgency, keeps_lane_twice }
 import ./pacer { Pacer, Timeout }
 import ./records { Records }
 
@@ -61,6 +61,7 @@ pub type Node {
   }
 
   claim every method { @outbox.accounts_for(old @outbox) }
+  claim every method { @outbox.keeps_lane(old @outbox) }
   claim every method { @side == old @side and @policy == old @policy }
 
 pub fn Node.new(side: Side, allowance: Allowance, policy: Policy) -> Node {
@@ -181,6 +182,10 @@ pub fn Node.write(edit self, draft: Draft, now: Minute) -> Written? {
   prove @outbox.accounts_for(queued)
   prove every number, entry in old @outbox.entries { queued.entries.get(number) == entry }
   prove @outbox.accounts_for(old @outbox)
+  prove @outbox.keeps_lane(old @outbox) by {
+    if may_drop { keeps_lane_twice(old @outbox, queued, @outbox) }
+  }
+
   @notice_express(had_express, now)
   @forget_needless_turn(now)
   Written { id, replacements }
@@ -559,7 +564,9 @@ fn Node.receive_held(edit self, number: Size, count: Size, now: Minute) -> Recei
   var received = Received {}
   if @outbox.is_replaced(number) {
     had_express = @outbox.next_express() is not none
+    spec answered = @outbox
     received.replacements = @outbox.drop_replaced()
+    proof keeps_lane_twice(old @outbox, answered, @outbox)
     @notice_express(had_express, now)
   }
 

@@ -74,6 +74,9 @@ pub type Outbox {
   // Only a new urgent change ever adds to the urgent bytes that are left to send.
   claim every method except [add] { @urgent_bytes() <= (old self).urgent_bytes() }
 
+  // An express change stays express until it's delivered, or an express one replaces it.
+  claim every method { @keeps_lane(old self) }
+
 // Whether each change that was queued before is still queued, was delivered, or has an heir.
 pub spec fn Outbox.accounts_for(self, before: Outbox) -> Bool {
   every number, entry in before.entries {
@@ -141,6 +144,7 @@ pub fn Outbox.add(
     since: now,
   }
 
+  proof keeps_lane_without_drops(old self, self)
   proof if urgency is :routine { adds_no_urgent_bytes(old self, self) }
   @last_number
 }
@@ -168,6 +172,7 @@ pub fn Outbox.drop_replaced(edit self) -> List<Replacement> {
     }
 
     invariant @urgent_bytes() <= (old self).urgent_bytes()
+    invariant @keeps_lane(old self)
 
     spec before = self
     dropped = @entries.swap_remove(found.dropped) else panic("the change was just found")
@@ -179,6 +184,10 @@ pub fn Outbox.drop_replaced(edit self) -> List<Replacement> {
     prove @has_only_inherited(before)
     prove @urgent_bytes() <= before.urgent_bytes() by {
       drop_adds_no_urgent_bytes(before, self, found.dropped, found.heir)
+    }
+
+    prove @keeps_lane(old self) by {
+      drop_keeps_lane(old self, before, self, found.dropped, found.heir)
     }
   }
 
@@ -230,6 +239,10 @@ fn Outbox.find_replaced(self) -> Replacement? {
 
   claim if result is some(Replacement { dropped, heir }) {
     @entries[dropped].urgency == :routine or @serves(heir, :urgent) or @may_trade(dropped, heir)
+  }
+
+  claim if result is some(Replacement { dropped, heir }) and @is_express(dropped) {
+    @is_short(heir)
   }
 
   heirs = @latest_sets(_ => true)
@@ -441,6 +454,7 @@ pub fn Outbox.floor(self) -> Size { @entries.keys().min() else @last_number + 1 
 pub fn Outbox.note_piece_sent(edit self, number: Size) {
   @entries[number].in_doubt = true
   proof adds_no_urgent_bytes(old self, self)
+  proof keeps_lane_without_drops(old self, self)
 }
 
 // Records that the other end holds the start of a change. Late news changes nothing.
@@ -452,9 +466,11 @@ pub fn Outbox.note_held(edit self, number: Size, held: Size) {
   }
 
   proof adds_no_urgent_bytes(old self, self)
+  proof keeps_lane_without_drops(old self, self)
 }
 
 pub fn Outbox.note_applied(edit self, number: Size) {
   if @entries.swap_remove(number) is not none { @delivered.add(number) }
   proof adds_no_urgent_bytes(old self, self)
+  proof keeps_lane_without_drops(old self, self)
 }
