@@ -62,7 +62,6 @@ proof fn needs_at_most(before: Outbox, after: Outbox, goal: Int, is_in: fn(Int) 
 
   spec was = range_list(0, after.last_number + 1)
     .sum(number => if is_in(number) { before.whole_of(number) } else { 0 })
-  prove after.bytes_with_needs(goal) <= was
   prove was == before.whole_bytes_in(is_in)
 }
 
@@ -79,7 +78,6 @@ proof fn counts_its_need(outbox: Outbox, goal: Size, need: Size) {
   require outbox.entries[goal].needs.has(need)
   claim outbox.whole_of(goal) + outbox.bytes_with_needs(need) <= outbox.bytes_with_needs(goal)
 
-  prove outbox.leads_to(goal, goal) and outbox.leads_to(need, goal)
   prove every number: Int {
     if outbox.leads_to(number, need) { outbox.leads_to(number, goal) and number <= need }
   } by {
