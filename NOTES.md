@@ -98,6 +98,7 @@ The simulator
 - A run lasts up to 36,500 days, a change has up to 100,000,000 bytes, and an allowance up to a terabyte.
 - A run's time grows with the square of its longest queue. 20,000 queued changes take about 10 seconds,
   or 30 if half are urgent changes that are kept. It takes longer still if those are large, and their
-  replacements need long chains of small changes.
+  replacements need long chains of small changes. With an express lane, a long queue of short urgent
+  changes that don't fit it, or are kept in it, takes up to about six times as long as without.
 - Within one minute, outages and crashes come before edits, whatever the order of their lines.
 - A random crash keeps a node down for 5 minutes, and a repeat comes up to 6 hours late.

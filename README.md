@@ -3,8 +3,9 @@
 A remote workstation and headquarters sync their records over a narrow link, each on a small daily
 allowance of bytes. Urgent changes go first, along with the earlier changes that they depend on.
 Replaced changes are dropped, unless that would leave more urgent bytes to send. Large ones go in
-pieces that resume, and old routine work has a share of its own. The command runs both nodes through
-outages, losses, repeats and crashes, and reports each day's spending and what remains unsynced.
+pieces that resume, and old routine work has a share of its own. So can short urgent changes, which
+then pass long ones in an express lane. The command runs both nodes through outages, losses, repeats
+and crashes, and reports each day's spending and what remains unsynced.
 
     stet build
     tmp/main examples/settlement.txt
@@ -37,7 +38,10 @@ whole run:
 | `allowance remote 2000`, `allowance hq 2000` | the bytes that the node may send each day |
 | `old-after 2` | how many midnights it takes for a routine change to be old |
 | `old-share 20%` | reserved for old work, while there is any |
-| `ack-share 10%` | reserved for acknowledgments, and at most 100% together with `old-share` |
+| `ack-share 10%` | reserved for acknowledgments |
+| `express-share 0%` | reserved for express work, and at most 100% together with the two above. At 0% there's no lane |
+| `express-size 300` | the most bytes that an urgent change and the queued ones that it depends on may come to, for it to be express |
+| `express-until 23:00` | when other traffic may use what's left of the express share |
 | `standby 40%`, `evening 18:00` | what routine work leaves for urgent changes, until the evening |
 | `frame 340` | the largest frame, in bytes |
 | `delay 1m` | the longest that a frame takes |
@@ -45,9 +49,11 @@ whole run:
 | `crashes 0%` | the chance that a node crashes between paying for a frame and sending it |
 | `seed 1` | picks the delays, losses, repeats and crashes |
 
-In the report, `urgent`, `old`, `routine` and `acks` add up to `spent`. `retries` and `probes` are
-parts of the first three. A probe asks how much of a change has arrived. A frame that was paid for
-and then lost in a crash counts as spent, but not as a retry or a probe, and isn't shown.
+In the report, `express`, `urgent`, `old`, `routine` and `acks` add up to `spent`. `express` is what
+was paid from the express share, and is only there if that's above 0%. `retries` and `probes` are
+parts of the first four. A probe asks how much of a change has arrived. A frame that was paid for
+and then lost in a crash counts as spent, but not as a retry or a probe, and isn't shown. Unsynced
+express work is listed first, and then other urgent work.
 
 ## Limits
 
@@ -58,12 +64,15 @@ and then lost in a crash counts as spent, but not as a retry or a probe, and isn
 - **Urgency isn't lent across the link.** An urgent edit that needs a routine change from the other end
   is postponed until that arrives in its ordinary turn, which can take weeks. Until then the edit isn't
   a change, and lends nothing, even to its prerequisites at its own end.
+- **Express work can use up a link that's only briefly up, or the other end's answers.** Its share limits
+  its bytes, and not its time on the link or the answers that it takes. If either runs out first, an
+  earlier long urgent change gets nothing that day, and so on for as long as express work keeps coming.
 
 ## How sure it is
 
 The nodes' rules are in src/node.stet and the modules that it imports, and use no files or network.
 
-**Proved,** of one node, for any frames, edits and times. Rules 1 to 7 are those in NOTES.md.
+**Proved,** of one node, for any frames, edits and times. Rules 1 to 10 are those in NOTES.md.
 
 *The allowance (rule 1)*
 - Each frame that a node gives out, whether a piece, a retry, a probe or an acknowledgment, is
@@ -80,8 +89,8 @@ The nodes' rules are in src/node.stet and the modules that it imports, and use n
   this end's changes that it names, and for an `add`, this end's previous change to the record. Only
   if a named change was dropped does another stand for it, which is a later `set` of the same record.
 - No piece of a change is sent until the other end has said that it applied each of those.
-- A frame is for the change of its urgency that has waited longest, or for one that this needs,
-  directly or not.
+- Unless it's paid from the express share, a frame is for the change of its urgency that has waited
+  longest, or for one that this needs, directly or not.
 - While an urgent change waits, other work is sent only if there is old work, and either urgent work
   has 42 bytes or fewer left to spend, or old work is owed a turn.
 - Once its wait for an answer or for room is over, a node sends a frame if it has work with more than
@@ -117,19 +126,33 @@ The nodes' rules are in src/node.stet and the modules that it imports, and use n
 - A routine edit never adds to what's left to send of the urgent changes and of all that they lend
   their urgency to. Nor does dropping changes, whenever that happens.
 
+*The express lane (rules 8 to 10)*
+- Only express work is paid from the express share, and never more than that share in a day. Such a
+  frame goes as urgent, and is for the express change that has waited longest, or for one that this
+  needs. So express work passes an earlier urgent change only on those bytes.
+- A day begins with the whole share for express work to spend. Before `express-until`, no other frame
+  that's sent, not even an acknowledgment, takes a byte from what it may spend.
+- While express work has more than 42 bytes to spend, nothing else is sent but answers, or old work
+  when it's owed a turn.
+- Whatever is written or received, an express change stays express until it's acknowledged, or until
+  a later `set` of its record is queued and express.
+
 **Where the proofs stop.** They're about each node's calls, and don't join the two ends. That one's
 `applied` is what the other hears, and so that rules 3 and 6 hold across the link, is only tested. A
 share that's left unspent isn't always spent either, since that takes answers from the other end.
 
 **Only tested,** by examples and by an audit of hundreds of random scenarios and floods, which keeps its
-own queues and books, and checks rules 1 to 6 again across the link:
+own queues and books, and checks rules 1 to 6 and 8 to 10 again across the link:
 - that everything gets across in the end, and both ends then have the same records, whichever version
   arrived first
 - that replaced changes do get dropped, and that a record that's rewritten all the time still arrives
 - that an urgent change is dropped when that would add no urgent bytes, ties included, and nothing else
   keeps it, which a slow model of the queue checks
 - that on a sound link with answers enough, old work spends all but 42 bytes of its share each day
-- that urgent work and old work's share never lie idle for longer than the longest wait between probes
+- that urgent work, express work and old work's share never lie idle for longer than the longest wait
+  between probes
+- that express work uses the last 42 bytes of its share, that the first express change cuts the wait
+  short, and that waiting work starts at `express-until`
 - that probes go round the clock, and so find a link that's up at the same hours each day
 - the backoff, reading a scenario, the simulator and the report
 
