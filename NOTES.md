@@ -1,10 +1,11 @@
 # Notes
 
 ## Open questions
-- **Should a long urgent change give way at once to an express replacement, even with a piece
-  unanswered?** For now it doesn't, since the rule that the decision waits for the answer still stands.
-  But if that answer is lost, the replacement passes it in the lane and is delivered, and the stale
-  change is then sent in full. The alternative is to drop it, as a routine change is for an urgent one.
+- **Should an acknowledgment also make a node look for changes to drop?** For now it doesn't, since
+  the ticket leaves those times as they were. But a replacement can become express just because what
+  it needs is acknowledged. It may then pass a long change with an unanswered piece before the next
+  look, and the stale change is still sent in full. Looking then would also drop other kept changes
+  sooner than today.
 
 ## Rules that must always hold
 1. My node never sends more than its allowance in a day, counting retries and acknowledgments, even
@@ -19,6 +20,8 @@
 8. Before `express-until`, nothing but my express work can spend the bytes of its share.
 9. Express work passes my earlier urgent changes by no more than that share in a day.
 10. No later edit pushes my express change out of the lane: it's sent, or an express replacement is.
+11. While my change sits out its turn, it never blocks work that doesn't depend on it.
+12. A hold loses nothing: my change, or one that replaces it, still gets across.
 
 ## Other rules
 Spending
@@ -40,7 +43,7 @@ Spending
 
 Order
 - There are two urgencies, urgent and routine. Within each, the change that has waited longest goes first,
-  except in the express lane.
+  except in the express lane, and except for those that sit out their turn.
 - Urgent work goes first in time, but can't spend old work's share. If old work got no turn on a day
   that urgent work did, because the link's time or the other end's acknowledgments ran out, one piece
   of it goes first on the next day that the link works.
@@ -72,12 +75,27 @@ The express lane
 - In every other way it's urgent work. It leaves old work's and the acknowledgments' shares alone, a turn
   that's owed to old work comes first, and answers to it are answers to urgent work.
 
+Holds
+- A routine change with a hold takes effect at its own end at once, and is queued and unsynced. It sits
+  out its turn for that long from when it's written, even through a crash. If the edit is postponed,
+  so is the start of its hold. `hold 0m` is no hold, but is still a mistake beside `urgent`.
+- Routine changes that depend on it, directly or not, sit out their turns too. Other work goes past them.
+- When the hold is over, it has its usual place by how long it has waited, even between another change's
+  pieces. A resting node starts on it in that minute, but a wait between probes isn't cut short.
+- Urgent work ignores holds, by rule 2. A held change goes as urgent work if an urgent change depends on
+  it, or if it takes over the urgency of one that's dropped for it.
+- Old work ignores holds: an old change's own, and those of the changes that it depends on. A change
+  ages while it's held.
+- A held change that was sent as such work, and no longer is any, sits out the rest of its hold, however
+  much is sent. Once it's acknowledged, it holds nothing back.
+- A hold makes no difference to what's dropped. A replacement has its own hold, or none.
+
 Replacing
 - A `set` replaces all that its author had seen of the record. What the other end wrote meanwhile is
   kept beside it, and two such `set`s are reported as a conflict until a later one replaces both.
 - A change is dropped only for a queued replacement, and never for one that has been delivered.
 - A `set` takes over the urgency and the age of the changes that are dropped for it, but not their
-  prerequisites.
+  prerequisites or their holds.
 - An urgent change is dropped only if that leaves the node no more urgent bytes than it had, so on a tie
   it's dropped. Urgent bytes are what's left to send of each queued urgent change, and of each queued
   change that these lend their urgency to, counted once. Changes are judged one at a time.
@@ -93,6 +111,8 @@ Replacing
 - A half-sent change is finished, and not dropped, if what's left of it is shorter than its
   replacement, unless only the replacement is urgent or has been lent urgency. While a piece of it is
   unanswered, that decision waits for the answer.
+- Neither being half-sent nor an unanswered piece keeps a change that isn't express, if one of its
+  replacements is express work. A routine one that would only be express once it took over doesn't count.
 
 The simulator
 - A run lasts up to 36,500 days, a change has up to 100,000,000 bytes, and an allowance up to a terabyte.
