@@ -185,3 +185,13 @@ pub fn Outbox.express_work(self) -> Set<Size> {
     @entries[number].urgency is :urgent and chains[number] <= limit and @fits_lane(number)
   })
 }
+
+// Whether any of these changes is express work. Listing all of that could walk a long log once for
+// each express change, so this asks only about those that depend on one of these.
+fn Outbox.is_any_express_work(self, is_wanted: fn(Size) -> Bool) -> Bool {
+  limit = @express_size else return false
+  chains = @longest_chains()
+  @depending_on(is_wanted).any(number => {
+    @entries[number].urgency is :urgent and chains[number] <= limit and @fits_lane(number)
+  })
+}

@@ -569,3 +569,28 @@ test "an express change is dropped only for a replacement that's express too" wi
     """
   expect_report(input, expected)
 }
+
+test "a long change with an unanswered piece gives way to an express replacement" with scenarios {
+  input = """
+    express-share 20%
+    08:00 remote set fault 5000 urgent
+    08:03 outage 10m
+    08:09 remote set fault 60 urgent
+    """
+  expected = """
+    Day 1
+      08:00  remote writes fault@1 (urgent, 5,000 bytes)
+      08:03  the link goes down for 10m
+      08:09  remote writes fault@2 (urgent, 60 bytes)
+      08:09  remote drops fault@1, replaced by fault@2
+      08:29  hq gets fault@2
+              express  urgent  old  routine  acks  spent  allowance  (retries  probes)
+      remote       78     346    0        0     0    424      2,000         0       12
+      hq            0       0    0        0     8      8      2,000         0        0
+
+    Everything is synced.
+    Both ends have the same records.
+
+    """
+  expect_report(input, expected)
+}

@@ -274,16 +274,27 @@ fn Outbox.find_replaced(self) -> Replacement? {
 // If a half-sent change always gave way, a record that's rewritten often would never arrive. While
 // a piece is unanswered, nobody knows how much is left, so the decision waits for the answer.
 fn Outbox.is_worth_finishing(self, number: Size, heir: Size) -> Bool {
+  proved require @entries.has(number)
+
   entry = @entries[number]
   is_shorter = entry.confirmed > 0 and entry.remaining() < @entries[heir].payload.size
   (entry.in_doubt or is_shorter) and not @is_overtaken(number)
 }
 
-// Whether it's routine, and a change that replaces it is urgent, or has been lent urgency.
+// Whether a change that replaces it would go ahead of it: as urgent work if it's routine, or as
+// express work if it isn't express.
 fn Outbox.is_overtaken(self, number: Size) -> Bool {
-  entry = @entries[number]
-  entry.urgency is :routine
-    and @urgent_work().any(later => later > number and @entries[later].sets(entry.record))
+  proved require @entries.has(number)
+
+  if @entries[number].urgency is :routine {
+    return @urgent_work().any(later => @replaces(later, number))
+  }
+
+  not @fits_lane(number) and @is_any_express_work(later => @replaces(later, number))
+}
+
+fn Outbox.replaces(self, later: Size, number: Size) -> Bool {
+  later > number and @entries[later].sets(@entries[number].record)
 }
 
 // Returns the number of each record's latest queued `set`, of those that are wanted.
@@ -430,6 +441,18 @@ fn Outbox.work_for(self, is_goal: fn(Size) -> Bool) -> Set<Size> {
     if not found.has(number) and not is_goal(number) { continue }
     found.add(number)
     found.extend(@entries[number].needs.filter(need => @entries.has(need)))
+  }
+
+  found
+}
+
+// Returns the sources, and all the queued changes that need one, directly or through others.
+fn Outbox.depending_on(self, is_source: fn(Size) -> Bool) -> Set<Size> {
+  var found = Set<Size>()
+  for number in @entries.keys().sorted() {
+    if is_source(number) or @entries[number].needs.any(need => found.has(need)) {
+      found.add(number)
+    }
   }
 
   found

@@ -194,12 +194,23 @@ fn Model.may_drop(self, number: Size, heir: Size) -> Bool {
   @after_drop(number, heir).urgent_bytes() <= @urgent_bytes()
 }
 
+fn Model.is_express_work(self, number: Size) -> Bool {
+  @queue.any((goal, _) => @is_express(goal) and @depends_on(goal, number))
+}
+
+fn Model.is_overtaken(self, number: Size) -> Bool {
+  @replacements(number).any(later => {
+    (@queue[number].urgency is :routine and @is_urgent_work(later))
+      or (not @is_express(number) and @is_express_work(later))
+  })
+}
+
 // Whether nothing needs it, and it has a replacement that it isn't worth finishing for.
 fn Model.is_spare(self, number: Size, heir: Size) -> Bool {
   entry = @queue[number]
+  is_no_shorter = entry.confirmed == 0 or entry.remaining() >= @queue[heir].payload.size
   @queue.all((_, other) => not other.needs.has(number))
-    and not entry.in_doubt
-    and (entry.confirmed == 0 or entry.remaining() >= @queue[heir].payload.size)
+    and ((is_no_shorter and not entry.in_doubt) or @is_overtaken(number))
 }
 
 // Writes a change, or gets some way with sending one. The sizes are such that there are many ties.
@@ -234,7 +245,7 @@ fn check_drops(seed: Size, express_size: ExpressSize? = none) {
     var model = Model { queue: outbox.entries, express_size }
     for each in outbox.drop_replaced() {
       expect model.replacements(each.dropped).has(each.heir)
-      expect model.may_drop(each.dropped, each.heir)
+      expect model.may_drop(each.dropped, each.heir) and model.is_spare(each.dropped, each.heir)
       expect not model.would_leave_lane(each.dropped, each.heir)
       model = model.after_drop(each.dropped, each.heir)
     }
@@ -315,4 +326,24 @@ test "an express change isn't dropped for an earlier replacement when the latest
   var outbox = Outbox(300)
   for size in [80, 90, 5000] { outbox.queue(:set, "fault", :urgent, size: size) }
   expect outbox.drop() == []
+}
+
+test "a change that's under way gives way to an express replacement, unless it's express too" {
+  (size, new_size, dropped) = each((292, 80, 1), (291, 80, 0), (292, 292, 0))
+  var outbox = Outbox(300)
+  outbox.queue(:set, "fault", :urgent, size: size)
+  if each(true, false) { outbox.note_piece_sent(1) } else { outbox.note_held(1, 290) }
+  outbox.queue(:set, "fault", :urgent, size: new_size)
+  expect outbox.drop().size == dropped
+}
+
+test "a routine replacement ends the wait for an answer only once an express change needs it" {
+  var outbox = Outbox(300)
+  outbox.queue(:set, "fault", :urgent, size: 3000)
+  outbox.note_piece_sent(1)
+  outbox.queue(:set, "fault")
+  outbox.queue(:set, "photo", :urgent, needs: [2], size: 3000)
+  expect outbox.drop() == []
+  outbox.queue(:set, "alarm", :urgent, needs: [2])
+  expect outbox.drop() == [1]
 }

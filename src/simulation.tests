@@ -127,13 +127,26 @@ test "an express change's retries and probes are paid from the share" {
   expect simulation.node(:remote).budget.spent_on(1).express == 222
 }
 
-// This is the open question in NOTES.md.
-test "a long change whose piece was lost is still sent, once an express replacement has passed it" {
+test "a long change whose piece was lost is dropped at once for an express replacement" {
   text = """
     express-share 20%
     0:00 remote set fault 900 urgent
     0:03 outage 1m
     0:03 remote set fault 80 urgent
     """
-  expect story(text).last_items(2) == ["9 arrived fault@2", "17 arrived fault@1"]
+  expect story(text).last_items(2) == ["3 dropped fault@1 for fault@2", "9 arrived fault@2"]
+}
+
+// This is the open question in NOTES.md.
+test "it's still sent if only an acknowledgment makes its replacement express" {
+  text = """
+    express-share 30%
+    0:00 remote set fault 500 urgent
+    0:03 outage 1m
+    0:03 remote set mast 250
+    0:03 remote set fault 80 urgent needs mast
+    0:03 remote set alarm 10 urgent needs mast
+    """
+  expect story(text).last_items(3)
+    == ["11 arrived fault@2", "13 arrived alarm@1", "19 arrived fault@1"]
 }
