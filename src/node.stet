@@ -88,6 +88,7 @@ pub data Draft {
   body: List<u8>,
   urgency: Urgency,
   needs: List<Prerequisite>,
+  hold: Minute = 0,  // how long it sits out its turn, if it's routine
 }
 
 pub data Written { id: ChangeId, replacements: List<Replacement> }
@@ -171,7 +172,11 @@ pub fn Node.write(edit self, draft: Draft, now: Minute) -> Written? {
   had_express = @outbox.next_express() is not none
 
   // allow(slow-guard): it only looks up this change's own prerequisites
-  id = ChangeId { author: @side, number: @outbox.add(change, needs, draft.urgency, now) }
+  id = ChangeId {
+    author: @side,
+    number: @outbox.add(change, needs, draft.urgency, now, draft.hold),
+  }
+
   spec queued = @outbox
   @records.apply(id, change)
   @pacer.note_new_change(is_first_urgent, now)
@@ -358,7 +363,7 @@ pub fn Node.poll(edit self, now: Minute) -> Frame? {
 
   if not @pacer.is_due(now) { return none }
   (purpose, frame) = @choose(now) else {
-    @pacer.rest_until(@budget.next_release(now))
+    @pacer.rest_until(@next_release(now))
     return none
   }
 
@@ -374,6 +379,12 @@ pub fn Node.poll(edit self, now: Minute) -> Frame? {
   }
 
   frame
+}
+
+// Returns the next time that there may be more room, or more work to spend it on.
+fn Node.next_release(self, now: Minute) -> Minute {
+  more_room = @budget.next_release(now)
+  if @outbox.next_hold_end(now) is some(more_work) { min(more_room, more_work) } else { more_room }
 }
 
 fn Node.note_turn(edit self, purpose: Purpose, frame: Frame, now: Minute) {
@@ -412,9 +423,12 @@ fn Node.choose(self, now: Minute) -> (Purpose, Frame)? {
 
   if @frame_for(:urgent, @room(:urgent, now), now) is some(frame) { return (:urgent, frame) }
 
-  purpose: Purpose = if @has_old_work(now) { :old_work } else { :routine }
-  if purpose is :routine and @outbox.next(:urgent) is not none { return none }
-  (purpose, try @frame_for(:routine, @room(purpose, now), now))
+  if @has_old_work(now) {
+    return (:old_work, try @frame_for(:routine, @room(:old_work, now), now))
+  }
+
+  if @outbox.next(:urgent) is not none { return none }
+  (:routine, try @frame_of(try @outbox.next_past_holds(now), :routine, @room(:routine, now), now))
 }
 
 // Returns a frame for the next work of this urgency, if there is any and the room is enough.
@@ -544,6 +558,12 @@ pub fn Node.receive(edit self, frame: Frame, now: Minute) -> Received {
     :held(number, count) => return @receive_held(number, count, now)
     :applied(number) => {
       had_express = @outbox.next_express() is not none
+
+      // A held change may have gone as urgent work or old work, and others may be waiting for it.
+      if @outbox.entries.get(number) is some(entry) and entry.is_on_hold(now) {
+        @pacer.note_new_change(false, now)
+      }
+
       @outbox.note_applied(number)
       @notice_express(had_express, now)
       @forget_needless_turn(now)

@@ -364,3 +364,83 @@ test "a resting node starts on a change that a late answer makes express" {
   _ = pair.remote.receive(answer, 20)
   expect pair.remote.poll(20) is some(:probe(Probe { number: 2, .. }))
 }
+
+fn Draft.held_for(self, hold: Minute) -> Draft { Draft { ..self, hold } }
+
+test "a held change and all that depends on it sit out their turn, until that very minute" {
+  hold = each(60, 18 * 60, 1440, 2000)
+  var pair = Pair(10_000)
+  pair.write(draft(:set, "mast", 50).held_for(hold))
+  pair.write(draft(:add, "mast", 50))
+  pair.write(draft(:set, "plan", 50).needing("mast", :remote, 2))
+  pair.write(draft(:set, "stock", 50))
+  pair.run(0, 30)
+  if each(true, false) { pair.remote.restart() }
+  pair.run(30, hold)
+  expect pair.applied == [4] and pair.sent.size == 2
+  pair.run(hold, hold + 4)
+  expect pair.applied == [4, 1, 2, 3]
+}
+
+test "a change with no hold isn't held by a clock that's set back" {
+  var pair = Pair(10_000)
+  pair.write(draft(:set, "stock", 50), 600)
+  pair.remote.restart()
+  pair.run(0, 2)
+  expect pair.applied == [1]
+}
+
+test "the end of a hold doesn't cut the wait between probes short" {
+  var plain = Pair(10_000).remote
+  _ = plain.write(draft(:set, "stock", 50), 0)
+  var holding = copy plain
+  _ = holding.write(draft(:set, "notes", 50).held_for(each(1..120)), 0)
+  for now in 0..200 { expect holding.poll(now) == plain.poll(now) }
+}
+
+test "an urgent change takes along a held one that it needs, which frees what waited for that" {
+  var pair = if each(true, false) { Pair(10_000) } else { Pair.with_lane(10_000) }
+  pair.write(draft(:set, "notes", 50).held_for(600))
+  pair.write(draft(:set, "mast", 50).held_for(600))
+  pair.write(draft(:set, "plan", 50).needing("mast", :remote, 2))
+  pair.write(draft(:set, "fault", 50, :urgent).needing("mast", :remote, 2))
+  pair.run(0, 60)
+  expect pair.applied == [2, 4, 3]
+}
+
+test "a held rewrite goes at once if it takes over urgency, and else holds up nothing urgent" {
+  (size, applied) = each((80, 2), (81, 1))
+  var pair = Pair(10_000)
+  pair.write(draft(:set, "fault", 80, :urgent))
+  pair.write(draft(:set, "fault", size).held_for(600))
+  pair.run(0, 60)
+  expect pair.applied == [applied]
+}
+
+test "old work takes along a held change that it needs, and no other" {
+  var pair = Pair(10_000)
+  pair.write(draft(:set, "notes", 50).held_for(9000))
+  pair.write(draft(:set, "stock", 50).held_for(9000), 1440)
+  pair.write(draft(:set, "mast", 50).held_for(9000), 1440)
+  pair.write(draft(:set, "notes", 50).held_for(9000).needing("mast", :remote, 3), 1440)
+  pair.run(1440, 2 * 1440)
+  expect pair.sent.is_empty()
+  pair.run(2 * 1440, 3 * 1440)
+  expect pair.applied == [3, 4]
+}
+
+test "a resting node starts on what a held change kept back, when a late answer frees it" {
+  var pair = Pair(10_000)
+  pair.write(draft(:set, "mast", 50).held_for(600))
+  pair.write(draft(:set, "plan", 50).needing("mast", :remote, 1))
+  pair.write(draft(:set, "fault", 50, :urgent).needing("mast", :remote, 1))
+  pair.run(0, 1)
+  expect pair.remote.poll(1) is some(:piece(Piece { number: 1, is_last: true, .. }))
+
+  // The urgent change is rewritten without the mast, which is then held again.
+  pair.write(draft(:set, "fault", 50, :urgent), 2)
+  pair.run(2, 20)
+  expect pair.applied == [4]
+  _ = pair.remote.receive(:applied(1), 20)
+  expect pair.remote.poll(20) is some(:probe(Probe { number: 2, .. }))
+}

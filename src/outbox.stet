@@ -2,7 +2,7 @@
 import ./change { Change, Kind }
 import ./clock { Minute, day_of }
 
-part express, loans, proofs/express_bytes, proofs/urgent_bytes
+part express, holds, loans, proofs/express_bytes, proofs/urgent_bytes
 
 pub type ExpressSize = Int where it >= 0
 pub type Urgency = urgent | routine
@@ -14,6 +14,7 @@ pub data Entry {
   needs: List<Size>,       // the numbers of its prerequisites
   urgency: Urgency,        // its own, and not what it borrows from a change that needs it
   since: Minute,           // when it began to wait
+  hold_ends: Minute,       // when its own hold is over, or 0 if it has none
   confirmed: Size = 0,     // how much of the payload the other end is known to hold
   in_doubt: Bool = false,  // whether a piece was sent and hasn't been answered
 }
@@ -54,7 +55,7 @@ pub type Outbox {
   // Only a `set` of the same record ever stands for a dropped change.
   claim every method { @has_only_true_heirs(old self) }
 
-  // What a queued change says, and what it needs, stay as they were when it was made.
+  // What a queued change says, what it needs and its hold all stay as they were when it was made.
   claim every method {
     every number, entry in old @entries {
       if @entries.get(number) is some(kept) { says_the_same(entry, kept) }
@@ -100,7 +101,11 @@ spec fn is_as_pressing(a: Entry, b: Entry) -> Bool {
 }
 
 spec fn says_the_same(a: Entry, b: Entry) -> Bool {
-  a.record == b.record and a.kind == b.kind and a.payload == b.payload and a.needs == b.needs
+  a.record == b.record
+    and a.kind == b.kind
+    and a.payload == b.payload
+    and a.needs == b.needs
+    and a.hold_ends == b.hold_ends
 }
 
 // Whether a later queued change sets the same record, is as urgent, and has waited as long.
@@ -122,6 +127,7 @@ pub fn Outbox.add(
   take needs: List<Size>,
   urgency: Urgency,
   now: Minute,
+  hold: Minute,
 ) -> Size {
   require needs.all(need => @entries.has(need) or @delivered.has(need))
   claim @entries.get(result) is some(entry)
@@ -142,6 +148,7 @@ pub fn Outbox.add(
     needs,
     urgency,
     since: now,
+    hold_ends: if hold > 0 { now + hold } else { 0 },
   }
 
   proof keeps_lane_without_drops(old self, self)
@@ -378,20 +385,24 @@ pub spec fn Outbox.is_next(self, number: Size, urgency: Urgency) -> Bool {
   any goal, _ in @entries { @is_first(goal, urgency) and @leads_to(number, goal) }
 }
 
-// Returns the change of this urgency that has waited longest.
-fn Outbox.oldest(self, urgency: Urgency) -> Size? {
-  claim (result is none) == every _, entry in @entries { entry.urgency != urgency }
-  claim if result is some(number) { @entries.has(number) and @entries[number].urgency == urgency }
-
-  claim if result is some(number) { @is_first(number, urgency) }
+// Returns the change that has waited longest, of those that are wanted.
+fn Outbox.oldest(self, is_wanted: fn(Size, Entry) -> Bool) -> Size? {
+  claim (result is none) == every number, entry in @entries { not is_wanted(number, entry) }
+  claim if result is some(found) {
+    @entries.get(found) is some(first)
+      and is_wanted(found, first)
+      and every number, entry in @entries {
+        not is_wanted(number, entry) or first.since <= entry.since
+      }
+  }
 
   var best: (Minute, Size)? = none
   for number, entry in @entries {
     invariant if best is some((since, found)) {
-      @entries.get(found) is some(first) and first.urgency == urgency and first.since == since
+      @entries.get(found) is some(first) and is_wanted(found, first) and first.since == since
     }
 
-    if entry.urgency != urgency { continue }
+    if not is_wanted(number, entry) { continue }
     if best is some(earliest) and earliest < (entry.since, number) { continue }
     best = (entry.since, number)
   }
@@ -400,13 +411,13 @@ fn Outbox.oldest(self, urgency: Urgency) -> Size? {
 }
 
 // Returns the change to send next for work of this urgency: the one that has waited longest, or
-// before it, whatever it needs. That is how a change lends its urgency.
+// before it, whatever it needs. That is how a change lends its urgency. It ignores holds.
 pub fn Outbox.next(self, urgency: Urgency) -> Size? {
   claim (result is none) == every _, entry in @entries { entry.urgency != urgency }
   claim if result is some(number) { @is_ready(number) and @serves(number, urgency) }
   claim if result is some(number) { @is_next(number, urgency) }
 
-  @first_step(try @oldest(urgency))
+  @first_step(try @oldest((_, entry) => entry.urgency == urgency))
 }
 
 // Returns this queued change if it's ready, and otherwise a ready one that it needs.

@@ -8,9 +8,10 @@ fn Outbox.queue(
   needs: [Size] = [],
   now: Minute = 0,
   size: Size = 10,
+  hold: Minute = 0,
 ) {
   change = Change { record, kind, revision: 1, seen: 0, body: List.filled(size, u8(0)) }
-  _ = @add(change, needs, urgency, now)
+  _ = @add(change, needs, urgency, now, hold)
 }
 
 // Delivers all the work of this urgency, and returns the order that it went in.
@@ -228,7 +229,9 @@ fn Outbox.take_random_step(edit self, edit rng: random.Rng, now: Minute) {
 
   needs = @entries.keys().filter(_ => rng.chance(0.1))
   kind: Kind = if rng.chance(0.8) { :set } else { :add }
-  @queue(kind, "{rng.below(5)}", urgency, needs, now, size: 5 * rng.below(8) + rng.below(2))
+  record = "{rng.below(5)}"
+  size = 5 * rng.below(8) + rng.below(2)
+  @queue(kind, record, urgency, needs, now, size, hold: if size % 3 == 0 { size } else { 0 })
 }
 
 fn Model.check_lane(self, outbox: Outbox) {
@@ -236,6 +239,15 @@ fn Model.check_lane(self, outbox: Outbox) {
   work = @queue.keys().filter(number => express.any(goal => @depends_on(goal, number)))
   expect outbox.express_work() == Set.of(work)
   expect outbox.oldest_express() == express.min_by(number => (@queue[number].since, number))
+}
+
+fn Model.check_holds(self, outbox: Outbox, now: Minute) {
+  routine = @queue.keys().filter(number => @queue[number].urgency is :routine)
+  held = routine.filter(number => now < @queue[number].hold_ends)
+  free = routine.filter(number => not held.any(other => @depends_on(number, other)))
+  first = free.min_by(number => (@queue[number].since, number))
+  expect outbox.next_past_holds(now) == first.map(goal => outbox.first_step(goal))
+  expect outbox.next_hold_end(now) == held.map(number => @queue[number].hold_ends).min()
 }
 
 fn check_drops(seed: Size, express_size: ExpressSize? = none) {
@@ -252,6 +264,7 @@ fn check_drops(seed: Size, express_size: ExpressSize? = none) {
 
     expect outbox.entries == model.queue
     model.check_lane(outbox)
+    model.check_holds(outbox, now)
     for number, _ in model.queue {
       replacements = model.replacements(number)
       latest = replacements.last() else continue
