@@ -41,7 +41,8 @@ fn describe_event(simulation: Simulation, event: Event) -> Text? {
   match event {
     :wrote(position) => {
       made = edits[position]
-      "{made.side} writes {made.name} ({made.urgency}, {byte_count(made.size)})"
+      hold = if made.hold > 0 { ", held for {describe_length(made.hold)}" } else { "" }
+      "{made.side} writes {made.name} ({made.urgency}, {byte_count(made.size)}{hold})"
     }
     :postponed(position) => "{edits[position].side} can't write {edits[position].name} yet"
     :dropped(position, heir) => {

@@ -21,6 +21,7 @@ pub data Edit {
   size: BodySize,
   urgency: Urgency,
   needs: List<Size>,  // the positions of earlier edits
+  hold: Minute = 0,
 }
 
 pub type Action = write(position: Size) | outage(length: Minute) | crash(side: Side, length: Minute)
@@ -146,12 +147,21 @@ fn Parser.read_edit(edit self, side: Str, kind: Str, record: Str, size: Str, res
     fail Problem { message: "a record's name can't have an @ or a control character" }
   }
 
-  is_urgent = rest is ["urgent", ..]
-  tail = if is_urgent { rest[1..] } else { rest }
+  (urgency, hold, tail) = match rest {
+    ["urgent", "hold", ..] | ["hold", _, "urgent", ..] => {
+      fail Problem { message: "a change can't be both urgent and held" }
+    }
+    ["urgent", ..] => (Urgency.urgent, 0, rest[1..])
+    ["hold", length, ..] => (Urgency.routine, length_in(length), rest[2..])
+    else => (Urgency.routine, 0, rest)
+  }
+
   needs: List<Size> = match tail {
     [] => []
     ["needs", _, ..] => tail[1..].map(name => @position_of(name))
-    else => fail Problem { message: "a change can only end with: urgent needs CHANGE..." }
+    else => fail Problem {
+      message: "a change can only end with: urgent needs CHANGE..., or hold LENGTH needs CHANGE...",
+    }
   }
 
   position = @scenario.edits.size
@@ -163,8 +173,9 @@ fn Parser.read_edit(edit self, side: Str, kind: Str, record: Str, size: Str, res
     kind: Kind.from_name(kind) else fail not_a("kind of change (set or add)", kind),
     record,
     size: BodySize.of(number_in(size)) else fail not_a("size up to 100000000", size),
-    urgency: if is_urgent { :urgent } else { :routine },
+    urgency,
     needs,
+    hold,
   })
 
   position

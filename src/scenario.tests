@@ -19,7 +19,7 @@ const sample = """
   crashes 3%
 
   08:00 remote set mast 900
-  08:00 remote add mast 0    # a comment
+  08:00 remote add mast 0 hold 4h    # a comment
   day 2
   00:01 hq set fault 12 urgent needs mast mast@1
   9:30 outage 6h
@@ -44,7 +44,7 @@ test "a scenario with everything in it" {
   expect scenario.crashes == 3
   expect scenario.edits.map(each => each.name) == ["mast@1", "mast@2", "fault@1"]
   expect scenario.edits[2] is Edit { side: :hq, kind: :set, size: 12, urgency: :urgent, .. }
-  expect scenario.edits[2].needs == [1, 0]
+  expect scenario.edits[2].needs == [1, 0] and scenario.edits.map(each => each.hold) == [0, 240, 0]
   expect scenario.timeline.map(cue => cue.at) == [480, 480, 1441, 2010, 2879]
   expect scenario.timeline[3].action == :outage(360)
   expect scenario.timeline[4].action == :crash(:hq, 2880)
@@ -97,7 +97,24 @@ test "a mistake is named, with its line" {
   expect complaint("09:00 outage 1h\n08:00 outage 1h")
     == "2: a day's events have to be in order of time"
   expect complaint("08:00 hq set a 1 needs")
-    == "1: a change can only end with: urgent needs CHANGE..."
+    == "1: a change can only end with: urgent needs CHANGE..., or hold LENGTH needs CHANGE..."
+}
+
+test "a hold comes before the prerequisites, and a record can still be called hold" {
+  made = parse("08:00 hq set hold 1\n08:00 hq set a 1 hold 2d needs hold").edits[1]
+  expect made is Edit { urgency: :routine, hold: 2880, .. } and made.needs == [0]
+}
+
+test "a hold needs a length" {
+  length = each("4", "h", "-1h", "1.5h", "36501d", "needs", "urgent")
+  expect complaint("08:00 hq set a 1 hold {length}")
+    == "1: expected a length such as 30m, 6h or 2d, up to a century, but found \"{length}\""
+  expect parse("08:00 hq set a 1 {each("hold", "hold 1h hold 1h")}") fails Mistake { line: 1, .. }
+}
+
+test "an urgent change can't have a hold, even of no length" {
+  ending = each("urgent hold 1h", "hold 1h urgent", "urgent hold 0m", "hold 0m urgent")
+  expect complaint("08:00 hq set a 1 {ending}") == "1: a change can't be both urgent and held"
 }
 
 test "shares that can't both be reserved are refused" {
@@ -132,6 +149,7 @@ test "no number is too large to be refused" {
     "N:00 outage 1h",
     "08:00 outage Nm",
     "08:00 hq set a N",
+    "08:00 hq set a 1 hold Nm",
   )
   expect parse(line.replace("N", huge)) fails Mistake { line: 1, .. }
 }

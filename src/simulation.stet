@@ -164,6 +164,7 @@ fn Simulation.try_edit(edit self, position: Size, now: Minute) -> Bool {
     body,
     urgency: planned.urgency,
     needs,
+    hold: planned.hold,
   }
 
   written = node.write(draft, now) else panic("the node can see the prerequisites")
