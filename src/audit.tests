@@ -116,6 +116,18 @@ fn with_lane(take scenario: Scenario) -> Scenario {
   laned
 }
 
+// The same scenario with holds on half of its routine changes, some long enough to grow old in.
+fn with_holds(take scenario: Scenario) -> Scenario {
+  var held = scenario, rng = random.stream(held.seed, 4)
+  for edit planned in held.edits {
+    if planned.urgency is :routine and rng.chance(0.5) {
+      planned.hold = rng.below(if rng.chance(0.25) { 10 * 1440 } else { 600 })
+    }
+  }
+
+  held
+}
+
 data Audit {
   edits: List<Edit>,
   ledgers: [Ledger; 2],                      // by Side
@@ -268,6 +280,7 @@ fn Audit.check_priorities(edit self, now: Int, event: Event) {
       @ledgers[@author(position)].note_made(
         position,
         @edits[position].urgency,
+        @edits[position].hold,
         bytes,
         @needs[position],
       )
@@ -401,4 +414,30 @@ test "in the floods, express work does pass urgent work, and does use up its sha
   tallies = List.filled_by(20, seed => audit(with_lane(flooded_scenario(seed))).ledgers[0].tally)
   expect tallies.sum(tally => tally.express_went_first) > 50
   expect tallies.sum(tally => tally.lane_was_full) > 50
+}
+
+test "the rules hold with holds, and every held change or its replacement gets across" {
+  scenario = with_holds(rough_scenario(each(0..100)))
+  _ = audit(if each(true, false) { with_lane(scenario) } else { scenario })
+}
+
+test "the rules hold with holds that haven't been tried before" (
+  seed: u32,
+  is_flooded: Bool,
+  has_lane: Bool,
+) {
+  scenario = with_holds(if is_flooded { flooded_scenario(seed) } else { rough_scenario(seed) })
+  _ = audit(if has_lane { with_lane(scenario) } else { scenario })
+}
+
+test "on a sound link, old work spends its share every day, whatever holds there are" {
+  tally = audit(with_holds(calm_scenario(each(0..100)))).ledgers[0].tally
+  expect tally.shortfalls.all(left => left <= crumbs)
+}
+
+test "in the random scenarios, holds do get passed, and ignored by urgent work and old work" {
+  tallies = List.filled_by(20, seed => audit(with_holds(rough_scenario(seed))).ledgers[0].tally)
+  expect tallies.sum(tally => tally.hold_was_passed) > 20
+  expect tallies.sum(tally => tally.urgent_ignored_hold) > 20
+  expect tallies.sum(tally => tally.old_ignored_hold) > 20
 }

@@ -1,7 +1,8 @@
-// The part of the audit that judges how one node spends its allowance: urgent work first, and
-// shares for old work and express work. It keeps its own queue and books, from the events alone.
+// The part of the audit that judges how one node spends its allowance: urgent work first, shares
+// for old work and express work, and holds. It keeps its own queue and books, from the events
+// alone.
 import ./budget { Spending }
-import ./frame { Frame }
+import ./frame { Frame, Piece }
 import ./node { Policy }
 import ./outbox { Urgency }
 
@@ -14,7 +15,14 @@ const least_turn = 21
 // In the audit, an express change's probe and the header of its piece are each this long.
 const short_header = 3
 
-data Waiting { number: Size, urgency: Urgency, since: Int, bytes: Size, needs: List<Size> }
+data Waiting {
+  number: Size,
+  urgency: Urgency,
+  since: Int,
+  hold_ends: Int,
+  bytes: Size,
+  needs: List<Size>,
+}
 
 // The days and frames on which each rule had something to decide.
 pub data Tally {
@@ -23,6 +31,9 @@ pub data Tally {
   turns: Int = 0,
   express_went_first: Int = 0,
   lane_was_full: Int = 0,
+  hold_was_passed: Int = 0,
+  urgent_ignored_hold: Int = 0,
+  old_ignored_hold: Int = 0,
   shortfalls: List<Int> = [],  // what was left of the share, on each day that ended with old work
 }
 
@@ -75,9 +86,25 @@ fn Ledger.urgent_room(self) -> Int {
   @allowance - @spent.total() - @old_share_left() - ack_share_left - @reserved()
 }
 
+fn Ledger.routine_room(self) -> Int {
+  standby = if @now % 1440 < @policy.shares.evening {
+    @allowance * @policy.shares.standby / 100
+  } else {
+    0
+  }
+
+  @urgent_room() - max(standby - @reserved(), 0)
+}
+
 fn Ledger.depends_on(self, position: Size, other: Size) -> Bool {
   position == other
     or @queue[position].needs.any(need => @queue.has(need) and @depends_on(need, other))
+}
+
+fn Ledger.sits_out(self, position: Size) -> Bool {
+  @queue[position].urgency is :routine
+    and not @has_old_work()
+    and @queue.any((other, each) => @now < each.hold_ends and @depends_on(position, other))
 }
 
 pub fn Ledger.lane_takes(self, bytes: Int) -> Bool {
@@ -120,23 +147,28 @@ fn Ledger.set_passed_over(edit self, day: Int?) {
   (@passed_over_on, @has_turn_begun, @probes_in_turn) = (day, false, 0)
 }
 
-// Returns the changes of this urgency that have waited longest.
+// Returns the changes of this urgency that have waited longest, of those that don't sit out.
 pub fn Ledger.firsts(self, urgency: Urgency) -> List<Size> {
-  earliest =
-    @queue.filter_map((_, each) => if each.urgency == urgency { each.since } else { none }).min()
-  @queue.filter_map((position, each) => {
-    if each.urgency == urgency and each.since == earliest { position } else { none }
-  })
+  in_turn = @queue.keys().filter(each => @queue[each].urgency == urgency and not @sits_out(each))
+  earliest = in_turn.map(each => @queue[each].since).min()
+  in_turn.filter(each => @queue[each].since == earliest)
 }
 
-// Call this before each event. Urgent work, express work or old work's share may lie idle only for
-// the longest wait between probes.
+// Call this before each event. Work that has room and doesn't sit out its turn may lie idle only
+// for the longest wait between probes.
 pub fn Ledger.advance(edit self, now: Int) {
-  release = @today() * 1440 + @policy.shares.express_until
-  if @now < release < now { @advance(release) }
+  var releases = @queue.map((_, each) => each.hold_ends)
+  for time in [@policy.shares.express_until, @policy.shares.evening] {
+    releases.push(@today() * 1440 + time)
+  }
+
+  for release in releases.filter(time => @now < time < now).sorted() { @advance(release) }
   if not @has_old_work() { @set_passed_over(none) }
   has_urgent_room = (@has(:urgent) and @urgent_room() > crumbs) or @express_room() > crumbs
-  if not (@old_share_left() > crumbs or has_urgent_room) { @idle_since = max(@idle_since, now) }
+  has_routine_room = @routine_room() > crumbs and @queue.any((each, _) => not @sits_out(each))
+  if not (@old_share_left() > crumbs or has_urgent_room or has_routine_room) {
+    @idle_since = max(@idle_since, now)
+  }
 
   probes_per_day = max(@allowance / 60, 1)
   expect now - @idle_since <= max(1440 / probes_per_day, max(30, @policy.timeout))
@@ -151,9 +183,24 @@ pub fn Ledger.end_day(edit self) {
 
 pub fn Ledger.note_down_until(edit self, time: Int) { @idle_since = max(@idle_since, time) }
 
-pub fn Ledger.note_made(edit self, position: Size, urgency: Urgency, bytes: Size, needs: [Size]) {
+pub fn Ledger.note_made(
+  edit self,
+  position: Size,
+  urgency: Urgency,
+  hold: Int,
+  bytes: Size,
+  needs: [Size],
+) {
   @made += 1
-  @queue[position] = Waiting { number: @made, urgency, since: @now, bytes, needs }
+  @queue[position] = Waiting {
+    number: @made,
+    urgency,
+    since: @now,
+    hold_ends: @now + hold,
+    bytes,
+    needs,
+  }
+
   @next_express = @find_next_express()
 }
 
@@ -172,6 +219,7 @@ pub fn Ledger.note_confirmed(edit self, position: Size) {
 }
 
 pub fn Ledger.note_paid(edit self, frame: Frame) {
+  if frame is :piece(piece) { @check_holds(piece) }
   size = frame.encode().size
   match frame {
     :piece(piece) if @is_in_lane(frame) => @note_express(piece.number, size, is_piece: true)
@@ -183,6 +231,17 @@ pub fn Ledger.note_paid(edit self, frame: Frame) {
 
   // Whatever has been sent, the rest of old work's share is still there, and so is the lane's.
   expect @allowance - @spent.total() >= @old_share_left() + @reserved()
+}
+
+// Only urgent work and old work may send a change before its hold is over.
+fn Ledger.check_holds(edit self, piece: Piece) {
+  if @queue.any((_, each) => each.number == piece.number and @now < each.hold_ends) {
+    expect piece.is_urgent or @has_old_work()
+    if piece.is_urgent { @tally.urgent_ignored_hold += 1 } else { @tally.old_ignored_hold += 1 }
+  } else if not piece.is_urgent
+      and @queue.any((other, each) => each.number < piece.number and @sits_out(other)) {
+    @tally.hold_was_passed += 1
+  }
 }
 
 fn Ledger.note_work(edit self, is_urgent: Bool, size: Size, is_piece: Bool = false) {
