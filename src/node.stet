@@ -62,6 +62,14 @@ pub type Node {
 
   claim every method { @outbox.accounts_for(old @outbox) }
   claim every method { @outbox.keeps_lane(old @outbox) }
+
+  // Nothing changes a hold, not even a restart, or taking over from a dropped change.
+  claim every method {
+    every number, entry in old @outbox.entries {
+      if @outbox.entries.get(number) is some(kept) { kept.hold_ends == entry.hold_ends }
+    }
+  }
+
   claim every method { @side == old @side and @policy == old @policy }
 
 pub fn Node.new(side: Side, allowance: Allowance, policy: Policy) -> Node {
@@ -139,6 +147,11 @@ pub fn Node.write(edit self, draft: Draft, now: Minute) -> Written? {
           and earlier.since == entry.since
           and not @outbox.entries.has(number)
       })
+  }
+
+  // It has the draft's hold, counted from now, whatever was dropped for it.
+  claim if result is some(Written { id, .. }) and @outbox.entries.get(id.number) is some(entry) {
+    entry.hold_ends == if draft.hold > 0 { now + draft.hold } else { 0 }
   }
 
   // It's queued with exactly the prerequisites that the draft calls for.
@@ -296,9 +309,20 @@ pub fn Node.poll(edit self, now: Minute) -> Frame? {
   }
 
   // Any other frame is for the change of its urgency that has waited longest, or for what that one
-  // needs. So express work passes an earlier urgent change only on bytes from its share.
+  // needs. So express work passes an earlier urgent change only on bytes from its share. Urgent
+  // work and old work ignore holds, and other work goes past the changes that sit out their turn.
   claim if result is some(frame) and not used_lane(old @budget, @budget, now) {
-    (old @outbox).is_next(number_of(frame), if is_urgent(frame) { :urgent } else { :routine })
+    if is_urgent(frame) or (old self).has_old_work(now) {
+      (old @outbox).is_next(number_of(frame), if is_urgent(frame) { :urgent } else { :routine })
+    } else {
+      (old @outbox).is_next_past_holds(number_of(frame), now)
+    }
+  }
+
+  // No routine byte, not even a probe's, goes on a change that's within its hold, or waits for one.
+  claim if result is some(frame) and not is_urgent(frame) and not (old self).has_old_work(now) {
+    now >= (old @outbox).entries[number_of(frame)].hold_ends
+      and not (old @outbox).sits_out(number_of(frame), now)
   }
 
   // While express work has room, nothing goes ahead of it but a turn that's owed to old work.
@@ -360,6 +384,15 @@ pub fn Node.poll(edit self, now: Minute) -> Frame? {
 
   // Once its wait is over, a node doesn't sit on work that it can pay for.
   claim if (old @pacer).is_due(now) and (old self).has_affordable_work(now) { result is not none }
+
+  // A node that comes to rest is due again when any hold is over, but no hold cuts a wait short.
+  claim if (old @pacer).is_due(now) and result is none {
+    every _, entry in @outbox.entries {
+      if entry.urgency == :routine and now < entry.hold_ends { @pacer.is_due(entry.hold_ends) }
+    }
+  }
+
+  claim if not (old @pacer).is_due(now) { result is none and identical(self, old self) }
 
   if not @pacer.is_due(now) { return none }
   (purpose, frame) = @choose(now) else {
@@ -653,7 +686,8 @@ spec fn Node.has_affordable_work(self, now: Minute) -> Bool {
   @has_affordable_express(now)
     or (@outbox.has_urgent() and @can_afford(:urgent, now))
     or (@has_old_work(now) and @can_afford(:old_work, now))
-    or (not @outbox.entries.is_empty() and @can_afford(:routine, now))
+    or (@can_afford(:routine, now)
+      and any number, _ in @outbox.entries { not @outbox.sits_out(number, now) })
 }
 
 // Whether old work is owed as much as before, and what's left of today's allowance covers that.

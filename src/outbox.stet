@@ -136,6 +136,7 @@ pub fn Outbox.add(
     and entry.since == now
   claim @entries[result].record == change.record and @entries[result].kind == change.kind
   claim @entries[result].payload == change.encode()
+  claim @entries[result].hold_ends == if hold > 0 { now + hold } else { 0 }
   claim result == old @last_number + 1
   claim every number, entry in old @entries { @entries.get(number) == entry }
   claim if urgency == :routine { @urgent_bytes() <= (old self).urgent_bytes() }
@@ -459,8 +460,19 @@ fn Outbox.work_for(self, is_goal: fn(Size) -> Bool) -> Set<Size> {
 
 // Returns the sources, and all the queued changes that need one, directly or through others.
 fn Outbox.depending_on(self, is_source: fn(Size) -> Bool) -> Set<Size> {
+  claim every number in result { @entries.has(number) }
+  claim every number, entry in @entries {
+    result.has(number) == (is_source(number) or any need in entry.needs { result.has(need) })
+  }
+
   var found = Set<Size>()
-  for number in @entries.keys().sorted() {
+  numbers = @entries.keys().sorted()
+  for at, number in numbers {
+    invariant every each in found { @entries.has(each) and numbers[..at].has(each) }
+    invariant every each in numbers[..at] {
+      found.has(each) == (is_source(each) or any need in @entries[each].needs { found.has(need) })
+    }
+
     if is_source(number) or @entries[number].needs.any(need => found.has(need)) {
       found.add(number)
     }
