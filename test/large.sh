@@ -53,3 +53,18 @@ awk 'BEGIN {
 }' > tickets
 "$PROGRAM" tickets > out
 grep -qx '  10:03  hq gets alarm@1' out
+
+# The longest hold that a run can see the end of.
+printf 'days 36500\nold-after 36500\n08:00 hq set farewell 100 hold 36499d\n' > patient
+"$PROGRAM" patient > out
+[ "$(sed -n '/^Day 36500$/{n;p;}' out)" = '  08:03  remote gets farewell@1' ]
+
+# Thousands of changes that wait for a held one, and a note behind them.
+awk 'BEGIN {
+  print "0:00 remote set log 5 hold 12h"
+  for (n = 0; n < 3000; n++) print "0:00 remote add log 5"
+  print "10:00 remote set note 60"
+}' > held
+"$PROGRAM" held > out
+grep -qx '  10:03  hq gets note@1' out
+grep -qx '  12:03  hq gets log@1' out
