@@ -120,5 +120,6 @@ The simulator
   or 30 if half are urgent changes that are kept. It takes longer still if those are large, and their
   replacements need long chains of small changes. With an express lane, a long queue of short urgent
   changes that don't fit it, or are kept in it, takes up to about six times as long as without.
+  While a hold is in force, a long routine queue takes about twice as long.
 - Within one minute, outages and crashes come before edits, whatever the order of their lines.
 - A random crash keeps a node down for 5 minutes, and a repeat comes up to 6 hours late.

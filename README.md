@@ -4,8 +4,9 @@ A remote workstation and headquarters sync their records over a narrow link, eac
 allowance of bytes. Urgent changes go first, along with the earlier changes that they depend on.
 Replaced changes are dropped, unless that would leave more urgent bytes to send. Large ones go in
 pieces that resume, and old routine work has a share of its own. So can short urgent changes, which
-then pass long ones in an express lane. The command runs both nodes through outages, losses, repeats
-and crashes, and reports each day's spending and what remains unsynced.
+then pass long ones in an express lane. A routine change can be held back while it's still being worked
+on. The command runs both nodes through outages, losses, repeats and crashes, and reports each day's
+spending and what remains unsynced.
 
     stet build
     tmp/main examples/settlement.txt
@@ -24,13 +25,21 @@ and 3 if the report can't be written.
     08:00 remote set mast 300                     # replaces the record with 300 bytes
     09:00 remote set fault 80 urgent needs mast
     09:30 hq add fault 40 needs fault@1           # adds 40 bytes to the record
+    10:00 remote set notes 300 hold 4h needs mast
     12:00 outage 20h
     day 2
     10:00 crash remote 30m
 
 Events go in order of time. `fault@1` names the scenario's first change to `fault`, and after `needs`,
-which takes any number of names, a plain `fault` means the latest one so far. Settings hold for the
-whole run:
+which takes any number of names, a plain `fault` means the latest one so far.
+
+A routine edit may have `hold` and a length, such as `30m`, `4h` or `2d`, where an urgent one has
+`urgent`. The change takes effect at its own end at once, but sits out its turn for that long, so that a
+later save can replace it before it's sent. Routine changes that depend on it wait too, and other work
+goes past. Urgent work and old work ignore holds. So a held change goes early if it grows old, if an
+urgent or old change depends on it, or if it takes over the urgency of one that's dropped for it.
+
+Settings apply to the whole run:
 
 | Setting, with its default | Meaning |
 |-|-|
@@ -63,7 +72,8 @@ express work is listed first, and then other urgent work.
   `standby 100%`, a 600-byte note can wait out a flood of urgent work that lasts for months.
 - **Urgency isn't lent across the link.** An urgent edit that needs a routine change from the other end
   is postponed until that arrives in its ordinary turn, which can take weeks. Until then the edit isn't
-  a change, and lends nothing, even to its prerequisites at its own end.
+  a change, and lends nothing, even to its prerequisites at its own end. Nor does it cut short a hold
+  at the other end, and its node's later edits of the same record wait behind it.
 - **Express work can use up a link that's only briefly up, or the other end's answers.** Its share limits
   its bytes, and not its time on the link or the answers that it takes. If either runs out first, an
   earlier long urgent change gets nothing that day, and so on for as long as express work keeps coming.
@@ -72,7 +82,7 @@ express work is listed first, and then other urgent work.
 
 The nodes' rules are in src/node.stet and the modules that it imports, and use no files or network.
 
-**Proved,** of one node, for any frames, edits and times. Rules 1 to 10 are those in NOTES.md.
+**Proved,** of one node, for any frames, edits and times. Rules 1 to 12 are those in NOTES.md.
 
 *The allowance (rule 1)*
 - Each frame that a node gives out, whether a piece, a retry, a probe or an acknowledgment, is
@@ -90,11 +100,12 @@ The nodes' rules are in src/node.stet and the modules that it imports, and use n
   if a named change was dropped does another stand for it, which is a later `set` of the same record.
 - No piece of a change is sent until the other end has said that it applied each of those.
 - Unless it's paid from the express share, a frame is for the change of its urgency that has waited
-  longest, or for one that this needs, directly or not.
+  longest, or for one that this needs, directly or not. Unless there's old work, routine changes that
+  sit out their turn aren't counted.
 - While an urgent change waits, other work is sent only if there is old work, and either urgent work
   has 42 bytes or fewer left to spend, or old work is owed a turn.
 - Once its wait for an answer or for room is over, a node sends a frame if it has work with more than
-  42 bytes to spend. How long it waits is only tested.
+  42 bytes to spend, unless that sits out its turn. How long it waits is only tested.
 
 *Replacing (rule 4)*
 - A change leaves the queue only when it's acknowledged, or a later `set` of the same record is
@@ -137,20 +148,33 @@ The nodes' rules are in src/node.stet and the modules that it imports, and use n
 - Whatever is written or received, an express change stays express until it's acknowledged, or until
   a later `set` of its record is queued and express.
 
+*Holds (rules 11 and 12)*
+- A change's hold is its draft's, counted from when it's written. Nothing changes it while the change is
+  queued, not even a restart, or taking over from a dropped change.
+- Except as urgent work or old work, no piece or probe is sent for a change within its hold, or for one
+  that depends on such a change, directly or not. Those are the only changes that sit out their turn.
+- All other work is sent in the order above, and as readily, whatever sits out.
+- A node that comes to rest is due again by the minute that any hold is over. While it waits, polling it
+  changes nothing, even as a hold ends.
+- A held change leaves the queue only as any other does, under rule 4, and once the holds have run out,
+  nothing sits out. That it then gets across is only tested.
+
 **Where the proofs stop.** They're about each node's calls, and don't join the two ends. That one's
 `applied` is what the other hears, and so that rules 3 and 6 hold across the link, is only tested. A
 share that's left unspent isn't always spent either, since that takes answers from the other end.
 
 **Only tested,** by examples and by an audit of hundreds of random scenarios and floods, which keeps its
-own queues and books, and checks rules 1 to 6 and 8 to 10 again across the link:
-- that everything gets across in the end, and both ends then have the same records, whichever version
-  arrived first
+own queues and books, and checks rules 1 to 6 and 8 to 12 again across the link:
+- that everything gets across in the end, held or not, and both ends then have the same records,
+  whichever version arrived first
 - that replaced changes do get dropped, and that a record that's rewritten all the time still arrives
 - that an urgent change is dropped when that would add no urgent bytes, ties included, and nothing else
-  keeps it, which a slow model of the queue checks
+  keeps it, and that a change that's under way gives way to an express replacement unless it's express
+  too, which a slow model of the queue checks
 - that on a sound link with answers enough, old work spends all but 42 bytes of its share each day
-- that urgent work, express work and old work's share never lie idle for longer than the longest wait
-  between probes
+- that work which has bytes to spend, and doesn't sit out its turn, never lies idle for longer than the
+  longest wait between probes
+- that a resting node starts on what a held change kept back, when a late answer says that it has arrived
 - that express work uses the last 42 bytes of its share, that the first express change cuts the wait
   short, and that waiting work starts at `express-until`
 - that probes go round the clock, and so find a link that's up at the same hours each day
