@@ -83,6 +83,8 @@ express work is listed first, and then other urgent work.
 The nodes' rules are in src/node.stet and the modules that it imports, and use no files or network.
 
 **Proved,** of one node, for any frames, edits and times. Rules 1 to 12 are those in NOTES.md.
+A draft is an edit as it's handed to a node. A frame's header takes at most 21 bytes, so anything over
+42 pays for a probe and a piece.
 
 *The allowance (rule 1)*
 - Each frame that a node gives out, whether a piece, a retry, a probe or an acknowledgment, is
@@ -91,8 +93,8 @@ The nodes' rules are in src/node.stet and the modules that it imports, and use n
 - Each kind of traffic leaves alone the shares that it has to. An answer to urgent work can use the
   standby share, and before the evening no other answer goes beyond its own share into that one. An
   answer that's due is withheld only when its kind has fewer than 21 bytes left to spend.
-- A day begins with enough for both old work's share and the acknowledgments'. Nothing that's sent
-  within its limit changes that, and so either kind of answer can use what's left of their share.
+- A day begins with enough for both old work's share and the acknowledgments', and nothing that's sent
+  changes that. So any answer can use what's left of the acknowledgments' share.
 
 *Urgency and prerequisites (rules 2 and 3)*
 - A draft is queued once all that it needs has got here, and not before. Its prerequisites are exactly
@@ -104,8 +106,8 @@ The nodes' rules are in src/node.stet and the modules that it imports, and use n
   sit out their turn aren't counted.
 - While an urgent change waits, other work is sent only if there is old work, and either urgent work
   has 42 bytes or fewer left to spend, or old work is owed a turn.
-- Once its wait for an answer or for room is over, a node sends a frame if it has work with more than
-  42 bytes to spend, unless that sits out its turn. How long it waits is only tested.
+- Once its wait for an answer or for room is over, a node sends a piece or a probe if it has work with
+  more than 42 bytes to spend, unless that sits out its turn. How long it waits is only tested.
 
 *Replacing (rule 4)*
 - A change leaves the queue only when it's acknowledged, or a later `set` of the same record is
@@ -127,7 +129,9 @@ The nodes' rules are in src/node.stet and the modules that it imports, and use n
 - What's queued is the draft as it took effect here, each piece is cut from that, and changes and
   frames read back as they were written.
 - An answer is about the change that was sent or asked about, and says truly how much of it is held.
-  A probe never has the other end forget a queued change, and an applied one leaves the queue.
+  A change leaves the queue when the answer is `applied`.
+- A probe never asks the other end to forget a queued change. That the other end does keep the pieces,
+  and that sending resumes after them, is only tested.
 - If a change's pieces were all cut from the same bytes, it can only be put together as those bytes.
 - A change that has been put together takes effect, and is never put together again.
 - A node answers `applied` only for such a change, which its records then show with those very bytes,
@@ -153,21 +157,28 @@ The nodes' rules are in src/node.stet and the modules that it imports, and use n
   queued, not even a restart, or taking over from a dropped change.
 - Except as urgent work or old work, no piece or probe is sent for a change within its hold, or for one
   that depends on such a change, directly or not. Those are the only changes that sit out their turn.
-- All other work is sent in the order above, and as readily, whatever sits out.
-- A node that comes to rest is due again by the minute that any hold is over. While it waits, polling it
-  changes nothing, even as a hold ends.
+- The node's other queued changes are sent in the order above, whatever sits out. That doesn't cover
+  edits at the other end, which a hold can postpone (see Limits).
+- A node with nothing that it can send sets itself to look again by the minute that a hold is over. The
+  end of a hold doesn't cut any other wait short.
 - A held change leaves the queue only as any other does, under rule 4, and once the holds have run out,
-  nothing sits out. That it then gets across is only tested.
+  nothing sits out.
 
 **Where the proofs stop.** They're about each node's calls, and don't join the two ends. That one's
 `applied` is what the other hears, and so that rules 3 and 6 hold across the link, is only tested. A
-share that's left unspent isn't always spent either, since that takes answers from the other end.
+share that's set aside isn't always spent either, since that takes answers from the other end.
+
+Nothing proves that a change ever arrives, whether it's urgent, old or held. Some don't, for as long as
+they keep being rewritten: a large record whose size swings from save to save, or one that needs a large
+record that's rewritten too. These can use up each day's bytes, and block routine work behind them.
+REVIEWS.md has examples.
 
 **Only tested,** by examples and by an audit of hundreds of random scenarios and floods, which keeps its
 own queues and books, and checks rules 1 to 6 and 8 to 12 again across the link:
-- that everything gets across in the end, held or not, and both ends then have the same records,
-  whichever version arrived first
-- that replaced changes do get dropped, and that a record that's rewritten all the time still arrives
+- that once the edits stop, everything gets across, held or not, and both ends then have the same
+  records, whichever version arrived first
+- that replaced changes do get dropped, and that a record that's rewritten all the time still arrives,
+  if it stays about the same size and needs nothing
 - that an urgent change is dropped when that would add no urgent bytes, ties included, and nothing else
   keeps it, and that a change that's under way gives way to an express replacement unless it's express
   too, which a slow model of the queue checks
