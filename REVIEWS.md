@@ -83,3 +83,103 @@ README.md or NOTES.md names each of these gaps. I ran each, and each could hurt 
   and huge lengths and numbers, a folder as input, a full disk as output, and the report as input.
 - 100,000,000 bytes from each end, a ten-year log, 10,000 postponed edits, 10,000 drops at once, and a
   year of 50 held notes a day. The slowest took 13 seconds.
+
+## 2027-01-07, at d65e432
+
+The code is the same as in the review above. I looked at edits that wait for the other end, long runs,
+rewrites on a poor link, and whether the report agrees with itself. Three more bugs, and a worse effect
+of two above. Pipe each input into `tmp/main -`.
+
+### Bugs 1 and 3 above also shut out unrelated urgent changes
+
+    for d in $(seq 365); do
+      echo "day $d"
+      [ $d = 5 ] && echo "08:00 remote set alarm 20 urgent"
+      echo "09:00 remote set notes 2500"
+      echo "09:05 remote set fault 100 urgent needs notes"
+    done
+
+**Right:** the alarm, which needs nothing, arrives within days.
+
+**Seen:** on day 365, `alarm@1 urgent 29 of 29 bytes left, waiting since day 5`. It's the same beside
+bug 3's two saves, if they're marked `urgent`. README.md warns only that routine work is blocked.
+
+### 4. An urgent edit appears five days before the queued change that it needs from the other end
+
+    days 8
+    08:00 remote set survey 10000
+    08:00 remote set plan 200 needs survey
+    08:01 remote set order 50 needs plan
+    09:00 hq set approval 40 urgent needs plan
+    10:00 remote set plan 60 urgent
+
+**Right:** hq writes `approval@1` on day 6, once it has `survey@1` and `plan@1`, as it does without the
+last line. `plan@1` is never dropped, and NOTES.md says that a change "that's queued or has been
+delivered is needed itself, even if there's a later version", and that an edit is postponed while its
+node "hasn't received one of its prerequisites". SPEC.md has an urgent change never appear before them.
+
+**Seen:** `plan@2` arrives on day 1 at 10:03, hq writes `approval@1` in that minute, and the remote end
+has it at 10:06. hq gets `survey@1` and `plan@1` on day 6. An edit at the remote end that needs `plan@1`
+does wait for both. If a later version is meant to be enough across the link, then NOTES.md is wrong,
+and so is README.md's proved "a draft is queued once all that it needs has got here, and not before".
+
+### 5. A log that's always synced takes minutes to run
+
+    awk 'BEGIN {
+      print "allowance remote 20000\nallowance hq 20000"
+      for (d = 1; d <= 1095; d++) {
+        print "day " d
+        for (m = 0; m < 1440; m += 5) printf "%d:%02d remote add log 20\n", m / 60, m % 60
+      }
+    }'
+
+**Right:** a few seconds. It's a reading every five minutes for three years, and no day ends with anything
+unsynced. NOTES.md ties a run's time to its longest queue. With `set` for `add`, it takes 0.8 seconds.
+
+**Seen,** with `--show totals`: 28 seconds for one year, 107 for two, and 236 for three. On default
+settings, an hourly log for ten years takes 21 seconds.
+
+### 6. A queue of half-sent versions takes time that grows with its cube
+
+    for d in $(seq 3650); do
+      echo "day $d"
+      echo "09:00 remote set notes 2500"
+      echo "09:05 remote set fault 100 needs notes"
+    done
+
+**Right:** seconds. NOTES.md says that time grows with the square of the queue, and gives 10 to 30
+seconds for 20,000 changes. This one reaches 3,650.
+
+**Seen,** with `--show totals`: 0.6 seconds for one year, 5 for two, 38 for four, and 467 for ten. It's
+bug 2's routine, so mending that may hide this.
+
+### For the owner to decide
+Each follows the rules as they're written. I ran each, and each could hurt a user.
+
+- **A postponed `set` wipes out newer work from the other end, with no conflict reported.** On day 1,
+  `08:00 remote set photo 5000` and `09:00 hq set fault 50 needs photo`. On day 2,
+  `10:00 remote set fault 80 urgent`, which arrives at once. On day 3 the photo arrives, and hq's edit
+  from day 1 is written and replaces the urgent one at both ends. It counts as having seen it.
+- **Old work's share goes on changes that have been lent urgency.** Each day has a new 3,000-byte routine
+  photo, and an urgent ticket that needs it. A 20-byte timesheet from day 200 arrives on day 353, since
+  the photos, which the report lists as urgent, are older. It arrives on day 202 if the photos are marked
+  `urgent`, and on day 340 with no tickets. Is that what rule 5 means?
+- **Probes in an outage can use up the express share.** With `express-share 5%` and `00:00 outage 22h`
+  every day, the share is gone before the link is back. A 60-byte alarm from day 2 arrives on day 31,
+  after the 50,000-byte urgent photo that it should pass. At 10% it arrives on day 2.
+
+### Also tried, with no bug found
+- 2,000 daily routines with no `needs`, in which both ends mix `set`, `add`, `urgent` and holds on the same
+  records. Every record kept arriving, and so did unrelated changes.
+- 1,500 more with losses, repeats, crashes, daily outages, long delays and small allowances. In 158,
+  something was still waiting after 120 days. I read 90 of those, cut down to their fewest lines. They
+  look like too little link time or allowance for the work, or `ack-share 0%`, but I didn't trace them.
+- 3,000 random scenarios, each compared with itself under another `--show`, a shorter `--days`, `hold 0m`,
+  the settings last, and on a sound link, an unrelated change that's held throughout. Nothing else
+  differed, and the columns matched the frames. The given cases all pass.
+- A scenario cut short, given twice, or read through a link or a pipe, a 20,000-byte name, and edits
+  after the last day. One with only CR line ends that begins with a comment is read as empty.
+- 20,000 prerequisites on one line, 5,000 urgent `add`s dropped at once, a 300-day outage, and a century
+  with 2,000 changes unsynced. The slowest took 23 seconds. 3,000 changes behind a 100,000,000-byte one
+  take 6 seconds, but 30 while a hold is in force. As urgent changes that need it, they take 62 with a
+  lane and 6 without. NOTES.md says about twice, and up to about six times.
