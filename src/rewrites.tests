@@ -1,4 +1,5 @@
 // Runs the same edits day after day, and checks that they keep arriving.
+import random
 import ./scenario { parse }
 import ./simulation { Simulation }
 
@@ -65,4 +66,56 @@ test "all year, a note that's saved at two sizes arrives, and lets a timesheet t
   outcome = outcome_of(daily(routine, 365, 3, "08:00 remote set timesheet 20"))
   expect outcome.longest_gap("notes", 365) <= if mark == "" { 2 } else { 7 }
   expect outcome.arrivals.get("timesheet") is some([day]) and day <= 10
+}
+
+const record_names: List<Text> = ["notes", "fault", "plan"]
+
+// A day's saves of up to three records, each at any size, and urgent, held or neither. A record may
+// need those that were first saved before it.
+fn random_saves(edit rng: random.Rng) -> List<Text> {
+  var saves = List<Text>(), needs = List<List<Text>>()
+  for _ in 0..2 + rng.below(4) {
+    at = rng.below(min(needs.size + 1, record_names.size))
+    if at == needs.size { needs.push(record_names[..at].filter(_ => rng.chance(0.6))) }
+    size = rng.below(if rng.chance(0.5) { 200 } else { 4000 })
+    mark = match rng.below(6) {
+      0 | 1 => "urgent"
+      2 => "hold 4h"
+      else => ""
+    }
+
+    tail = if needs[at].is_empty() { "" } else { "needs {needs[at].join(" ")}" }
+    saves.push("remote set {record_names[at]} {size} {mark} {tail}")
+  }
+
+  saves
+}
+
+// Rule 13. On a sound link, with a share for old work, every kind of work gets bytes across.
+fn expect_arrivals(settings: Str, routine: Str, days: Int) {
+  extra = "0:00 remote set timesheet 20\n0:00 remote set alarm 400 urgent"
+  outcome = outcome_of("old-share 45%\n{settings}\n" + daily(routine, days, 5, extra))
+  for record in record_names.filter(name => routine.contains("set {name}")) {
+    expect outcome.longest_gap(record, days) <= days / 2
+  }
+
+  expect outcome.arrivals.has("timesheet") and outcome.arrivals.has("alarm")
+}
+
+fn check_daily_routine(seed: Size) {
+  var rng = random.new(seed), routine = "", hour = 0
+  for save in random_saves(edit rng) {
+    hour += rng.below(5)
+    routine += "{hour}:30 {save}\n"
+  }
+
+  expect_arrivals(if rng.chance(0.3) { "express-share 20%" } else { "" }, routine, 120)
+}
+
+test "whatever I save each day keeps arriving, and shuts out nothing else" {
+  check_daily_routine(each(0..100))
+}
+
+test "records keep arriving in daily routines that haven't been tried before" (seed: u32) {
+  check_daily_routine(seed)
 }
