@@ -166,15 +166,16 @@ fn Outbox.oldest_express(self) -> Size? {
   none
 }
 
-// Returns the change to send next in the lane: the express one that has waited longest, or before
-// it, whatever it needs.
-pub fn Outbox.next_express(self) -> Size? {
+// Returns the turn of the express change that has waited longest.
+pub fn Outbox.next_express(self) -> Turn? {
   claim (result is not none) == @has_express()
-  claim if result is some(number) {
-    @is_ready(number) and @serves(number, :urgent) and @is_next_express(number)
+  claim if result is some(turn) { @is_ready(turn.step) and @serves(turn.step, :urgent) }
+  claim if result is some(turn) {
+    @is_first_express(turn.goal) and @leads_to(turn.step, turn.goal)
   }
 
-  @first_step(try @oldest_express())
+  goal = try @oldest_express()
+  Turn { goal, step: @first_step(goal) }
 }
 
 // Returns the express changes, and all the queued ones that they lend that standing to.

@@ -39,20 +39,21 @@ fn Outbox.sitting_out(self, now: Minute) -> Set<Size> {
   @depending_on(number => @entries[number].is_on_hold(now))
 }
 
-// Returns the routine change to send next: the one that has waited longest of those that don't sit
-// out their turn, or before it, whatever it needs.
-pub fn Outbox.next_past_holds(self, now: Minute) -> Size? {
+// Returns the turn of the routine change that has waited longest, of those that don't sit out.
+pub fn Outbox.next_past_holds(self, now: Minute) -> Turn? {
   claim (result is none)
     == every number, entry in @entries { entry.urgency != :routine or @sits_out(number, now) }
 
-  claim if result is some(number) { @is_ready(number) and @is_next_past_holds(number, now) }
-  claim if result is some(number) { not @sits_out(number, now) }
+  claim if result is some(turn) { @is_ready(turn.step) and not @sits_out(turn.step, now) }
+  claim if result is some(turn) {
+    @is_first_past_holds(turn.goal, now) and @leads_to(turn.step, turn.goal)
+  }
 
   sitting_out = @sitting_out(now)
   goal = try @oldest((number, entry) => entry.urgency is :routine and not sitting_out.has(number))
-  next = @first_step(goal)
-  proof leads_within(self, next, goal, number => not @sits_out(number, now))
-  next
+  step = @first_step(goal)
+  proof leads_within(self, step, goal, number => not @sits_out(number, now))
+  Turn { goal, step }
 }
 
 // Returns the next time that a hold is over.

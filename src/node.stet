@@ -6,7 +6,7 @@ import ./change { Change, ChangeId, Kind, Side }
 import ./clock { Minute, day_of }
 import ./frame { Frame, Piece, Probe, piece_overhead }
 import ./inbox { Inbox }
-import ./outbox { ExpressSize, Outbox, Replacement, Urgency, keeps_lane_twice }
+import ./outbox { ExpressSize, Outbox, Replacement, Turn, Urgency, keeps_lane_twice }
 import ./pacer { Pacer, Timeout }
 import ./records { Records }
 
@@ -62,6 +62,7 @@ pub type Node {
 
   claim every method { @outbox.accounts_for(old @outbox) }
   claim every method { @outbox.keeps_lane(old @outbox) }
+  claim every method except [poll] { @outbox.starts_only_heirs(old @outbox) }
 
   // Nothing changes a hold, not even a restart, or taking over from a dropped change.
   claim every method {
@@ -319,6 +320,19 @@ pub fn Node.poll(edit self, now: Minute) -> Frame? {
     }
   }
 
+  // A piece starts the change whose turn it is, and no other. A probe starts nothing.
+  claim if result is some(:piece(piece)) {
+    any goal, _ in old @outbox.entries {
+      (old self).has_turn(goal, piece.is_urgent, used_lane(old @budget, @budget, now), now)
+        and (old @outbox).leads_to(piece.number, goal)
+        and every number, entry in @outbox.entries {
+          entry.is_started == (number == goal or (old @outbox).entries[number].is_started)
+        }
+    }
+  } else {
+    identical(@outbox, old @outbox)
+  }
+
   // No routine byte, not even a probe's, goes on a change that's within its hold, or waits for one.
   claim if result is some(frame) and not is_urgent(frame) and not (old self).has_old_work(now) {
     now >= (old @outbox).entries[number_of(frame)].hold_ends
@@ -395,7 +409,7 @@ pub fn Node.poll(edit self, now: Minute) -> Frame? {
   claim if not (old @pacer).is_due(now) { result is none and identical(self, old self) }
 
   if not @pacer.is_due(now) { return none }
-  (purpose, frame) = @choose(now) else {
+  (purpose, turn, frame) = @choose(now) else {
     @pacer.rest_until(@next_release(now))
     return none
   }
@@ -404,7 +418,7 @@ pub fn Node.poll(edit self, now: Minute) -> Frame? {
   @budget.charge(purpose, now, frame.encode().size)
   match frame {
     :piece(piece) => {
-      @outbox.note_piece_sent(piece.number)
+      @outbox.note_piece_sent(turn)
       @pacer.note_sent(piece.number, piece.offset + piece.data.size, now)
     }
     :probe(probe) => @pacer.note_sent(probe.number, @outbox.entries[probe.number].confirmed, now)
@@ -436,7 +450,7 @@ fn Node.forget_needless_turn(edit self, now: Minute) {
   if @passed_over is not none and not @has_old_work(now) { @passed_over = none }
 }
 
-fn Node.choose(self, now: Minute) -> (Purpose, Frame)? {
+fn Node.choose(self, now: Minute) -> (Purpose, Turn, Frame)? {
   // The turn is only taken on a link that's answering, so that silence never holds up urgent work.
   if @owes_old_work_a_turn(now) and @pacer.trusts_link(now) and @has_old_work(now) {
     room = min(@room(:old_work, now), @budget.owed_to_old_work(now))
@@ -444,40 +458,32 @@ fn Node.choose(self, now: Minute) -> (Purpose, Frame)? {
     // It gets one probe. The other end may be unable to pay for answers to routine work, and each
     // silence costs urgent work a probe of its own, so asking again could stall them both.
     may_probe = @passed_over?.has_probed == false
-    if @frame_for(:routine, room, now) is some(frame) and (frame is :piece(_) or may_probe) {
-      return (:old_work, frame)
+    if @outbox.next(:routine) is some(turn)
+        and @frame_of(turn.step, :routine, room, now) is some(frame)
+        and (frame is :piece(_) or may_probe) {
+      return (:old_work, turn, frame)
     }
   }
 
-  if @outbox.next_express() is some(number)
-      and @frame_of(number, :urgent, @room(:express, now), now) is some(frame) {
-    return (:express, frame)
+  if @outbox.next_express() is some(turn)
+      and @frame_of(turn.step, :urgent, @room(:express, now), now) is some(frame) {
+    return (:express, turn, frame)
   }
 
-  if @frame_for(:urgent, @room(:urgent, now), now) is some(frame) { return (:urgent, frame) }
+  urgent = @outbox.next(:urgent)
+  if urgent is some(turn)
+      and @frame_of(turn.step, :urgent, @room(:urgent, now), now) is some(frame) {
+    return (:urgent, turn, frame)
+  }
 
   if @has_old_work(now) {
-    return (:old_work, try @frame_for(:routine, @room(:old_work, now), now))
+    turn = try @outbox.next(:routine)
+    return (:old_work, turn, try @frame_of(turn.step, :routine, @room(:old_work, now), now))
   }
 
-  if @outbox.next(:urgent) is not none { return none }
-  (:routine, try @frame_of(try @outbox.next_past_holds(now), :routine, @room(:routine, now), now))
-}
-
-// Returns a frame for the next work of this urgency, if there is any and the room is enough.
-fn Node.frame_for(self, urgency: Urgency, room: Int, now: Minute) -> Frame? {
-  claim if result is not none { size_of(result) <= min(room, @policy.frame_size) }
-  claim if result is none {
-    room <= 2 * longest_header or every _, entry in @outbox.entries { entry.urgency != urgency }
-  }
-
-  claim if result is some(frame) {
-    @outbox.is_next(number_of(frame), urgency)
-      and is_urgent(frame) == (urgency == :urgent)
-      and (frame is :probe(_) or (frame is :piece(_) and @pacer.trusts_link(now)))
-  }
-
-  @frame_of(try @outbox.next(urgency), urgency, room, now)
+  if urgent is not none { return none }
+  turn = try @outbox.next_past_holds(now)
+  (:routine, turn, try @frame_of(turn.step, :routine, @room(:routine, now), now))
 }
 
 // Returns the next piece of this queued change, or a probe if the piece might be wasted. Returns
@@ -671,6 +677,17 @@ spec fn number_of(frame: Frame) -> Size {
 
 spec fn Node.purpose_of(self, frame: Frame, now: Minute) -> Purpose {
   if is_urgent(frame) { :urgent } else if @has_old_work(now) { :old_work } else { :routine }
+}
+
+// Whether this change is the first of its kind of work.
+spec fn Node.has_turn(self, goal: Size, is_urgent: Bool, is_in_lane: Bool, now: Minute) -> Bool {
+  if is_in_lane {
+    @outbox.is_first_express(goal)
+  } else if is_urgent or @has_old_work(now) {
+    @outbox.is_first(goal, if is_urgent { :urgent } else { :routine })
+  } else {
+    @outbox.is_first_past_holds(goal, now)
+  }
 }
 
 // Two headers and a byte are always enough for a probe and then a piece.

@@ -444,3 +444,38 @@ test "a resting node starts on what a held change kept back, when a late answer 
   _ = pair.remote.receive(:applied(1), 20)
   expect pair.remote.poll(20) is some(:probe(Probe { number: 2, .. }))
 }
+
+fn Pair.started(self) -> List<Size> {
+  @remote.outbox.entries.filter((_, entry) => entry.is_started).keys().sorted()
+}
+
+test "a piece starts the change whose turn it is, even through a crash, and a probe doesn't" {
+  var pair = if each(true, false) { Pair(10_000) } else { Pair.with_lane(10_000) }
+  pair.write(draft(:set, "mast", 50))
+  pair.write(draft(:set, "fault", 50, :urgent).needing("mast", :remote, 1))
+  pair.write(draft(:set, "alarm", 50, :urgent).needing("mast", :remote, 1))
+  pair.run(0, 1)
+  expect pair.started() == []
+  expect pair.remote.poll(1) is some(:piece(Piece { number: 1, .. }))
+  pair.remote.restart()
+  expect pair.started() == [2]
+}
+
+test "a prerequisite that goes in its own turn starts only itself" {
+  now = each(0, 2 * 1440)
+  var pair = Pair(10_000)
+  pair.write(draft(:set, "notes", 2000))
+  pair.write(draft(:set, "fault", 50).needing("notes", :remote, 1))
+  pair.run(now, now + 3)
+  expect pair.started() == [1]
+}
+
+test "a replacement is started once a started change is dropped for it" {
+  var pair = Pair(10_000)
+  pair.write(draft(:set, "notes", 2000))
+  pair.write(draft(:set, "stock", 2000))
+  pair.run(0, 3)
+  pair.write(draft(:set, "notes", 50), 3)
+  pair.write(draft(:set, "stock", 50), 3)
+  expect pair.started() == [3]
+}

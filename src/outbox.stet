@@ -17,6 +17,9 @@ pub data Entry {
   hold_ends: Minute,       // when its own hold is over, or 0 if it has none
   confirmed: Size = 0,     // how much of the payload the other end is known to hold
   in_doubt: Bool = false,  // whether a piece was sent and hasn't been answered
+
+  // Whether a piece has been sent in its turn, or in that of a change that was dropped for it.
+  is_started: Bool = false,
 }
 
 pub fn Entry.remaining(self) -> Int { @payload.size - @confirmed }
@@ -62,15 +65,18 @@ pub type Outbox {
     }
   }
 
-  // A queued change never loses its urgency or its age.
+  // A queued change never loses its urgency or its age, and once it's started it stays so.
   claim every method {
     every number, entry in old @entries {
       if @entries.get(number) is some(kept) { is_as_pressing(kept, entry) }
     }
   }
 
-  // Nor does it gain any, except from a change that's dropped.
+  // Nor does it gain urgency or age, except from a change that's dropped.
   claim every method except [add] { @has_only_inherited(old self) }
+
+  // Nothing starts it but a piece, or taking over from a started change.
+  claim every method except [note_piece_sent] { @starts_only_heirs(old self) }
 
   // Only a new urgent change ever adds to the urgent bytes that are left to send.
   claim every method except [add] { @urgent_bytes() <= (old self).urgent_bytes() }
@@ -95,9 +101,12 @@ spec fn Outbox.has_only_true_heirs(self, before: Outbox) -> Bool {
   }
 }
 
-// Whether the first is at least as urgent as the second, and has waited at least as long.
+// Whether the first is at least as urgent as the second, has waited at least as long, and is
+// started if that is.
 spec fn is_as_pressing(a: Entry, b: Entry) -> Bool {
-  (a.urgency == :urgent or b.urgency == :routine) and a.since <= b.since
+  (a.urgency == :urgent or b.urgency == :routine)
+    and a.since <= b.since
+    and (a.is_started or not b.is_started)
 }
 
 spec fn says_the_same(a: Entry, b: Entry) -> Bool {
@@ -108,7 +117,7 @@ spec fn says_the_same(a: Entry, b: Entry) -> Bool {
     and a.hold_ends == b.hold_ends
 }
 
-// Whether a later queued change sets the same record, is as urgent, and has waited as long.
+// Whether a later queued change sets the same record, and is as pressing.
 spec fn Outbox.has_heir(self, number: Size, entry: Entry) -> Bool {
   any later, heir in @entries {
     later > number
@@ -166,11 +175,13 @@ pub fn Outbox.is_replaced(self, number: Size) -> Bool {
 pub data Replacement { dropped: Size, heir: Size }
 
 // Drops each change that a queued one replaces, unless there's still a use for it. The heir takes
-// over its urgency and its time in the queue, so that a rewritten record keeps its place.
+// over its urgency, its time in the queue and its start, so that a rewritten record keeps its
+// place.
 pub fn Outbox.drop_replaced(edit self) -> List<Replacement> {
   var replacements = List<Replacement>()
   while @find_replaced() is some(found) {
     invariant @has_only_inherited(old self) and @has_only_true_heirs(old self)
+    invariant @starts_only_heirs(old self)
     invariant every number, entry in old @entries {
       if @entries.get(number) is some(kept) {
         says_the_same(entry, kept) and is_as_pressing(kept, entry)
@@ -187,6 +198,7 @@ pub fn Outbox.drop_replaced(edit self) -> List<Replacement> {
     edit heir = @entries[found.heir]
     heir.since = min(heir.since, dropped.since)
     if dropped.urgency is :urgent { heir.urgency = :urgent }
+    if dropped.is_started { heir.is_started = true }
     @heirs[found.dropped] = found.heir
     replacements.push(found)
     prove @has_only_inherited(before)
@@ -232,6 +244,17 @@ spec fn Outbox.has_only_inherited(self, before: Outbox) -> Bool {
       and (entry.since == before.entries[number].since or any gone, earlier in before.entries {
         earlier.record == entry.record and earlier.since == entry.since and not @entries.has(gone)
       })
+  }
+}
+
+// Whether each started change was started before, or else a dropped change to its record was.
+pub spec fn Outbox.starts_only_heirs(self, before: Outbox) -> Bool {
+  every number, entry in @entries {
+    not entry.is_started or any other, earlier in before.entries {
+      earlier.is_started
+        and earlier.record == entry.record
+        and (other == number or not @entries.has(other))
+    }
   }
 }
 
@@ -386,6 +409,9 @@ pub spec fn Outbox.is_next(self, number: Size, urgency: Urgency) -> Bool {
   any goal, _ in @entries { @is_first(goal, urgency) and @leads_to(number, goal) }
 }
 
+// The change whose turn it is, and the one to send in that turn: itself, or one that it needs.
+pub data Turn { goal: Size, step: Size }
+
 // Returns the change that has waited longest, of those that are wanted.
 fn Outbox.oldest(self, is_wanted: fn(Size, Entry) -> Bool) -> Size? {
   claim (result is none) == every number, entry in @entries { not is_wanted(number, entry) }
@@ -411,14 +437,17 @@ fn Outbox.oldest(self, is_wanted: fn(Size, Entry) -> Bool) -> Size? {
   (try best).1
 }
 
-// Returns the change to send next for work of this urgency: the one that has waited longest, or
-// before it, whatever it needs. That is how a change lends its urgency. It ignores holds.
-pub fn Outbox.next(self, urgency: Urgency) -> Size? {
+// Returns the turn of the change of this urgency that has waited longest. Whatever it needs goes
+// first in that turn, which is how a change lends its urgency. It ignores holds.
+pub fn Outbox.next(self, urgency: Urgency) -> Turn? {
   claim (result is none) == every _, entry in @entries { entry.urgency != urgency }
-  claim if result is some(number) { @is_ready(number) and @serves(number, urgency) }
-  claim if result is some(number) { @is_next(number, urgency) }
+  claim if result is some(turn) { @is_ready(turn.step) and @serves(turn.step, urgency) }
+  claim if result is some(turn) {
+    @is_first(turn.goal, urgency) and @leads_to(turn.step, turn.goal)
+  }
 
-  @first_step(try @oldest((_, entry) => entry.urgency == urgency))
+  goal = try @oldest((_, entry) => entry.urgency == urgency)
+  Turn { goal, step: @first_step(goal) }
 }
 
 // Returns this queued change if it's ready, and otherwise a ready one that it needs.
@@ -497,8 +526,9 @@ pub fn Outbox.has_old_work(self, now: Minute, old_after_days: Size) -> Bool {
 // Returns the lowest number that may still be sent.
 pub fn Outbox.floor(self) -> Size { @entries.keys().min() else @last_number + 1 }
 
-pub fn Outbox.note_piece_sent(edit self, number: Size) {
-  @entries[number].in_doubt = true
+pub fn Outbox.note_piece_sent(edit self, turn: Turn) {
+  @entries[turn.goal].is_started = true
+  @entries[turn.step].in_doubt = true
   proof adds_no_urgent_bytes(old self, self)
   proof keeps_lane_without_drops(old self, self)
 }

@@ -14,12 +14,17 @@ fn Outbox.queue(
   _ = @add(change, needs, urgency, now, hold)
 }
 
+fn Outbox.turn_of(self, goal: Size) -> Turn { Turn { goal, step: @first_step(goal) } }
+
+// Sends a piece in this change's turn.
+fn Outbox.send(edit self, goal: Size) { @note_piece_sent(@turn_of(goal)) }
+
 // Delivers all the work of this urgency, and returns the order that it went in.
 fn Outbox.drain(edit self, urgency: Urgency) -> List<Size> {
   var order = List<Size>()
-  while @next(urgency) is some(number) {
-    order.push(number)
-    @note_applied(number)
+  while @next(urgency) is some(turn) {
+    order.push(turn.step)
+    @note_applied(turn.step)
   }
 
   order
@@ -188,6 +193,7 @@ fn Model.after_drop(self, number: Size, heir: Size) -> Model {
   _ = queue.swap_remove(number)
   queue[heir].since = min(@queue[heir].since, @queue[number].since)
   if @queue[number].urgency is :urgent { queue[heir].urgency = :urgent }
+  if @queue[number].is_started { queue[heir].is_started = true }
   Model { ..self, queue }
 }
 
@@ -217,11 +223,11 @@ fn Model.is_spare(self, number: Size, heir: Size) -> Bool {
 // Writes a change, or gets some way with sending one. The sizes are such that there are many ties.
 fn Outbox.take_random_step(edit self, edit rng: random.Rng, now: Minute) {
   urgency: Urgency = if rng.chance(0.35) { :urgent } else { :routine }
-  if rng.chance(0.3) and @next(urgency) is some(number) {
+  if rng.chance(0.3) and @next(urgency) is some(turn) {
     match rng.below(4) {
-      0 => @note_piece_sent(number)
-      1 => @note_applied(number)
-      else => @note_held(number, 5 * rng.below(@entries[number].payload.size / 5))
+      0 => @note_piece_sent(turn)
+      1 => @note_applied(turn.step)
+      else => @note_held(turn.step, 5 * rng.below(@entries[turn.step].payload.size / 5))
     }
 
     return
@@ -246,7 +252,7 @@ fn Model.check_holds(self, outbox: Outbox, now: Minute) {
   held = routine.filter(number => now < @queue[number].hold_ends)
   free = routine.filter(number => not held.any(other => @depends_on(number, other)))
   first = free.min_by(number => (@queue[number].since, number))
-  expect outbox.next_past_holds(now) == first.map(goal => outbox.first_step(goal))
+  expect outbox.next_past_holds(now) == first.map(goal => outbox.turn_of(goal))
   expect outbox.next_hold_end(now) == held.map(number => @queue[number].hold_ends).min()
 }
 
@@ -345,7 +351,7 @@ test "a change that's under way gives way to an express replacement, unless it's
   (size, new_size, dropped) = each((292, 80, 1), (291, 80, 0), (292, 292, 0))
   var outbox = Outbox(300)
   outbox.queue(:set, "fault", :urgent, size: size)
-  if each(true, false) { outbox.note_piece_sent(1) } else { outbox.note_held(1, 290) }
+  if each(true, false) { outbox.send(1) } else { outbox.note_held(1, 290) }
   outbox.queue(:set, "fault", :urgent, size: new_size)
   expect outbox.drop().size == dropped
 }
@@ -353,7 +359,7 @@ test "a change that's under way gives way to an express replacement, unless it's
 test "a routine replacement ends the wait for an answer only once an express change needs it" {
   var outbox = Outbox(300)
   outbox.queue(:set, "fault", :urgent, size: 3000)
-  outbox.note_piece_sent(1)
+  outbox.send(1)
   outbox.queue(:set, "fault")
   outbox.queue(:set, "photo", :urgent, needs: [2], size: 3000)
   expect outbox.drop() == []
