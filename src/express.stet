@@ -15,6 +15,10 @@ pub spec fn Outbox.is_express(self, number: Int) -> Bool {
   @entries.get(number) is some(entry) and entry.urgency == :urgent and @is_short(number)
 }
 
+spec fn Outbox.is_express_work(self, number: Int) -> Bool {
+  any goal, _ in @entries { @is_express(goal) and @leads_to(number, goal) }
+}
+
 pub spec fn Outbox.has_express(self) -> Bool {
   any number, _ in @entries { @is_express(number) }
 }

@@ -2,7 +2,7 @@
 import ./change { Change, Kind }
 import ./clock { Minute, day_of }
 
-part express, holds, loans, proofs/express_bytes, proofs/urgent_bytes
+part express, holds, loans, started, proofs/express_bytes, proofs/urgent_bytes
 
 pub type ExpressSize = Int where it >= 0
 pub type Urgency = urgent | routine
@@ -274,6 +274,11 @@ fn Outbox.find_replaced(self) -> Replacement? {
 
   claim if result is some(Replacement { dropped, heir }) and @is_express(dropped) {
     @is_short(heir)
+  }
+
+  // Replacing a started change never leaves it more to go, unless it gives way.
+  claim if result is some(Replacement { dropped, heir }) and @entries[dropped].is_started {
+    @to_go(heir) <= @to_go(dropped) or @gives_way(dropped)
   }
 
   heirs = @latest_sets(_ => true)
