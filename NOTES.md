@@ -22,6 +22,9 @@
 10. No later edit pushes my express change out of the lane: it's sent, or an express replacement is.
 11. While my change sits out its turn, it never blocks work that doesn't depend on it.
 12. A hold loses nothing: my change, or one that replaces it, still gets across.
+13. A record that I keep rewriting keeps arriving, so long as its kind of work gets bytes across, and
+    the rewrites never shut out another change for good.
+14. Replacing a started change never leaves it more to go, unless it gives way to urgent or express work.
 
 ## Other rules
 Spending
@@ -111,8 +114,16 @@ Replacing
 - A half-sent change is finished, and not dropped, if what's left of it is shorter than its
   replacement, unless only the replacement is urgent or has been lent urgency. While a piece of it is
   unanswered, that decision waits for the answer.
-- Neither being half-sent nor an unanswered piece keeps a change that isn't express, if one of its
-  replacements is express work. A routine one that would only be express once it took over doesn't count.
+- A change is started once a piece is sent in its turn, whether of itself or of one that it needs, even
+  if that piece is lost. A prerequisite that goes in its own turn, or in another change's, doesn't start
+  it, and nor does a probe. It stays started through a crash, and a replacement becomes started when a
+  started change is dropped for it.
+- A started change is kept if the replacement that's picked for it has more to go, but not on a tie. What
+  a change has to go is what's left to send of it and of all the queued changes that it depends on,
+  directly or not, each counted once. A piece is left to send until it's answered. Like a half-sent
+  change, it gives way if only a replacement is urgent or has been lent urgency.
+- Being half-sent or started, or an unanswered piece, doesn't keep a change that isn't express, if one of
+  its replacements is express work. A routine one that would only be express once it took over doesn't count.
 
 The simulator
 - A run lasts up to 36,500 days, a change has up to 100,000,000 bytes, and an allowance up to a terabyte.

@@ -208,19 +208,31 @@ fn Audit.may_be_kept_in_lane(self, position: Size, queue: [Size]) -> Bool {
   })
 }
 
+// Whether the change is started, and may have been kept because a replacement had more to go.
+fn Audit.may_have_head_start(self, position: Size, queue: [Size]) -> Bool {
+  author = @author(position)
+  @ledgers[author].is_started(position) and queue.any(heir => {
+    work = @made[author].filter(each => @depends_on(heir, each))
+    @replaces[heir].has(position) and work.sum(each => @bytes_of(each)) > @bytes_of(position)
+  })
+}
+
 // With so few changes, each of a header's four numbers is one byte.
 fn Audit.bytes_of(self, position: Size) -> Size {
   4 + @edits[position].record.size + @edits[position].size
 }
 
-// No bytes go on a replaced change that nothing needs, except to finish one that's under way, to
-// keep it in the lane, or to keep routine bytes from becoming urgent. And when its replacement goes
-// ahead as urgent work, it has to be gone, or it would be sent in vain.
+// No bytes go on a replaced change that nothing needs, except to finish one that's under way or
+// has a head start, to keep it in the lane, or to keep routine bytes from becoming urgent. And when
+// its replacement goes ahead as urgent work, it has to be gone, or it would be sent in vain.
 fn Audit.check_waste(self, from: Side, piece: Piece) {
   position = @made[Int(from)][piece.number - 1]
   queue = @made[Int(from)].filter(each => not @heirs.has(each) and not @confirmed.has(each))
   unneeded = queue.filter(each => queue.all(other => not @needs[other].has(each)))
-  if piece.offset == 0 and unneeded.has(position) and not @may_be_kept_in_lane(position, queue) {
+  if piece.offset == 0
+      and unneeded.has(position)
+      and not @may_be_kept_in_lane(position, queue)
+      and not @may_have_head_start(position, queue) {
     latest = queue.last_where(heir => @replaces[heir].has(position))
     if latest is some(heir) { expect @may_cost_more(position, heir) }
     expect queue.all(heir => not (@replaces[heir].has(position) and @is_urgent_work(heir, queue)))
@@ -344,6 +356,8 @@ fn audit(scenario: Scenario) -> Audit {
       edit ledger = checked.ledgers[Int(side)]
       ledger.advance(day.number * 1440 - 1)
       expect ledger.spent == simulation.node(side).budget.spent_on(day.number)
+      started = simulation.node(side).outbox.entries.filter((_, entry) => entry.is_started)
+      expect ledger.started_numbers() == started.keys().sorted()
       ledger.end_day()
     }
   }

@@ -1067,3 +1067,77 @@ test "a note that's saved at two sizes each day keeps arriving" with scenarios {
     """
   expect_report(input, expected)
 }
+
+test "a started change is dropped on a tie, and its replacement stays started in a crash"
+    with scenarios {
+  input = """
+    days 2
+    08:00 remote set notes 2500
+    08:00 remote set fault 100 urgent needs notes
+    12:00 remote set fault 100 urgent needs notes
+    12:30 crash remote 10m
+    13:00 remote set fault 101 urgent needs notes
+    """
+  expected = """
+    Day 1
+      08:00  remote writes notes@1 (routine, 2,500 bytes)
+      08:00  remote writes fault@1 (urgent, 100 bytes)
+      12:00  remote writes fault@2 (urgent, 100 bytes)
+      12:00  remote drops fault@1, replaced by fault@2
+      12:30  remote crashes, and is down for 10m
+      13:00  remote writes fault@3 (urgent, 101 bytes)
+              urgent  old  routine  acks  spent  allowance  (retries  probes)
+      remote   1,800    0        0     0  1,800      2,000         0        3
+      hq           0    0        0    27     27      2,000         0        0
+      unsynced at remote, 954 bytes: notes@1 (urgent), fault@2 (urgent), fault@3 (urgent)
+
+    Day 2
+      00:07  hq gets notes@1
+      00:09  hq gets fault@2
+      00:11  hq gets fault@3
+              urgent  old  routine  acks  spent  allowance  (retries  probes)
+      remote     975    0        0     0    975      2,000         0        3
+      hq           0    0        0    18     18      2,000         0        0
+
+    Everything is synced.
+    Both ends have the same records.
+
+    """
+  expect_report(input, expected)
+}
+
+test "a started change gives way to an urgent one, and one that isn't started to any"
+    with scenarios {
+  input = """
+    days 2
+    08:00 remote set photo 1500
+    08:00 remote set notes 300
+    09:00 remote set notes 400
+    10:00 remote set photo 1600 urgent
+    """
+  expected = """
+    Day 1
+      08:00  remote writes photo@1 (routine, 1,500 bytes)
+      08:00  remote writes notes@1 (routine, 300 bytes)
+      09:00  remote writes notes@2 (routine, 400 bytes)
+      09:00  remote drops notes@1, replaced by notes@2
+      10:00  remote writes photo@2 (urgent, 1,600 bytes)
+      10:00  remote drops photo@1, replaced by photo@2
+              urgent  old  routine  acks  spent  allowance  (retries  probes)
+      remote     800    0    1,000     0  1,800      2,000         0        6
+      hq           0    0        0    30     30      2,000         0        0
+      unsynced at remote, 1,232 bytes: photo@2 (urgent), notes@2
+
+    Day 2
+      00:07  hq gets photo@2
+      18:03  hq gets notes@2
+              urgent  old  routine  acks  spent  allowance  (retries  probes)
+      remote     838    0      419     0  1,257      2,000         0        6
+      hq           0    0        0    24     24      2,000         0        0
+
+    Everything is synced.
+    Both ends have the same records.
+
+    """
+  expect_report(input, expected)
+}

@@ -307,14 +307,15 @@ fn Outbox.find_replaced(self) -> Replacement? {
   none
 }
 
-// If a half-sent change always gave way, a record that's rewritten often would never arrive. While
-// a piece is unanswered, nobody knows how much is left, so the decision waits for the answer.
+// If a half-sent or started change always gave way, a record that's rewritten often would never
+// arrive. While a piece is unanswered, nobody knows how much is left, so the decision waits for the
+// answer.
 fn Outbox.is_worth_finishing(self, number: Size, heir: Size) -> Bool {
-  proved require @entries.has(number)
+  proved require @entries.has(number) and @entries.has(heir)
 
   entry = @entries[number]
   is_shorter = entry.confirmed > 0 and entry.remaining() < @entries[heir].payload.size
-  (entry.in_doubt or is_shorter) and not @is_overtaken(number)
+  (entry.in_doubt or is_shorter or @has_head_start(number, heir)) and not @is_overtaken(number)
 }
 
 // Whether a change that replaces it would go ahead of it: as urgent work if it's routine, or as

@@ -212,12 +212,17 @@ fn Model.is_overtaken(self, number: Size) -> Bool {
   })
 }
 
+fn Model.to_go(self, number: Size) -> Int {
+  @queue.filter((other, _) => @depends_on(number, other)).values().sum(entry => entry.remaining())
+}
+
 // Whether nothing needs it, and it has a replacement that it isn't worth finishing for.
 fn Model.is_spare(self, number: Size, heir: Size) -> Bool {
   entry = @queue[number]
   is_no_shorter = entry.confirmed == 0 or entry.remaining() >= @queue[heir].payload.size
+  is_ahead = entry.is_started and @to_go(heir) > @to_go(number)
   @queue.all((_, other) => not other.needs.has(number))
-    and ((is_no_shorter and not entry.in_doubt) or @is_overtaken(number))
+    and ((is_no_shorter and not entry.in_doubt and not is_ahead) or @is_overtaken(number))
 }
 
 // Writes a change, or gets some way with sending one. The sizes are such that there are many ties.
@@ -365,4 +370,39 @@ test "a routine replacement ends the wait for an answer only once an express cha
   expect outbox.drop() == []
   outbox.queue(:set, "alarm", :urgent, needs: [2])
   expect outbox.drop() == [1]
+}
+
+test "a started change is kept if its replacement has more to go, with each need counted once" {
+  (size, dropped) = each((20, 1), (21, 0))
+  var outbox = Outbox()
+  outbox.queue(:set, "a", size: 95)
+  outbox.queue(:set, "b", needs: [1], size: 10)
+  outbox.send(2)
+  outbox.note_held(1, 40)
+  outbox.queue(:set, "c", size: 15)
+  outbox.queue(:set, "d", needs: [3], size: 25)
+  outbox.queue(:set, "b", needs: [3, 4], size: size)
+  expect outbox.drop().size == dropped
+}
+
+test "a started change gives way to a longer replacement that's urgent, or is lent urgency" {
+  var outbox = Outbox()
+  outbox.queue(:set, "notes")
+  outbox.queue(:set, "fault", needs: [1])
+  outbox.send(2)
+  is_lent = each(true, false)
+  outbox.queue(:set, "fault", if is_lent { :routine } else { :urgent }, size: 500)
+  if is_lent { outbox.queue(:set, "alarm", :urgent, needs: [3]) }
+  expect outbox.drop() == [2] and outbox.entries[3].is_started
+}
+
+test "a started change gives way to an express replacement that has more to go" {
+  (size, dropped) = each((291, 1), (292, 0))
+  var outbox = Outbox(300)
+  outbox.queue(:set, "photo", size: 3000)
+  outbox.queue(:set, "fault", :urgent, needs: [1])
+  outbox.send(2)
+  outbox.note_held(1, 3000)
+  outbox.queue(:set, "fault", :urgent, size: size)
+  expect outbox.drop().size == dropped
 }

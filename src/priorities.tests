@@ -22,6 +22,7 @@ data Waiting {
   hold_ends: Int,
   bytes: Size,
   needs: List<Size>,
+  is_started: Bool = false,
 }
 
 // The days and frames on which each rule had something to decide.
@@ -117,9 +118,22 @@ pub fn Ledger.is_express(self, position: Size) -> Bool {
   @lane_takes(work.sum(each => @queue[each].bytes))
 }
 
+pub fn Ledger.is_started(self, position: Size) -> Bool { @queue[position].is_started }
+
+pub fn Ledger.started_numbers(self) -> List<Size> {
+  @queue.values().filter(each => each.is_started).map(each => each.number).sorted()
+}
+
+fn Ledger.longest_waiting(self, positions: [Size]) -> Size? {
+  positions.min_by(position => (@queue[position].since, @queue[position].number))
+}
+
+fn Ledger.first_express(self) -> Size? {
+  @longest_waiting(@queue.keys().filter(position => @is_express(position)))
+}
+
 fn Ledger.find_next_express(self) -> Size? {
-  express = @queue.keys().filter(position => @is_express(position))
-  var next = try express.min_by(position => (@queue[position].since, @queue[position].number))
+  var next = try @first_express()
   loop {
     next = @queue[next].needs.first_where(need => @queue.has(need)) else return next
   }
@@ -209,6 +223,7 @@ pub fn Ledger.note_dropped(edit self, position: Size, heir: Size) {
   dropped = @queue.swap_remove(position) else panic("only a queued change is dropped")
   @queue[heir].since = min(@queue[heir].since, dropped.since)
   if dropped.urgency is :urgent { @queue[heir].urgency = :urgent }
+  if dropped.is_started { @queue[heir].is_started = true }
   if was_express { expect @is_express(heir) }
   @next_express = @find_next_express()
 }
@@ -219,7 +234,13 @@ pub fn Ledger.note_confirmed(edit self, position: Size) {
 }
 
 pub fn Ledger.note_paid(edit self, frame: Frame) {
-  if frame is :piece(piece) { @check_holds(piece) }
+  if frame is :piece(piece) {
+    @check_holds(piece)
+    in_order = @longest_waiting(@firsts(if piece.is_urgent { :urgent } else { :routine }))
+    goal = if @is_in_lane(frame) { @first_express() } else { in_order }
+    @queue[goal else panic("a piece is sent in some change's turn")].is_started = true
+  }
+
   size = frame.encode().size
   match frame {
     :piece(piece) if @is_in_lane(frame) => @note_express(piece.number, size, is_piece: true)

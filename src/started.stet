@@ -18,3 +18,25 @@ spec fn Outbox.gives_way(self, number: Size) -> Bool {
         or (@is_express_work(later) and not @is_express(number)))
   }
 }
+
+fn Outbox.count_to_go(self, goal: Size) -> Int {
+  proved require @entries.has(goal)
+  claim result == @to_go(goal)
+
+  var bytes = 0, counted = Set<Size>(), to_visit: List<Size> = [goal]
+  while to_visit.pop() is some(number) {
+    entry = @entries.get(number) else continue
+    if counted.has(number) { continue }
+    bytes += entry.remaining()
+    counted.add(number)
+    to_visit.extend(entry.needs)
+  }
+
+  bytes
+}
+
+fn Outbox.has_head_start(self, number: Size, heir: Size) -> Bool {
+  proved require @entries.has(number) and @entries.has(heir)
+
+  @entries[number].is_started and @count_to_go(number) < @count_to_go(heir)
+}
