@@ -119,3 +119,42 @@ test "whatever I save each day keeps arriving, and shuts out nothing else" {
 test "records keep arriving in daily routines that haven't been tried before" (seed: u32) {
   check_daily_routine(seed)
 }
+
+test "notes arrive, though each day's are needed for a while by an urgent ticket" {
+  routine = """
+    09:00 remote set notes 5000
+    09:05 remote set fault 100 urgent needs notes
+    12:00 remote set fault 100 urgent
+    """
+  expect_arrivals("", routine, 40)
+}
+
+test "long notes let a plan through, though an urgent ticket needs the short ones in between" {
+  routine = """
+    02:30 remote set notes 88
+    05:30 remote set fault 1554 urgent needs notes
+    09:30 remote set notes 2848
+    11:30 remote set plan 3049 needs notes
+    """
+  expect_arrivals("", routine, 80)
+}
+
+// The same saves again and again, all day.
+fn repeated(saves: [Text], period: Minutes) -> Text {
+  var routine = ""
+  for now in 0..1440 by period {
+    for save in saves { routine += "{now / 60}:{(now % 60).zero_pad(2)} {save}\n" }
+  }
+
+  routine
+}
+
+type Minutes = Int where 1 <= it <= 1440
+
+test "a ticket arrives, though it and its notes are rewritten before each answer gets back" {
+  saves: List<Text> = [
+    "remote set notes 400",
+    "remote set fault 100 {each("urgent", "")} needs notes",
+  ]
+  expect_arrivals("delay 3h\nseed 2", repeated(saves, 20), 12)
+}
