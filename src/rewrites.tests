@@ -70,21 +70,23 @@ test "all year, a note that's saved at two sizes arrives, and lets a timesheet t
 
 const record_names: List<Text> = ["notes", "fault", "plan"]
 
-// A day's saves of up to three records, each at any size, and urgent, held or neither. A record may
-// need those that were first saved before it.
-fn random_saves(edit rng: random.Rng) -> List<Text> {
-  var saves = List<Text>(), needs = List<List<Text>>()
+// A day's saves of up to three records, each at any size, and urgent, held or neither. Each save
+// may need any of the records that were first saved before its own, so no backlog grows without
+// end.
+fn random_saves(edit rng: random.Rng, largest: Size) -> List<Text> {
+  var saves = List<Text>(), saved = 0
   for _ in 0..2 + rng.below(4) {
-    at = rng.below(min(needs.size + 1, record_names.size))
-    if at == needs.size { needs.push(record_names[..at].filter(_ => rng.chance(0.6))) }
-    size = rng.below(if rng.chance(0.5) { 200 } else { 4000 })
+    at = rng.below(min(saved + 1, record_names.size))
+    needs = record_names[..at].filter(_ => rng.chance(0.6))
+    saved = max(saved, at + 1)
+    size = rng.below(if rng.chance(0.5) { 200 } else { largest })
     mark = match rng.below(6) {
       0 | 1 => "urgent"
       2 => "hold 4h"
       else => ""
     }
 
-    tail = if needs[at].is_empty() { "" } else { "needs {needs[at].join(" ")}" }
+    tail = if needs.is_empty() { "" } else { "needs {needs.join(" ")}" }
     saves.push("remote set {record_names[at]} {size} {mark} {tail}")
   }
 
@@ -104,7 +106,7 @@ fn expect_arrivals(settings: Str, routine: Str, days: Int) {
 
 fn check_daily_routine(seed: Size) {
   var rng = random.new(seed), routine = "", hour = 0
-  for save in random_saves(edit rng) {
+  for save in random_saves(edit rng, 4000) {
     hour += rng.below(5)
     routine += "{hour}:30 {save}\n"
   }
@@ -118,6 +120,29 @@ test "whatever I save each day keeps arriving, and shuts out nothing else" {
 
 test "records keep arriving in daily routines that haven't been tried before" (seed: u32) {
   check_daily_routine(seed)
+}
+
+type Minutes = Int where 1 <= it <= 1440
+
+// The same saves again and again, all day.
+fn repeated(saves: [Text], period: Minutes) -> Text {
+  var routine = ""
+  for now in 0..1440 by period {
+    for save in saves { routine += "{now / 60}:{(now % 60).zero_pad(2)} {save}\n" }
+  }
+
+  routine
+}
+
+// The saves come round faster than most answers get back.
+fn check_hasty_routine(seed: Size) {
+  var rng = random.new(seed)
+  saves = random_saves(edit rng, 400)
+  expect_arrivals("delay 3h\nseed {seed}", repeated(saves, 60), 60)
+}
+
+test "however often I save, it keeps arriving, and shuts out nothing else" {
+  check_hasty_routine(each(0..30))
 }
 
 test "notes arrive, though each day's are needed for a while by an urgent ticket" {
@@ -138,18 +163,6 @@ test "long notes let a plan through, though an urgent ticket needs the short one
     """
   expect_arrivals("", routine, 80)
 }
-
-// The same saves again and again, all day.
-fn repeated(saves: [Text], period: Minutes) -> Text {
-  var routine = ""
-  for now in 0..1440 by period {
-    for save in saves { routine += "{now / 60}:{(now % 60).zero_pad(2)} {save}\n" }
-  }
-
-  routine
-}
-
-type Minutes = Int where 1 <= it <= 1440
 
 test "a ticket arrives, though it and its notes are rewritten before each answer gets back" {
   saves: List<Text> = [
