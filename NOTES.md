@@ -1,6 +1,12 @@
 # Notes
 
 ## Open questions
+- **May a started change be set back only three times?** Giving way and ties, just as the ticket words
+  them, break rule 13 in some routines. With `09:00 remote set notes 5000`,
+  `09:05 remote set fault 100 urgent needs notes` and `12:00 remote set fault 100 urgent` each day,
+  `notes` would never arrive, and nor would any later routine change. So rule 13 wins, and a fourth
+  setback is refused (see Replacing). Three is my choice. Fewer would get such a record across sooner,
+  but depart from the ticket's words more often.
 - **Should an acknowledgment also make a node look for changes to drop?** For now it doesn't, since
   the ticket leaves those times as they were. But a replacement can become express just because what
   it needs is acknowledged. It may then pass a long change with an unanswered piece before the next
@@ -124,6 +130,10 @@ Replacing
   change, it gives way if only a replacement is urgent or has been lent urgency.
 - Being half-sent or started, or an unanswered piece, doesn't keep a change that isn't express, if one of
   its replacements is express work. A routine one that would only be express once it took over doesn't count.
+- Dropping a started change is a setback if its replacement has more to go, or as much while a piece that
+  only the dropped change has a use for is unanswered. It isn't one if the replacement is then urgent or
+  express in its own right, and the change wasn't. A replacement takes over the count, and keeps the
+  larger if it has one. A change with three setbacks is kept if dropping it would be a fourth.
 
 The simulator
 - A run lasts up to 36,500 days, a change has up to 100,000,000 bytes, and an allowance up to a terabyte.

@@ -20,6 +20,7 @@ pub data Entry {
 
   // Whether a piece has been sent in its turn, or in that of a change that was dropped for it.
   is_started: Bool = false,
+  setbacks: Size = 0,  // how many of the drops that led to it were setbacks
 }
 
 pub fn Entry.remaining(self) -> Int { @payload.size - @confirmed }
@@ -194,11 +195,13 @@ pub fn Outbox.drop_replaced(edit self) -> List<Replacement> {
     invariant @keeps_lane(old self)
 
     spec before = self
+    setbacks = @setbacks_after(found.dropped, found.heir)
     dropped = @entries.swap_remove(found.dropped) else panic("the change was just found")
     edit heir = @entries[found.heir]
     heir.since = min(heir.since, dropped.since)
     if dropped.urgency is :urgent { heir.urgency = :urgent }
     if dropped.is_started { heir.is_started = true }
+    heir.setbacks = max(heir.setbacks, setbacks)
     @heirs[found.dropped] = found.heir
     replacements.push(found)
     prove @has_only_inherited(before)
@@ -301,7 +304,10 @@ fn Outbox.find_replaced(self) -> Replacement? {
 
     // The heir would take over its urgency, so only its size could keep it out of the lane.
     if entry.urgency is :urgent and @fits_lane(number) and not @fits_lane(heir) { continue }
-    if not @is_worth_finishing(number, heir) { return Replacement { dropped: number, heir } }
+    if @is_worth_finishing(number, heir) { continue }
+    if @setbacks_after(number, heir) <= most_setbacks {
+      return Replacement { dropped: number, heir }
+    }
   }
 
   none

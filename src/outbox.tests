@@ -194,6 +194,8 @@ fn Model.after_drop(self, number: Size, heir: Size) -> Model {
   queue[heir].since = min(@queue[heir].since, @queue[number].since)
   if @queue[number].urgency is :urgent { queue[heir].urgency = :urgent }
   if @queue[number].is_started { queue[heir].is_started = true }
+  setbacks = @queue[number].setbacks + if @is_setback(number, heir) { 1 } else { 0 }
+  queue[heir].setbacks = max(@queue[heir].setbacks, setbacks)
   Model { ..self, queue }
 }
 
@@ -216,12 +218,30 @@ fn Model.to_go(self, number: Size) -> Int {
   @queue.filter((other, _) => @depends_on(number, other)).values().sum(entry => entry.remaining())
 }
 
+fn Model.is_setback(self, number: Size, heir: Size) -> Bool {
+  var promoted = copy self
+  promoted.queue[heir].urgency = :urgent
+  is_promotion = match @queue[number].urgency {
+    :routine => @queue[heir].urgency is :urgent
+    :urgent => promoted.is_express(heir) and not @is_express(number)
+  }
+
+  wastes_a_piece = @queue.any((other, entry) => {
+    entry.in_doubt and @depends_on(number, other) and not @depends_on(heir, other)
+  })
+
+  @queue[number].is_started
+    and not is_promotion
+    and (@to_go(heir) > @to_go(number) or (@to_go(heir) == @to_go(number) and wastes_a_piece))
+}
+
 // Whether nothing needs it, and it has a replacement that it isn't worth finishing for.
 fn Model.is_spare(self, number: Size, heir: Size) -> Bool {
   entry = @queue[number]
   is_no_shorter = entry.confirmed == 0 or entry.remaining() >= @queue[heir].payload.size
   is_ahead = entry.is_started and @to_go(heir) > @to_go(number)
   @queue.all((_, other) => not other.needs.has(number))
+    and not (entry.setbacks == 3 and @is_setback(number, heir))
     and ((is_no_shorter and not entry.in_doubt and not is_ahead) or @is_overtaken(number))
 }
 
@@ -405,4 +425,51 @@ test "a started change gives way to an express replacement that has more to go" 
   outbox.note_held(1, 3000)
   outbox.queue(:set, "fault", :urgent, size: size)
   expect outbox.drop().size == dropped
+}
+
+// Rewrites the notes at this size with an urgent ticket that needs them, and returns what's
+// dropped.
+fn Outbox.rewrite_pair(edit self, size: Size) -> List<Size> {
+  @queue(:set, "notes", size: size)
+  @queue(:set, "fault", :urgent, needs: [@last_number])
+  @drop()
+}
+
+test "after three setbacks, a change gives way only to what's no longer, or is urgent itself" {
+  var outbox = Outbox()
+  outbox.queue(:set, "notes", size: 100)
+  outbox.send(1)
+  expect [101, 102, 103].map(size => outbox.rewrite_pair(size)) == [[1], [2, 3], [4, 5]]
+  expect outbox.rewrite_pair(104) == [7]
+  if each(true, false) {
+    expect outbox.rewrite_pair(103) == [6, 8, 9]
+  } else {
+    outbox.queue(:set, "notes", :urgent, size: 500)
+    expect outbox.drop() == [6]
+  }
+}
+
+test "a tie is a setback only if it wastes an unanswered piece, and the fourth is refused" {
+  is_answered = each(true, false)
+  var outbox = Outbox(), dropped = List<Size>()
+  _ = outbox.rewrite_pair(100)
+  for _ in 0..4 {
+    fault = outbox.last_number
+    outbox.send(fault)
+    if is_answered { outbox.note_held(fault - 1, 0) }
+    dropped.push(outbox.rewrite_pair(100).size)
+  }
+
+  expect dropped == [2, 2, 2, if is_answered { 2 } else { 0 }]
+}
+
+test "ties don't count as setbacks while the replacement needs the unanswered piece too" {
+  var outbox = Outbox()
+  outbox.queue(:set, "notes", size: 100)
+  outbox.queue(:set, "fault", :urgent, needs: [1])
+  for fault in 2..10 {
+    outbox.send(fault)
+    outbox.queue(:set, "fault", :urgent, needs: [1])
+    expect outbox.drop() == [fault]
+  }
 }
