@@ -1141,3 +1141,35 @@ test "a started change gives way to an urgent one, and one that isn't started to
     """
   expect_report(input, expected)
 }
+
+test "a stale change is dropped when an acknowledgment makes its replacement express"
+    with scenarios {
+  input = """
+    express-share 30%
+    08:00 remote set fault 5000 urgent
+    08:03 outage 1m
+    08:03 remote set mast 250
+    08:03 remote set fault 80 urgent needs mast
+    08:03 remote set alarm 10 urgent needs mast
+    """
+  expected = """
+    Day 1
+      08:00  remote writes fault@1 (urgent, 5,000 bytes)
+      08:03  the link goes down for 1m
+      08:03  remote writes mast@1 (routine, 250 bytes)
+      08:03  remote writes fault@2 (urgent, 80 bytes)
+      08:03  remote writes alarm@1 (urgent, 10 bytes)
+      08:09  hq gets mast@1
+      08:10  remote drops fault@1, replaced by fault@2
+      08:11  hq gets fault@2
+      08:13  hq gets alarm@1
+              express  urgent  old  routine  acks  spent  allowance  (retries  probes)
+      remote      378     343    0        0     0    721      2,000         0        6
+      hq            0       0    0        0    12     12      2,000         0        0
+
+    Everything is synced.
+    Both ends have the same records.
+
+    """
+  expect_report(input, expected)
+}

@@ -137,8 +137,7 @@ test "a long change whose piece was lost is dropped at once for an express repla
   expect story(text).last_items(2) == ["3 dropped fault@1 for fault@2", "9 arrived fault@2"]
 }
 
-// This is the open question in NOTES.md.
-test "it's still sent if only an acknowledgment makes its replacement express" {
+test "it's dropped too if only an acknowledgment makes its replacement express" {
   text = """
     express-share 30%
     0:00 remote set fault 500 urgent
@@ -148,5 +147,5 @@ test "it's still sent if only an acknowledgment makes its replacement express" {
     0:03 remote set alarm 10 urgent needs mast
     """
   expect story(text).last_items(3)
-    == ["11 arrived fault@2", "13 arrived alarm@1", "19 arrived fault@1"]
+    == ["10 dropped fault@1 for fault@2", "11 arrived fault@2", "13 arrived alarm@1"]
 }
