@@ -210,9 +210,8 @@ fn Audit.may_be_kept_in_lane(self, position: Size, queue: [Size]) -> Bool {
 
 // Whether the change is started, and may have been kept because a replacement had more to go.
 fn Audit.may_have_head_start(self, position: Size, queue: [Size]) -> Bool {
-  author = @author(position)
-  @ledgers[author].is_started(position) and queue.any(heir => {
-    work = @made[author].filter(each => @depends_on(heir, each))
+  @ledgers[@author(position)].is_started(position) and queue.any(heir => {
+    work = queue.filter(each => @depends_on(heir, each))
     @replaces[heir].has(position) and work.sum(each => @bytes_of(each)) > @bytes_of(position)
   })
 }

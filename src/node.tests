@@ -1,3 +1,5 @@
+import random
+
 // Two nodes on a perfect link that takes no time.
 data Pair { remote: Node, hq: Node, applied: List<Size> = [], sent: List<Frame> = [] }
 
@@ -478,4 +480,35 @@ test "a replacement is started once a started change is dropped for it" {
   pair.write(draft(:set, "notes", 50), 3)
   pair.write(draft(:set, "stock", 50), 3)
   expect pair.started() == [3]
+}
+
+// However a change joins or leaves the queue, no other is then kept for a reason that has gone.
+fn check_nothing_stale(seed: Size) {
+  var rng = random.new(seed)
+  var pair = if rng.chance(0.5) { Pair(100_000) } else { Pair.with_lane(100_000) }
+  for now in 0..60 {
+    queued = pair.remote.outbox.entries.keys()
+    if rng.chance(0.5) {
+      urgency: Urgency = if rng.chance(0.4) { :urgent } else { :routine }
+      var change = draft(:set, "{rng.below(4)}", rng.below(300), urgency)
+      for number, entry in pair.remote.outbox.entries {
+        if rng.chance(0.25) { change = change.needing(entry.record, :remote, number) }
+      }
+
+      pair.write(change, now)
+    } else if rng.chance(0.8) {
+      pair.run(now, now + 1)
+    } else {
+      _ = pair.remote.poll(now)  // The frame is lost.
+    }
+
+    var outbox = copy pair.remote.outbox
+    if outbox.entries.keys() != queued { expect outbox.drop_replaced() == [] }
+  }
+}
+
+test "no change is kept for a reason that has gone" { check_nothing_stale(each(0..500)) }
+
+test "no change is kept for a reason that has gone, in runs that are new" (seed: u32) {
+  check_nothing_stale(seed)
 }
