@@ -7,11 +7,6 @@
   `notes` would never arrive, and nor would any later routine change. So rule 13 wins, and a fourth
   setback is refused (see Replacing). Three is my choice. Fewer would get such a record across sooner,
   but depart from the ticket's words more often.
-- **Should an acknowledgment also make a node look for changes to drop?** For now it doesn't, since
-  the ticket leaves those times as they were. But a replacement can become express just because what
-  it needs is acknowledged. It may then pass a long change with an unanswered piece before the next
-  look, and the stale change is still sent in full. Looking then would also drop other kept changes
-  sooner than today.
 
 ## Rules that must always hold
 1. My node never sends more than its allowance in a day, counting retries and acknowledgments, even
@@ -116,7 +111,8 @@ Replacing
 - An urgent change that's kept goes in its own turn. Its replacement takes over nothing from it, and
   unless it's urgent itself, goes as routine work, or as old work once it's old.
 - A kept change is judged again whenever the node looks for changes to drop: at each `set`, at each
-  urgent edit, and when an answer says how much of a replaced change is held.
+  urgent edit, when an answer says how much of a replaced change is held, and when one says that a
+  queued change was applied.
 - A half-sent change is finished, and not dropped, if what's left of it is shorter than its
   replacement, unless only the replacement is urgent or has been lent urgency. While a piece of it is
   unanswered, that decision waits for the answer.

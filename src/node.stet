@@ -594,27 +594,14 @@ pub fn Node.receive(edit self, frame: Frame, now: Minute) -> Received {
 
   @pacer.note_heard(frame, now)
   match frame {
-    :held(number, count) => return @receive_held(number, count, now)
-    :applied(number) => {
-      had_express = @outbox.next_express() is not none
-
-      // A held change may have gone as urgent work or old work, and others may be waiting for it.
-      if @outbox.entries.get(number) is some(entry) and entry.is_on_hold(now) {
-        @pacer.note_new_change(false, now)
-      }
-
-      @outbox.note_applied(number)
-      @notice_express(had_express, now)
-      @forget_needless_turn(now)
-    }
+    :held(number, count) => @receive_held(number, count, now)
+    :applied(number) => @receive_applied(number, now)
     :probe(probe) => {
       answer = @inbox.answer(probe) else return Received {}
-      return Received { reply: @acknowledge(answer, probe.is_urgent, now) }
+      Received { reply: @acknowledge(answer, probe.is_urgent, now) }
     }
-    :piece(piece) => return @receive_piece(piece, now)
+    :piece(piece) => @receive_piece(piece, now)
   }
-
-  Received {}
 }
 
 // A replaced change may only have been kept until this answer said how far it had got.
@@ -626,6 +613,22 @@ fn Node.receive_held(edit self, number: Size, count: Size, now: Minute) -> Recei
     spec answered = @outbox
     received.replacements = @outbox.drop_replaced()
     proof keeps_lane_twice(old @outbox, answered, @outbox)
+    @notice_express(had_express, now)
+  }
+
+  @forget_needless_turn(now)
+  received
+}
+
+// With this change across, a replacement that needed it has less to go, and may be express.
+fn Node.receive_applied(edit self, number: Size, now: Minute) -> Received {
+  var received = Received {}
+  if @outbox.entries.get(number) is some(entry) {
+    // A held change may have gone as urgent work or old work, and others may be waiting for it.
+    if entry.is_on_hold(now) { @pacer.note_new_change(false, now) }
+    had_express = @outbox.next_express() is not none
+    @outbox.note_applied(number)
+    received.replacements = @outbox.drop_replaced()
     @notice_express(had_express, now)
   }
 

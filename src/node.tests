@@ -512,3 +512,18 @@ test "no change is kept for a reason that has gone" { check_nothing_stale(each(0
 test "no change is kept for a reason that has gone, in runs that are new" (seed: u32) {
   check_nothing_stale(seed)
 }
+
+test "an answer is a time to look for drops if it says that a queued change was applied" {
+  var pair = Pair(10_000)
+  pair.write(draft(:set, "stock", 50))
+  pair.run(0, 2)
+  pair.write(draft(:set, "photo", 1000), 2)
+  pair.write(draft(:set, "fault", 500, :urgent), 2)
+  pair.write(draft(:set, "fault", 50).needing("photo", :remote, 2), 2)
+  pair.write(draft(:set, "mast", 50), 2)
+
+  // So little of the photo is now left that the urgent change could be dropped.
+  expect pair.remote.receive(:held(2, 900), 3).replacements == []
+  expect pair.remote.receive(:applied(1), 3).replacements == []
+  expect pair.remote.receive(:applied(5), 3).replacements == [Replacement { dropped: 3, heir: 4 }]
+}
