@@ -37,6 +37,10 @@ pub type Outbox {
 
   // For each change that was dropped, the one that it was dropped for.
   heirs: Map<Size, Size> = Map(),
+
+  // The queued changes whose record has been set since. While there are none, a look for changes to
+  // drop costs nothing, however long the queue.
+  outdated: Set<Size> = Set(),
 }
   claim every number, _ in @entries { 0 < number <= @last_number }
   claim every number in @delivered { number <= @last_number and not @entries.has(number) }
@@ -151,6 +155,12 @@ pub fn Outbox.add(
   claim every number, entry in old @entries { @entries.get(number) == entry }
   claim if urgency == :routine { @urgent_bytes() <= (old self).urgent_bytes() }
 
+  if change.kind is :set {
+    for number, entry in @entries {
+      if entry.record == change.record { @outdated.add(number) }
+    }
+  }
+
   @last_number += 1
   @entries[@last_number] = Entry {
     record: change.record,
@@ -197,6 +207,7 @@ pub fn Outbox.drop_replaced(edit self) -> List<Replacement> {
     spec before = self
     setbacks = @setbacks_after(found.dropped, found.heir)
     dropped = @entries.swap_remove(found.dropped) else panic("the change was just found")
+    _ = @outdated.swap_remove(found.dropped)
     edit heir = @entries[found.heir]
     heir.since = min(heir.since, dropped.since)
     if dropped.urgency is :urgent { heir.urgency = :urgent }
@@ -284,6 +295,7 @@ fn Outbox.find_replaced(self) -> Replacement? {
     @to_go(heir) <= @to_go(dropped) or @gives_way(dropped)
   }
 
+  if @outdated.is_empty() { return none }
   heirs = @latest_sets(_ => true)
   needed = @all_needs()
   var known_loans: Loans? = none  // They take a pass over the queue, and most calls need none.
@@ -559,6 +571,7 @@ pub fn Outbox.note_held(edit self, number: Size, held: Size) {
 
 pub fn Outbox.note_applied(edit self, number: Size) {
   if @entries.swap_remove(number) is not none { @delivered.add(number) }
+  _ = @outdated.swap_remove(number)
   proof adds_no_urgent_bytes(old self, self)
   proof keeps_lane_without_drops(old self, self)
 }
