@@ -10,7 +10,15 @@ data Marks { latest: Size = 0, replaced_up_to: Size = 0 }
 
 data Record { parts: List<Part> = [], marks: [Marks; 2] = [Marks {}, Marks {}] }
 
+fn hides(marks: [Marks; 2], id: ChangeId) -> Bool {
+  id.number <= marks[Int(id.author)].replaced_up_to
+}
+
 pub type Records { by_name: Map<Text, Record> = Map() }
+  // No record shows a change that has been replaced.
+  claim every _, record in @by_name {
+    every part in record.parts { not hides(record.marks, part.id) }
+  }
 
 pub fn Records.new() -> Records { Records {} }
 
@@ -107,13 +115,13 @@ pub fn Records.apply(edit self, id: ChangeId, take change: Change) {
     own.replaced_up_to = max(own.replaced_up_to, id.number - 1)
     edit other = record.marks[Int(id.author.other())]
     other.replaced_up_to = max(other.replaced_up_to, seen)
+
+    // An `add` hides nothing, so it mustn't pay for a pass over what may be a long log.
+    record.parts.retain(part => not hides(record.marks, part.id))
   }
 
+  if hides(record.marks, id) { return }  // It arrived after the change that replaced it.
   place = (revision, Int(id.author))
   at = record.parts.partition_point(part => (part.revision, Int(part.id.author)) < place)
   record.parts.insert(at, Part { id, kind, revision, body })
-
-  // This also hides a change that arrives after the one that replaced it.
-  marks = record.marks
-  record.parts.retain(part => part.id.number > marks[Int(part.id.author)].replaced_up_to)
 }
