@@ -12,7 +12,8 @@
 1. My node never sends more than its allowance in a day, counting retries and acknowledgments, even
    if it crashes.
 2. My urgent change goes first, and takes along exactly the earlier changes that it depends on.
-3. A change never shows up at the other end before the changes that it depends on.
+3. A change never shows up at the other end before the changes that it depends on. For one of those
+   that the other end wrote, a later `set` that replaces it will do.
 4. My change is dropped only when a queued one fully replaces it.
 5. A stream of urgent changes can't take the share that's reserved for my old routine work.
 6. Whatever is lost, repeated or interrupted, each change arrives whole and takes effect once, and
@@ -55,10 +56,12 @@ Order
   gets no answer, urgent work goes on, and the turn is tried again on a later day. Old work has had
   its turn on a day when it has spent over 21 bytes.
 - An `add` also needs its author's previous change to that record.
-- Needing a change that has been dropped means needing the one that it was dropped for. One that's
-  queued or has been delivered is needed itself, even if there's a later version.
-- An edit is postponed while its node is down, or hasn't received one of its prerequisites. That
-  node's later edits of the same record wait behind it.
+- Needing a change of my own end's that has been dropped means needing the one that it was dropped for.
+  One that's queued or has been delivered is needed itself, even if there's a later version.
+- An edit that needs a change from the other end is written once that change has arrived, or a later
+  `set` that replaces it has, even if the first is still queued there.
+- An edit is postponed until then, and while its node is down. That node's later edits of the same
+  record wait behind it.
 - Urgency isn't lent across the link. An edit that's postponed isn't a change yet, and lends nothing.
 - A change is unsynced until its acknowledgment gets back, even if it has been applied.
 

@@ -31,7 +31,9 @@ and 3 if the report can't be written.
     10:00 crash remote 30m
 
 Events go in order of time. `fault@1` names the scenario's first change to `fault`, and after `needs`,
-which takes any number of names, a plain `fault` means the latest one so far.
+which takes any number of names, a plain `fault` means the latest one so far. An edit that needs a change
+from the other end is written once that change has arrived, or a later `set` that replaces it has, even
+if the first is still queued there.
 
 A routine edit may have `hold` and a length, such as `30m`, `4h` or `2d`, where an urgent one has
 `urgent`. The change takes effect at its own end at once, but sits out its turn for that long, so that a
@@ -71,9 +73,9 @@ express work is listed first, and then other urgent work.
   and can't move on until the urgent work stops. With `allowance hq 20`, `ack-share 20%` and
   `standby 100%`, a 600-byte note can wait out a flood of urgent work that lasts for months.
 - **Urgency isn't lent across the link.** An urgent edit that needs a routine change from the other end
-  is postponed until that arrives in its ordinary turn, which can take weeks. Until then the edit isn't
-  a change, and lends nothing, even to its prerequisites at its own end. Nor does it cut short a hold
-  at the other end, and its node's later edits of the same record wait behind it.
+  is postponed until that, or a replacement, arrives in its ordinary turn, which can take weeks. Until
+  then the edit isn't a change, and lends nothing, even to its prerequisites at its own end. Nor does it
+  cut short a hold at the other end, and its node's later edits of the same record wait behind it.
 - **Express work can use up a link that's only briefly up, or the other end's answers.** Its share limits
   its bytes, and not its time on the link or the answers that it takes. If either runs out first, an
   earlier long urgent change gets nothing that day, and so on for as long as express work keeps coming.
@@ -97,9 +99,11 @@ A draft is an edit as it's handed to a node. A frame's header takes at most 21 b
   changes that. So any answer can use what's left of the acknowledgments' share.
 
 *Urgency and prerequisites (rules 2 and 3)*
-- A draft is queued once all that it needs has got here, and not before. Its prerequisites are exactly
-  this end's changes that it names, and for an `add`, this end's previous change to the record. Only
-  if a named change was dropped does another stand for it, which is a later `set` of the same record.
+- A draft is queued once each change that it needs has got here, or a later one by the same author to
+  the same record has, and not before. That a `set` has then replaced the missing change is only tested.
+- A draft's prerequisites are exactly this end's changes that it names, and for an `add`, this end's
+  previous change to the record. Only if such a change was dropped does another stand for it, which is
+  a later `set` of the same record.
 - No piece of a change is sent until the other end has said that it applied each of those.
 - Unless it's paid from the express share, a frame is for the change of its urgency that has waited
   longest, or for one that this needs, directly or not. Unless there's old work, routine changes that
