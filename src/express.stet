@@ -194,9 +194,20 @@ pub fn Outbox.express_work(self) -> Set<Size> {
 // Whether any of these changes is express work. Listing all of that could walk a long log once for
 // each express change, so this asks only about those that depend on one of these.
 fn Outbox.is_any_express_work(self, is_wanted: fn(Size) -> Bool) -> Bool {
+  claim if result {
+    any number, _ in @entries { is_wanted(number) and @is_express_work(number) }
+  }
+
   limit = @express_size else return false
   chains = @longest_chains()
-  @depending_on(is_wanted).any(number => {
+  dependents = @depending_on(is_wanted)
+  prove every goal in dependents {
+    any number, _ in @entries { is_wanted(number) and @leads_to(number, goal) }
+  } by {
+    depends_on_a_source(self, goal, goal, dependents, is_wanted)
+  }
+
+  dependents.any(number => {
     @entries[number].urgency is :urgent and chains[number] <= limit and @fits_lane(number)
   })
 }

@@ -199,6 +199,8 @@ pub fn Node.write(edit self, draft: Draft, now: Minute) -> Written? {
   may_drop = draft.kind is :set or draft.urgency is :urgent
   replacements: List<Replacement> = if may_drop { @outbox.drop_replaced() } else { [] }
   prove @outbox.accounts_for(queued)
+  prove @outbox.entries.has(id.number)
+  prove @outbox.entries[id.number].needs == queued.entries[id.number].needs
   prove every number, entry in old @outbox.entries { queued.entries.get(number) == entry }
   prove @outbox.accounts_for(old @outbox)
   prove @outbox.keeps_lane(old @outbox) by {
@@ -414,6 +416,9 @@ pub fn Node.poll(edit self, now: Minute) -> Frame? {
     return none
   }
 
+  prove @has_turn(turn.goal, is_urgent(frame), purpose is :express, now)
+    and @outbox.leads_to(number_of(frame), turn.goal)
+
   @note_turn(purpose, frame, now)
   @budget.charge(purpose, now, frame.encode().size)
   match frame {
@@ -628,7 +633,9 @@ fn Node.receive_applied(edit self, number: Size, now: Minute) -> Received {
     if entry.is_on_hold(now) { @pacer.note_new_change(false, now) }
     had_express = @outbox.next_express() is not none
     @outbox.note_applied(number)
+    spec answered = @outbox
     received.replacements = @outbox.drop_replaced()
+    proof keeps_lane_twice(old @outbox, answered, @outbox)
     @notice_express(had_express, now)
   }
 

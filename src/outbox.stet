@@ -151,8 +151,9 @@ pub fn Outbox.add(
   claim @entries[result].record == change.record and @entries[result].kind == change.kind
   claim @entries[result].payload == change.encode()
   claim @entries[result].hold_ends == if hold > 0 { now + hold } else { 0 }
-  claim result == old @last_number + 1
+  claim result == old @last_number + 1 and result == @last_number and @keeps_sizes(old self)
   claim every number, entry in old @entries { @entries.get(number) == entry }
+  claim every number, entry in @entries { number == result or (old @entries).get(number) == entry }
   claim if urgency == :routine { @urgent_bytes() <= (old self).urgent_bytes() }
 
   if change.kind is :set {
@@ -340,6 +341,9 @@ fn Outbox.is_worth_finishing(self, number: Size, heir: Size) -> Bool {
 // express work if it isn't express.
 fn Outbox.is_overtaken(self, number: Size) -> Bool {
   proved require @entries.has(number)
+  claim if result and every _, entry in @entries { not entry.needs.has(number) } {
+    @gives_way(number)
+  }
 
   if @entries[number].urgency is :routine {
     return @urgent_work().any(later => @replaces(later, number))
@@ -496,13 +500,25 @@ pub spec fn Outbox.is_ready(self, number: Size) -> Bool {
 
 // Returns the urgent changes, and all the queued ones that they lend their urgency to.
 pub fn Outbox.urgent_work(self) -> Set<Size> {
+  claim every number in result { @serves(number, :urgent) } by {
+    is_lent_urgency(self, number, result)
+  }
+
   @work_for(number => @entries[number].urgency is :urgent)
 }
 
 // Returns the goals, and all the queued changes that they need, directly or through others.
 fn Outbox.work_for(self, is_goal: fn(Size) -> Bool) -> Set<Size> {
+  claim every number in result {
+    @entries.has(number) and (is_goal(number) or @is_needed_by(number, result))
+  }
+
   var found = Set<Size>()
   for number in reverse @entries.keys().sorted() {
+    invariant every each in found {
+      @entries.has(each) and (is_goal(each) or @is_needed_by(each, found))
+    }
+
     if not found.has(number) and not is_goal(number) { continue }
     found.add(number)
     found.extend(@entries[number].needs.filter(need => @entries.has(need)))

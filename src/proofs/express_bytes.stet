@@ -151,11 +151,39 @@ proof fn drop_keeps_lane(first: Outbox, before: Outbox, after: Outbox, dropped: 
   }
 }
 
-// A step that removes nothing can come before one that keeps the lane.
+// A step that drops nothing can come before one that keeps the lane.
 pub proof fn keeps_lane_twice(first: Outbox, between: Outbox, last: Outbox) {
   require between.keeps_sizes(first) and last.keeps_lane(between)
-  require every number, _ in first.entries { between.entries.has(number) }
+  require every number, _ in first.entries {
+    between.entries.has(number) or last.delivered.has(number)
+  }
+
   claim last.keeps_lane(first)
 
   needs_no_more(first, between)
+}
+
+proof fn depends_on_a_source(
+  outbox: Outbox,
+  step: Size,
+  goal: Size,
+  found: Set<Size>,
+  is_source: fn(Size) -> Bool,
+) {
+  require every each in found {
+    outbox.entries.has(each)
+      and (is_source(each) or any need in outbox.entries[each].needs { found.has(need) })
+  }
+
+  claim if found.has(step) and outbox.leads_to(step, goal) {
+    any number, _ in outbox.entries { is_source(number) and outbox.leads_to(number, goal) }
+  }
+
+  decreases step
+
+  if found.has(step) and not is_source(step) {
+    if outbox.entries[step].needs.first_where(need => found.has(need)) is some(need) {
+      depends_on_a_source(outbox, need, goal, found, is_source)
+    }
+  }
 }

@@ -240,3 +240,23 @@ proof fn drop_adds_no_urgent_bytes(before: Outbox, after: Outbox, dropped: Size,
     urgent_bytes_within(before, after, number => before.would_serve(number, dropped, heir))
   }
 }
+
+spec fn Outbox.is_needed_by(self, number: Size, others: Set<Size>) -> Bool {
+  any later, entry in @entries { others.has(later) and entry.needs.has(number) }
+}
+
+proof fn is_lent_urgency(outbox: Outbox, number: Size, found: Set<Size>) {
+  require every each in found {
+    outbox.entries.has(each)
+      and (outbox.entries[each].urgency == :urgent or outbox.is_needed_by(each, found))
+  }
+
+  claim if found.has(number) { outbox.serves(number, :urgent) }
+  decreases max(outbox.last_number - number, 0)
+
+  prove every later, _ in outbox.entries {
+    if number < later and found.has(later) { outbox.serves(later, :urgent) }
+  } by {
+    is_lent_urgency(outbox, later, found)
+  }
+}
