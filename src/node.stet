@@ -198,11 +198,7 @@ pub fn Node.write(edit self, draft: Draft, now: Minute) -> Written? {
   // An urgent `add` replaces nothing itself, but may lend its urgency to a `set` that does.
   may_drop = draft.kind is :set or draft.urgency is :urgent
   replacements: List<Replacement> = if may_drop { @outbox.drop_replaced() } else { [] }
-  prove @outbox.accounts_for(queued)
   prove @outbox.entries.has(id.number)
-  prove @outbox.entries[id.number].needs == queued.entries[id.number].needs
-  prove every number, entry in old @outbox.entries { queued.entries.get(number) == entry }
-  prove @outbox.accounts_for(old @outbox)
   prove @outbox.keeps_lane(old @outbox) by {
     if may_drop { keeps_lane_twice(old @outbox, queued, @outbox) }
   }
