@@ -136,10 +136,11 @@ Replacing
 
 The simulator
 - A run lasts up to 36,500 days, a change has up to 100,000,000 bytes, and an allowance up to a terabyte.
-- A run's time grows with the square of its longest queue. 20,000 queued changes take about 10 seconds,
-  or 30 if half are urgent changes that are kept. It takes longer still if those are large, and their
-  replacements need long chains of small changes. With an express lane, a long queue of short urgent
-  changes that don't fit it, or are kept in it, takes up to about six times as long as without.
-  While a hold is in force, a long routine queue takes about twice as long.
+- While nothing piles up, a run's time grows in step with its days, however long a record's log gets.
+- It also grows with the square of its longest queue. 20,000 queued changes take a few seconds, or about
+  a minute if half are urgent changes that are kept. Kept changes are judged again at each acknowledgment,
+  and cost more still if they or their replacements need long chains of small changes. A long queue also
+  takes several times as long while a hold is in force, or if it's of short urgent changes that don't fit
+  an express lane, or are kept in it.
 - Within one minute, outages and crashes come before edits, whatever the order of their lines.
 - A random crash keeps a node down for 5 minutes, and a repeat comes up to 6 hours late.

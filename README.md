@@ -2,11 +2,11 @@
 
 A remote workstation and headquarters sync their records over a narrow link, each on a small daily
 allowance of bytes. Urgent changes go first, along with the earlier changes that they depend on.
-Replaced changes are dropped, unless that would leave more urgent bytes to send. Large ones go in
-pieces that resume, and old routine work has a share of its own. So can short urgent changes, which
-then pass long ones in an express lane. A routine change can be held back while it's still being worked
-on. The command runs both nodes through outages, losses, repeats and crashes, and reports each day's
-spending and what remains unsynced.
+Replaced changes are dropped, unless that would leave more urgent bytes to send, or set back one that's
+started. Large ones go in pieces that resume, and old routine work has a share of its own. So can short
+urgent changes, which then pass long ones in an express lane. A routine change can be held back while
+it's still being worked on. The command runs both nodes through outages, losses, repeats and crashes,
+and reports each day's spending and what remains unsynced.
 
     stet build
     tmp/main examples/settlement.txt
@@ -68,6 +68,14 @@ express work is listed first, and then other urgent work.
 
 ## Limits
 
+- **A stale version is sometimes finished first.** That's the price of having a record that you keep
+  rewriting keep arriving. Once a piece has gone in a change's turn, it's *started*, and is kept if its
+  replacement has more to go, counting what each needs. The other end then gets the older version, and
+  the newer one later. A started change still gives way to urgent or express work. But after three such
+  setbacks, only a replacement that's urgent or express in its own right will do, so a stale version may
+  even be finished after its replacement has arrived. NOTES.md has the exact rules.
+- **What can't be dropped can pile up.** If a log or a chain of prerequisites grows faster than the link
+  carries it, the records that wait behind it still arrive, but ever more seldom.
 - **A tiny allowance with a large `standby` can stall the other end's old work.** An answer to old work
   may not use the standby share. If answers to urgent work use up all the rest, old work hears nothing,
   and can't move on until the urgent work stops. With `allowance hq 20`, `ack-share 20%` and
@@ -84,7 +92,7 @@ express work is listed first, and then other urgent work.
 
 The nodes' rules are in src/node.stet and the modules that it imports, and use no files or network.
 
-**Proved,** of one node, for any frames, edits and times. Rules 1 to 12 are those in NOTES.md.
+**Proved,** of one node, for any frames, edits and times. Rules 1 to 14 are those in NOTES.md.
 A draft is an edit as it's handed to a node. A frame's header takes at most 21 bytes, so anything over
 42 pays for a probe and a piece.
 
@@ -117,7 +125,7 @@ A draft is an edit as it's handed to a node. A frame's header takes at most 21 b
 - A change leaves the queue only when it's acknowledged, or a later `set` of the same record is
   queued, which is then at least as urgent and as old. It isn't dropped while a queued change needs it.
 - A `set` hides its author's earlier changes to the record, and the other end's up to the latest that
-  its author had seen. Applying a change hides nothing else.
+  its author had seen. Applying a change hides nothing else, and no record shows a hidden change.
 
 *Old work (rule 5)*
 - There is old work exactly when a routine change has waited through `old-after` midnights. A change
@@ -168,21 +176,29 @@ A draft is an edit as it's handed to a node. A frame's header takes at most 21 b
 - A held change leaves the queue only as any other does, under rule 4, and once the holds have run out,
   nothing sits out.
 
+*Started changes (rule 14)*
+- A piece starts the change whose turn it is, and no other. Nothing else starts a change, not even a
+  probe, unless a started change to its record is dropped.
+- A change stays started while it's queued, even through a restart. If it's dropped, a later queued `set`
+  of its record is started.
+- A started change is only picked to be dropped for a replacement that has no more to go, unless one of its
+  replacements is urgent work and it isn't, or is express work and it isn't express.
+
 **Where the proofs stop.** They're about each node's calls, and don't join the two ends. That one's
 `applied` is what the other hears, and so that rules 3 and 6 hold across the link, is only tested. A
 share that's set aside isn't always spent either, since that takes answers from the other end.
 
-Nothing proves that a change ever arrives, whether it's urgent, old or held. Some don't, for as long as
-they keep being rewritten: a large record whose size swings from save to save, or one that needs a large
-record that's rewritten too. These can use up each day's bytes, and block routine work behind them.
-REVIEWS.md has examples.
+Nothing proves that a change ever arrives, whether it's urgent, old, held or rewritten.
 
 **Only tested,** by examples and by an audit of hundreds of random scenarios and floods, which keeps its
 own queues and books, and checks rules 1 to 6 and 8 to 12 again across the link:
 - that once the edits stop, everything gets across, held or not, and both ends then have the same
   records, whichever version arrived first
-- that replaced changes do get dropped, and that a record that's rewritten all the time still arrives,
-  if it stays about the same size and needs nothing
+- that replaced changes do get dropped, and that a node looks for them when a queued change is acknowledged
+- that a record that's rewritten all the time keeps arriving, and shuts out nothing else (rule 13), which
+  random routines check on a sound link, with sizes, prerequisites, urgency and holds that vary
+- that a started change is dropped on a tie, does give way, and is refused a fourth setback and no earlier
+  one, which the slow model below and examples check
 - that an urgent change is dropped when that would add no urgent bytes, ties included, and nothing else
   keeps it, and that a change that's under way gives way to an express replacement unless it's express
   too, which a slow model of the queue checks
@@ -193,6 +209,7 @@ own queues and books, and checks rules 1 to 6 and 8 to 12 again across the link:
 - that express work uses the last 42 bytes of its share, that the first express change cuts the wait
   short, and that waiting work starts at `express-until`
 - that probes go round the clock, and so find a link that's up at the same hours each day
+- that while nothing piles up, a run's time grows in step with its days
 - the backoff, reading a scenario, the simulator and the report
 
 **Checked at run time:** that a new change's prerequisites are queued or delivered.
