@@ -178,7 +178,8 @@ A draft is an edit as it's handed to a node. A frame's header takes at most 21 b
 
 *Started changes (rule 14)*
 - A piece starts the change whose turn it is, and no other. Nothing else starts a change, not even a
-  probe, unless a started change to its record is dropped.
+  probe, unless a started change to its record leaves the queue. That only a drop passes a start on, and
+  only to the replacement, is only tested.
 - A change stays started while it's queued, even through a restart. If it's dropped, a later queued `set`
   of its record is started.
 - A started change is only picked to be dropped for a replacement that has no more to go, unless one of its
