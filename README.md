@@ -87,6 +87,16 @@ express work is listed first, and then other urgent work.
 - **Express work can use up a link that's only briefly up, or the other end's answers.** Its share limits
   its bytes, and not its time on the link or the answers that it takes. If either runs out first, an
   earlier long urgent change gets nothing that day, and so on for as long as express work keeps coming.
+- **A postponed `set` counts as having seen what arrived meanwhile.** When it's written at last, it
+  replaces that at both ends, even if it's newer and urgent, and no conflict is reported.
+- **Old work's share can go on old changes that have been lent urgency.** If each day brings a large
+  routine photo and an urgent ticket that needs it, a small routine change can wait for months behind the
+  older photos, though the report lists those as urgent.
+- **Probes in a long daily outage can use up a small express share.** With `express-share 5%` and a link
+  that's down for the first 22 hours of each day, the share is gone before the link is back, and an alarm
+  waits behind the long urgent change that it should pass.
+- **`old-share 100%` with old work at both ends stops urgent work too.** Neither end can pay for an
+  answer, so nothing moves. The setting gets no warning.
 
 ## How sure it is
 
