@@ -45,3 +45,53 @@ test "an urgent change with a hold is a mistake in the scenario" with scenarios 
     expect run_command("-", input: input) == CommandResult { exit_code: 1, stderr }
   })
 }
+
+test "a file's days can be overridden, and only the totals shown" with scenarios {
+  input = """
+    days 30
+    08:00 remote set stock 700
+    08:00 remote set flood 50000 urgent
+    """
+  expected = """
+    Day 1
+              urgent  old  routine  acks  spent  allowance  (retries  probes)
+      remote   1,800    0        0     0  1,800      2,000         0        3
+      hq           0    0        0    27     27      2,000         0        0
+      unsynced at remote, 48,944 bytes: flood@1 (urgent), stock@1
+
+    Day 2
+              urgent  old  routine  acks  spent  allowance  (retries  probes)
+      remote   1,800    0        0     0  1,800      2,000         0        3
+      hq           0    0        0    28     28      2,000         0        0
+      unsynced at remote, 47,171 bytes: flood@1 (urgent), stock@1
+
+    Day 3
+              urgent  old  routine  acks  spent  allowance  (retries  probes)
+      remote   1,400  400        0     0  1,800      2,000         0        3
+      hq           0    0        0    32     32      2,000         0        0
+      unsynced at remote, 45,401 bytes: flood@1 (urgent), stock@1
+
+    Day 4
+              urgent  old  routine  acks  spent  allowance  (retries  probes)
+      remote   1,480  320        0     0  1,800      2,000         0        3
+      hq           0    0        0    30     30      2,000         0        0
+      unsynced at remote, 43,632 bytes: flood@1 (urgent)
+
+    Still unsynced
+      remote  flood@1  urgent  43,632 of 50,009 bytes left  waiting since day 1, 08:00
+    The records differ.
+
+    """
+  with_tool(() => {
+    scenarios.write_file("flood.txt", input)
+    expect run_command("flood.txt --days 4 --show totals") == CommandResult { stdout: expected }
+  })
+}
+
+test "needing a version that no earlier line has is a mistake in the scenario" with scenarios {
+  input = "08:00 remote set mast 300\n09:00 remote set fault 80 urgent needs mast@2\n"
+  stderr = "bytesync: line 2: expected a change on an earlier line, but found \"mast@2\"\n"
+  with_tool(() => {
+    expect run_command("-", input: input) == CommandResult { exit_code: 1, stderr }
+  })
+}

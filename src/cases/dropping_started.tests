@@ -338,3 +338,94 @@ test "a note that's saved at two sizes each day keeps arriving" with scenarios {
     """
   expect_report(input, expected)
 }
+
+test "notes that have been set back three times are kept the fourth time" with scenarios {
+  input = """
+    day 1
+    09:00 remote set notes 5000
+    09:05 remote set fault 100 urgent needs notes
+    12:00 remote set fault 100 urgent
+    day 2
+    09:00 remote set notes 5000
+    09:05 remote set fault 100 urgent needs notes
+    12:00 remote set fault 100 urgent
+    day 3
+    09:00 remote set notes 5000
+    09:05 remote set fault 100 urgent needs notes
+    12:00 remote set fault 100 urgent
+    day 4
+    09:00 remote set notes 5000
+    09:05 remote set fault 100 urgent needs notes
+    12:00 remote set fault 100 urgent
+    day 5
+    09:00 remote set notes 5000
+    09:05 remote set fault 100 urgent needs notes
+    12:00 remote set fault 100 urgent
+    """
+  expected = """
+    Day 1
+      09:00  remote writes notes@1 (routine, 5,000 bytes)
+      09:05  remote writes fault@1 (urgent, 100 bytes)
+      12:00  remote writes fault@2 (urgent, 100 bytes)
+      12:00  remote drops fault@1, replaced by fault@2
+              urgent  old  routine  acks  spent  allowance  (retries  probes)
+      remote   1,117    0      683     0  1,800      2,000         0        3
+      hq           0    0        0    27     27      2,000         0        0
+      unsynced at remote, 3,344 bytes: fault@2 (urgent), notes@1
+
+    Day 2
+      00:03  hq gets fault@2
+      09:00  remote writes notes@2 (routine, 5,000 bytes)
+      09:05  remote writes fault@3 (urgent, 100 bytes)
+      09:05  remote drops notes@1, replaced by notes@2
+      12:00  remote writes fault@4 (urgent, 100 bytes)
+      12:00  remote drops fault@3, replaced by fault@4
+              urgent  old  routine  acks  spent  allowance  (retries  probes)
+      remote     915    0      885     0  1,800      2,000         0        6
+      hq           0    0        0    32     32      2,000         0        0
+      unsynced at remote, 4,332 bytes: fault@4 (urgent), notes@2
+
+    Day 3
+      00:03  hq gets fault@4
+      09:00  remote writes notes@3 (routine, 5,000 bytes)
+      09:05  remote writes fault@5 (urgent, 100 bytes)
+      09:05  remote drops notes@2, replaced by notes@3
+      12:00  remote writes fault@6 (urgent, 100 bytes)
+      12:00  remote drops fault@5, replaced by fault@6
+              urgent  old  routine  acks  spent  allowance  (retries  probes)
+      remote     915  885        0     0  1,800      2,000         0        6
+      hq           0    0        0    32     32      2,000         0        0
+      unsynced at remote, 4,332 bytes: fault@6 (urgent), notes@3
+
+    Day 4
+      00:03  hq gets fault@6
+      09:00  remote writes notes@4 (routine, 5,000 bytes)
+      09:05  remote writes fault@7 (urgent, 100 bytes)
+      09:05  remote drops notes@3, replaced by notes@4
+      12:00  remote writes fault@8 (urgent, 100 bytes)
+      12:00  remote drops fault@7, replaced by fault@8
+              urgent  old  routine  acks  spent  allowance  (retries  probes)
+      remote     915  885        0     0  1,800      2,000         0        6
+      hq           0    0        0    32     32      2,000         0        0
+      unsynced at remote, 4,332 bytes: fault@8 (urgent), notes@4
+
+    Day 5
+      00:03  hq gets fault@8
+      09:00  remote writes notes@5 (routine, 5,000 bytes)
+      09:05  remote writes fault@9 (urgent, 100 bytes)
+      12:00  remote writes fault@10 (urgent, 100 bytes)
+      12:00  remote drops fault@9, replaced by fault@10
+              urgent  old  routine  acks  spent  allowance  (retries  probes)
+      remote     915  885        0     0  1,800      2,000         0        6
+      hq           0    0        0    32     32      2,000         0        0
+      unsynced at remote, 7,682 bytes: fault@10 (urgent), notes@4, notes@5
+
+    Still unsynced
+      remote  fault@10  urgent   109 of 109 bytes left      waiting since day 5, 09:05
+      remote  notes@4   routine  3,350 of 5,009 bytes left  waiting since day 1, 09:00
+      remote  notes@5   routine  4,223 of 5,009 bytes left  waiting since day 5, 09:00
+    The records differ.
+
+    """
+  expect_report(input, expected)
+}

@@ -99,3 +99,69 @@ test "unsynced express work is marked, and listed first" with scenarios {
     expect run_command("-", input: input).stdout.ends_with(expected)
   })
 }
+
+test "a conflict is reported unless a later set has settled it" with scenarios {
+  input = """
+    08:00 remote set fault 100
+    08:00 hq set fault 120
+    09:00 remote set rota 50
+    09:00 hq set rota 60
+    10:00 hq set rota 70
+    """
+  expected = """
+    Day 1
+      08:00  remote writes fault@1 (routine, 100 bytes)
+      08:00  hq writes fault@2 (routine, 120 bytes)
+      08:03  hq gets fault@1
+      08:03  remote gets fault@2
+      09:00  remote writes rota@1 (routine, 50 bytes)
+      09:00  hq writes rota@2 (routine, 60 bytes)
+      09:03  hq gets rota@1
+      09:03  remote gets rota@2
+      10:00  hq writes rota@3 (routine, 70 bytes)
+      10:03  remote gets rota@3
+              urgent  old  routine  acks  spent  allowance  (retries  probes)
+      remote       0    0      179    15    194      2,000         0        6
+      hq           0    0      293    10    303      2,000         0        9
+
+    Everything is synced.
+    Both ends set fault without seeing the other's version, so both are kept.
+    Both ends have the same records.
+
+    """
+  expect_report(input, expected)
+}
+
+test "a lost piece counts as a retry, and a lost answer only costs a probe" with scenarios {
+  input = """
+    08:00 remote set fault 400 urgent
+    08:03 outage 1m
+    08:11 crash remote 10m
+    """
+  expected = """
+    Day 1
+      08:00  remote writes fault@1 (urgent, 400 bytes)
+      08:00    remote sends 3 bytes: how much of fault@1 do you have?
+      08:01    hq sends 3 bytes: I have fault@1 up to 0
+      08:02    remote sends 340 bytes: fault@1 from 0 to 337
+      08:03  the link goes down for 1m
+      08:06    remote sends 3 bytes: how much of fault@1 do you have?
+      08:07    hq sends 3 bytes: I have fault@1 up to 0
+      08:08    remote sends 340 bytes: fault@1 from 0 to 337
+      08:09    hq sends 4 bytes: I have fault@1 up to 337
+      08:10    remote sends 76 bytes: fault@1 from 337 to 409
+      08:11  remote crashes, and is down for 10m
+      08:11  hq gets fault@1
+      08:11    hq sends 2 bytes: I have applied fault@1
+      08:21    remote sends 3 bytes: how much of fault@1 do you have?
+      08:22    hq sends 2 bytes: I have applied fault@1
+              urgent  old  routine  acks  spent  allowance  (retries  probes)
+      remote     765    0        0     0    765      2,000       340        9
+      hq           0    0        0    14     14      2,000         0        0
+
+    Everything is synced.
+    Both ends have the same records.
+
+    """
+  expect_report(input, expected, "--show frames")
+}
