@@ -6,7 +6,7 @@ import ./change { ChangeId, Kind, Side }
 import ./frame { Frame, Piece }
 import ./link { Conditions }
 import ./node { Policy }
-import ./priorities { Ledger, crumbs }
+import ./audit_ledger { Ledger, crumbs }
 import ./scenario { Action, Cue, Edit, Scenario }
 import ./simulation { Event, Simulation, body_of }
 

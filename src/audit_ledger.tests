@@ -1,6 +1,6 @@
-// The part of the audit that judges how one node spends its allowance: urgent work first, shares
-// for old work and express work, and holds. It keeps its own queue and books, from the events
-// alone.
+// A helper of audit.tests, with no tests of its own. A Ledger judges how one node spends its
+// allowance: urgent work first, shares for old work and express work, and holds. It keeps its own
+// queue and books, from the events alone.
 import ./budget { Spending }
 import ./frame { Frame, Piece }
 import ./node { Policy }
