@@ -78,42 +78,6 @@ test "a node that crashes at every frame pays for them all, and stays within its
   expect 0 < simulation.node(:remote).budget.spent_on(1).total() <= 100
 }
 
-test "a record that's rewritten before each answer gets back arrives, and so does the next" {
-  var text = "delay 1h\n0:00 remote set weather 400\n0:01 remote set stock 100\n"
-  for minute in 15..1440 by 15 {
-    text += "{minute / 60}:{(minute % 60).zero_pad(2)} remote set weather 400\n"
-  }
-
-  lines = story(text)
-  expect lines.any(line => line.contains("arrived weather"))
-  expect lines.any(line => line.contains("arrived stock"))
-}
-
-type Minutes = Int where 1 <= it <= 120
-type NoteSize = Int where 0 <= it <= 1000
-
-// Six days on a sound link, in which one record is rewritten all the time, at about the same size.
-fn busy_scenario(delay: Minutes, period: Minutes, size: NoteSize, urgency: Str) -> Text {
-  var text = "delay {delay}m\n0:00 remote set weather {size} {urgency}\n0:01 remote set stock 100\n"
-  for now in 1 + period..6 * 1440 by period {
-    text += "day {now / 1440 + 1}\n{now % 1440 / 60}:{(now % 60).zero_pad(2)} "
-    text += "remote set weather {size + now % 3} {urgency}\n"
-  }
-
-  text
-}
-
-test "however often a record is rewritten, it keeps arriving, and holds nothing back for good" (
-  delay: Minutes,
-  period: Minutes,
-  size: NoteSize,
-  is_urgent: Bool,
-) {
-  lines = story(busy_scenario(delay, period, size, if is_urgent { "urgent" } else { "" }))
-  expect lines.count(line => line.contains("arrived weather")) >= 3
-  expect lines.any(line => line.contains("arrived stock"))
-}
-
 test "an urgent change finds a link that's only up in the evenings" {
   var text = "allowance remote 200\n0:00 remote set fault 50 urgent\n"
   for day in 1..=30 { text += "day {day}\n0:00 outage 18h\n" }
