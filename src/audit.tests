@@ -136,7 +136,7 @@ data Audit {
   replaces: Map<Size, Set<Size>> = Map(),    // what each edit that was made wipes out
   needs: Map<Size, List<Size>> = Map(),      // what it needed when it was made
   heirs: Map<Size, Size> = Map(),            // what each edit that was dropped was dropped for
-  confirmed: Set<Size> = Set(),
+  delivered: Set<Size> = Set(),
   urgent: Set<Size> = Set(),  // those that were marked urgent, or replaced one that was
 }
 
@@ -226,7 +226,7 @@ fn Audit.bytes_of(self, position: Size) -> Size {
 // its replacement goes ahead as urgent work, it has to be gone, or it would be sent in vain.
 fn Audit.check_waste(self, from: Side, piece: Piece) {
   position = @made[Int(from)][piece.number - 1]
-  queue = @made[Int(from)].filter(each => not @heirs.has(each) and not @confirmed.has(each))
+  queue = @made[Int(from)].filter(each => not @heirs.has(each) and not @delivered.has(each))
   unneeded = queue.filter(each => queue.all(other => not @needs[other].has(each)))
   if piece.offset == 0
       and unneeded.has(position)
@@ -256,9 +256,9 @@ fn Audit.check(edit self, event: Event) {
       expect @edits[position].needs.all(need => @knows(side, need))
       @applied[Int(side)].add(position)
     }
-    :confirmed(position) => {
+    :delivered(position) => {
       expect @applied[Int(@edits[position].side.other())].has(position)
-      @confirmed.add(position)
+      @delivered.add(position)
     }
     :sent(from, :piece(piece)) => {
       @check_piece(from, piece)
@@ -273,7 +273,7 @@ fn Audit.check_order(self, from: Side, frame: Frame) {
   (number, is_urgent) = match frame {
     :piece(piece) => (piece.number, piece.is_urgent)
     :probe(probe) => (probe.number, probe.is_urgent)
-    :held(_, _) | :applied(_) => return
+    :progress(_, _) | :applied(_) => return
   }
 
   if @ledgers[Int(from)].is_in_lane(frame) { return }  // The ledger checks the lane's own order.
@@ -297,7 +297,7 @@ fn Audit.check_priorities(edit self, now: Int, event: Event) {
       )
     }
     :dropped(position, heir) => @ledgers[@author(position)].note_dropped(position, heir)
-    :confirmed(position) => @ledgers[@author(position)].note_confirmed(position)
+    :delivered(position) => @ledgers[@author(position)].note_delivered(position)
     :crashed(side, length) => @ledgers[Int(side)].note_down_until(now + length)
     :sent(from, frame) | :lost_in_crash(from, frame) => {
       @check_order(from, frame)

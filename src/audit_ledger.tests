@@ -149,7 +149,7 @@ pub fn Ledger.is_in_lane(self, frame: Frame) -> Bool {
       and (has_room
         or (piece.number == @queue[next].number and frame.encode().size <= @express_room()))
     :probe(probe) => probe.is_urgent and has_room
-    :held(_, _) | :applied(_) => false
+    :progress(_, _) | :applied(_) => false
   }
 }
 
@@ -228,7 +228,7 @@ pub fn Ledger.note_dropped(edit self, position: Size, heir: Size) {
   @next_express = @find_next_express()
 }
 
-pub fn Ledger.note_confirmed(edit self, position: Size) {
+pub fn Ledger.note_delivered(edit self, position: Size) {
   _ = @queue.swap_remove(position)
   @next_express = @find_next_express()
 }
@@ -247,7 +247,7 @@ pub fn Ledger.note_paid(edit self, frame: Frame) {
     :probe(probe) if @is_in_lane(frame) => @note_express(probe.number, size, is_piece: false)
     :piece(piece) => @note_work(piece.is_urgent, size, is_piece: true)
     :probe(probe) => @note_work(probe.is_urgent, size, is_piece: false)
-    :held(_, _) | :applied(_) => @spent.acks += size
+    :progress(_, _) | :applied(_) => @spent.acks += size
   }
 
   // Whatever has been sent, the rest of old work's share is still there, and so is the lane's.

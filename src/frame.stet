@@ -5,13 +5,13 @@ import leb128
 pub type Frame =
   | piece(Piece)
   | probe(Probe)
-  | held(number: Size, count: Size)  // "I have this many bytes of your change."
-  | applied(number: Size)            // "Your change has taken effect here."
+  | progress(number: Size, count: Size)  // "I have this many bytes of your change."
+  | applied(number: Size)                // "Your change has taken effect here."
 
 // Part of an encoded change.
 pub data Piece { number: Size, offset: Size, is_last: Bool, is_urgent: Bool, data: List<u8> }
 
-// Whether it holds the bytes that `whole` has at its offset, and says truly whether they end it.
+// Whether it carries the bytes that `whole` has at its offset, and says truly whether they end it.
 pub spec fn Piece.is_cut_from(self, whole: [u8]) -> Bool {
   end = @offset + @data.size
   end <= whole.size and @data == whole[@offset..end] and @is_last == (end == whole.size)
@@ -23,7 +23,7 @@ pub data Probe { number: Size, floor: Size, is_urgent: Bool }
 const urgent_bit: u8 = 1
 const last_bit: u8 = 2
 const probe_tag: u8 = 4
-const held_tag: u8 = 6
+const progress_tag: u8 = 6
 const applied_tag: u8 = 7
 
 fn bit_if(is_set: Bool, bit: u8) -> u8 {
@@ -45,7 +45,7 @@ pub fn Frame.encode(self) -> List<u8> {
     :probe(probe) => {
       header(probe_tag | bit_if(probe.is_urgent, urgent_bit), [probe.number, probe.floor])
     }
-    :held(number, count) => header(held_tag, [number, count])
+    :progress(number, count) => header(progress_tag, [number, count])
     :applied(number) => header(applied_tag, [number])
   }
 }
@@ -69,11 +69,11 @@ fn read_frame(edit input: cursor.Cursor) -> Frame? {
     return :piece(Piece { number, offset, is_last: (tag & last_bit) != 0, is_urgent, data })
   }
 
-  if tag < held_tag {
+  if tag < progress_tag {
     return :probe(Probe { number, floor: input.varint_size(), is_urgent })
   }
 
-  if tag == held_tag { return :held(number, input.varint_size()) }
+  if tag == progress_tag { return :progress(number, input.varint_size()) }
   if tag == applied_tag { :applied(number) } else { none }
 }
 

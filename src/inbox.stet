@@ -15,11 +15,11 @@ pub type Inbox {
   claim every number in @completed { @history.has(number) }
   claim every number, _ in @history { number < @floor or @completed.has(number) }
 
-pub type Progress = nothing_new | held(count: Size) | completed(change: Change) | garbled
+pub type Outcome = nothing_new | progress(count: Size) | completed(change: Change) | garbled
 
 pub fn Inbox.new() -> Inbox {
   claim result.history.is_empty()
-  claim every number: Size, whole: List<u8> { result.holds_start_of(number, whole) }
+  claim every number: Size, whole: List<u8> { result.has_start_of(number, whole) }
 
   Inbox {}
 }
@@ -27,10 +27,11 @@ pub fn Inbox.new() -> Inbox {
 // Whether any more pieces of this change will be ignored.
 pub fn Inbox.is_closed(self, number: Size) -> Bool { number < @floor or @completed.has(number) }
 
-pub fn Inbox.held(self, number: Size) -> Size { @partial.get(number)?.size else 0 }
+// Returns how many bytes of an unfinished change have arrived.
+pub fn Inbox.progress_of(self, number: Size) -> Size { @partial.get(number)?.size else 0 }
 
-// Whether all that's held of this change, which may be nothing, is the start of `whole`.
-pub spec fn Inbox.holds_start_of(self, number: Size, whole: [u8]) -> Bool {
+// Whether all that has arrived of this change, which may be nothing, is the start of `whole`.
+pub spec fn Inbox.has_start_of(self, number: Size, whole: [u8]) -> Bool {
   if @partial.get(number) is some(start) { start.is_prefix_of(whole) } else { true }
 }
 
@@ -38,13 +39,13 @@ pub spec fn Inbox.holds_start_of(self, number: Size, whole: [u8]) -> Bool {
 pub spec fn Inbox.owes_answer(self, frame: Frame) -> Bool {
   match frame {
     :piece(piece) => not @is_closed(piece.number)
-      and piece.offset <= @held(piece.number) < piece.offset + piece.data.size
+      and piece.offset <= @progress_of(piece.number) < piece.offset + piece.data.size
     :probe(probe) => probe.number >= max(@floor, probe.floor)
-    :held(_, _) | :applied(_) => false
+    :progress(_, _) | :applied(_) => false
   }
 }
 
-pub fn Inbox.accept(edit self, piece: Piece) -> Progress {
+pub fn Inbox.accept(edit self, piece: Piece) -> Outcome {
   // A change is completed only once, since it's then closed for good.
   claim if result is :completed(_) {
     not (old self).is_closed(piece.number) and @is_closed(piece.number)
@@ -63,14 +64,14 @@ pub fn Inbox.accept(edit self, piece: Piece) -> Progress {
 
   // However a change was cut up, its pieces can only be put together as that change.
   claim every number: Size, whole: List<u8> {
-    if (old self).holds_start_of(number, whole)
+    if (old self).has_start_of(number, whole)
         and (number != piece.number or piece.is_cut_from(whole)) {
-      @holds_start_of(number, whole)
+      @has_start_of(number, whole)
     }
   }
 
   claim every whole: List<u8> {
-    if (old self).holds_start_of(piece.number, whole) and piece.is_cut_from(whole) {
+    if (old self).has_start_of(piece.number, whole) and piece.is_cut_from(whole) {
       if result is :completed(change) {
         Change.decode(whole) == change
       } else if result is :garbled {
@@ -82,12 +83,12 @@ pub fn Inbox.accept(edit self, piece: Piece) -> Progress {
   }
 
   if @is_closed(piece.number) { return :nothing_new }
-  overlap = @held(piece.number) - piece.offset
+  overlap = @progress_of(piece.number) - piece.offset
   if not (0 <= overlap < piece.data.size) { return :nothing_new }
 
   edit payload = @partial.get_or_insert(piece.number, [])
   payload.extend(piece.data[overlap..])
-  if not piece.is_last { return :held(payload.size) }
+  if not piece.is_last { return :progress(payload.size) }
 
   // If the bytes aren't a change, it stays open, so that the sender is never told it was applied.
   change = Change.decode(payload) else {
@@ -111,7 +112,7 @@ pub fn Inbox.answer(edit self, probe: Probe) -> Frame? {
   claim if result is some(:applied(number)) { @history.has(number) }
 
   claim every number: Size, whole: List<u8> {
-    if (old self).holds_start_of(number, whole) { @holds_start_of(number, whole) }
+    if (old self).has_start_of(number, whole) { @has_start_of(number, whole) }
   }
 
   if probe.floor > @floor {
@@ -122,5 +123,5 @@ pub fn Inbox.answer(edit self, probe: Probe) -> Frame? {
 
   if probe.number < @floor { return none }
   if @completed.has(probe.number) { return :applied(probe.number) }
-  :held(probe.number, @held(probe.number))
+  :progress(probe.number, @progress_of(probe.number))
 }

@@ -17,10 +17,10 @@ fn probe(number: Size, floor: Size) -> Probe { Probe { number, floor, is_urgent:
 
 test "pieces may overlap or repeat, but not leave a gap" {
   var inbox = Inbox()
-  expect inbox.accept(piece(0, 3)) == :held(3)
+  expect inbox.accept(piece(0, 3)) == :progress(3)
   expect inbox.accept(piece(0, 3)) == :nothing_new
   expect inbox.accept(piece(5, 7)) == :nothing_new
-  expect inbox.answer(probe(1, 1)) == Frame.held(1, 3)
+  expect inbox.answer(probe(1, 1)) == Frame.progress(1, 3)
   expect inbox.accept(piece(2, 7)) == :completed(sample())
   expect inbox.accept(piece(0, 7)) == :nothing_new
   expect inbox.answer(probe(1, 1)) == Frame.applied(1)
@@ -29,7 +29,7 @@ test "pieces may overlap or repeat, but not leave a gap" {
 test "the pieces of a dropped change are thrown away, and stay away" {
   var inbox = Inbox()
   _ = inbox.accept(piece(0, 3))
-  expect inbox.answer(probe(2, 2)) == Frame.held(2, 0)
+  expect inbox.answer(probe(2, 2)) == Frame.progress(2, 0)
   expect inbox.answer(probe(1, 1)) is none
   expect inbox.accept(piece(0, 3)) == :nothing_new and inbox.partial.is_empty()
 }
@@ -38,7 +38,7 @@ test "a last piece that doesn't make a change is thrown away, and the rest is ke
   var inbox = Inbox()
   _ = inbox.accept(piece(0, 3))
   expect inbox.accept(Piece { ..piece(2, 7), data: [0, 99] }) == :garbled
-  expect inbox.answer(probe(1, 1)) == Frame.held(1, 3)
+  expect inbox.answer(probe(1, 1)) == Frame.progress(1, 3)
   expect inbox.accept(piece(3, 7)) == :completed(sample())
 }
 

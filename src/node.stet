@@ -223,7 +223,7 @@ spec fn Node.calls_for(self, draft: Draft, number: Int) -> Bool {
     }
 }
 
-// The other end has all of its own changes, so only this end's can hold a draft back.
+// The other end has all of its own changes, so only this end's can keep a draft waiting.
 fn Node.own_prerequisites(self, draft: Draft) -> List<Size> {
   claim every number: Size { result.has(number) == @calls_for(draft, number) }
 
@@ -280,7 +280,7 @@ pub fn Node.poll(edit self, now: Minute) -> Frame? {
     every number, _ in @outbox.entries { probe.floor <= number }
   }
 
-  // No part of a change is sent until the other end has confirmed all that it needs.
+  // No part of a change is sent until all that it needs has been delivered.
   claim if result is some(:piece(piece)) { (old @outbox).is_ready(piece.number) }
 
   // What's sent as urgent is urgent, or is needed by something that is.
@@ -422,8 +422,8 @@ pub fn Node.poll(edit self, now: Minute) -> Frame? {
       @outbox.note_piece_sent(turn)
       @pacer.note_sent(piece.number, piece.offset + piece.data.size, now)
     }
-    :probe(probe) => @pacer.note_sent(probe.number, @outbox.entries[probe.number].confirmed, now)
-    :held(_, _) | :applied(_) => panic("an acknowledgment is only sent as a reply")
+    :probe(probe) => @pacer.note_sent(probe.number, @outbox.entries[probe.number].progress, now)
+    :progress(_, _) | :applied(_) => panic("an acknowledgment is only sent as a reply")
   }
 
   frame
@@ -499,7 +499,7 @@ fn Node.frame_of(self, number: Size, urgency: Urgency, room: Int, now: Minute) -
   }
 
   entry = @outbox.entries[number]
-  offset = entry.confirmed
+  offset = entry.progress
   fits = min(room, @policy.frame_size) - piece_overhead(number, offset)
   if fits < 1 { return none }
 
@@ -536,7 +536,7 @@ pub fn Node.receive(edit self, frame: Frame, now: Minute) -> Received {
   spec purpose = if is_urgent(frame) { Purpose.urgent_ack } else { :routine_ack }
   spec limit = (old self).limit(purpose, now)
   claim if succeeds and result.reply is some(reply) {
-    reply is :held(_, _) | :applied(_)
+    reply is :progress(_, _) | :applied(_)
       and size_of(reply) <= limit
       and is_booked_as(purpose, old @budget, @budget, now, size_of(reply))
   }
@@ -545,9 +545,11 @@ pub fn Node.receive(edit self, frame: Frame, now: Minute) -> Received {
     result.reply is not none
   }
 
-  // An answer is about the change that was sent or asked about, and says truly how much is held.
+  // An answer is about the change that was sent or asked about, and says truly how much is here.
   claim if succeeds and result.reply is some(reply) { number_of(reply) == number_of(frame) }
-  claim if succeeds and result.reply is some(:held(number, count)) { count == @inbox.held(number) }
+  claim if succeeds and result.reply is some(:progress(number, count)) {
+    count == @inbox.progress_of(number)
+  }
 
   // A change that the other end has applied isn't sent again.
   claim if frame is :applied(number) { not @outbox.entries.has(number) }
@@ -570,8 +572,8 @@ pub fn Node.receive(edit self, frame: Frame, now: Minute) -> Received {
   // What takes effect is the change that its pieces were cut from.
   claim every number: Size, whole: List<u8> {
     is_foreign = frame is :piece(piece) and piece.number == number and not piece.is_cut_from(whole)
-    if (old @inbox).holds_start_of(number, whole) and not is_foreign {
-      @inbox.holds_start_of(number, whole)
+    if (old @inbox).has_start_of(number, whole) and not is_foreign {
+      @inbox.has_start_of(number, whole)
     }
   }
 
@@ -579,13 +581,13 @@ pub fn Node.receive(edit self, frame: Frame, now: Minute) -> Received {
     if succeeds
         and frame is :piece(piece)
         and result.applied is some(id)
-        and (old @inbox).holds_start_of(piece.number, whole)
+        and (old @inbox).has_start_of(piece.number, whole)
         and piece.is_cut_from(whole) {
       id.number == piece.number and @inbox.history.get(id.number) == Change.decode(whole)
     }
   }
 
-  spec is_answer = frame is :held(_, _) | :applied(_)
+  spec is_answer = frame is :progress(_, _) | :applied(_)
   claim @passed_over == if is_answer and not @has_old_work(now) { none } else { old @passed_over }
 
   // A change counts as delivered only when the other end says that it has applied it.
@@ -595,7 +597,7 @@ pub fn Node.receive(edit self, frame: Frame, now: Minute) -> Received {
 
   @pacer.note_heard(frame, now)
   match frame {
-    :held(number, count) => @receive_held(number, count, now)
+    :progress(number, count) => @receive_progress(number, count, now)
     :applied(number) => @receive_applied(number, now)
     :probe(probe) => {
       answer = @inbox.answer(probe) else return Received {}
@@ -606,8 +608,8 @@ pub fn Node.receive(edit self, frame: Frame, now: Minute) -> Received {
 }
 
 // A replaced change may only have been kept until this answer said how far it had got.
-fn Node.receive_held(edit self, number: Size, count: Size, now: Minute) -> Received {
-  @outbox.note_held(number, count)
+fn Node.receive_progress(edit self, number: Size, count: Size, now: Minute) -> Received {
+  @outbox.note_progress(number, count)
   var received = Received {}
   if @outbox.is_replaced(number) {
     had_express = @outbox.next_express() is not none
@@ -628,7 +630,7 @@ fn Node.receive_applied(edit self, number: Size, now: Minute) -> Received {
     // A held change may have gone as urgent work or old work, and others may be waiting for it.
     if entry.is_on_hold(now) { @pacer.note_new_change(false, now) }
     had_express = @outbox.next_express() is not none
-    @outbox.note_applied(number)
+    @outbox.note_delivered(number)
     spec answered = @outbox
     received.replacements = @outbox.drop_replaced()
     proof keeps_lane_twice(old @outbox, answered, @outbox)
@@ -642,8 +644,8 @@ fn Node.receive_applied(edit self, number: Size, now: Minute) -> Received {
 fn Node.receive_piece(edit self, piece: Piece, now: Minute) -> Received {
   match @inbox.accept(piece) {
     :nothing_new => Received {}
-    :held(count) => Received {
-      reply: @acknowledge(:held(piece.number, count), piece.is_urgent, now),
+    :progress(count) => Received {
+      reply: @acknowledge(:progress(piece.number, count), piece.is_urgent, now),
     }
     :garbled => fail Garbled {}
     :completed(change) => {
@@ -677,7 +679,7 @@ spec fn number_of(frame: Frame) -> Size {
   match frame {
     :piece(piece) => piece.number
     :probe(probe) => probe.number
-    :held(number, _) | :applied(number) => number
+    :progress(number, _) | :applied(number) => number
   }
 }
 

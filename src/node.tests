@@ -203,7 +203,7 @@ test "until the evening, only answers to urgent work can use the standby share" 
   }
 
   if is_urgent or now == 18 * 60 {
-    expect replies == [:held(1, 0), :held(1, 4), :held(1, 4), :applied(1), :applied(1)]
+    expect replies == [:progress(1, 0), :progress(1, 4), :progress(1, 4), :applied(1), :applied(1)]
   } else {
     expect replies.is_empty()
   }
@@ -220,7 +220,7 @@ test "a refused change isn't reported as applied, and can be sent again" {
   piece = Piece { number: 1, offset: 0, is_last: true, is_urgent: false, data: [9] }
   expect pair.hq.receive(:piece(piece), 0) fails Garbled {}
   probe = Probe { number: 1, floor: 1, is_urgent: false }
-  expect pair.hq.receive(:probe(probe), 0).reply == Frame.held(1, 0)
+  expect pair.hq.receive(:probe(probe), 0).reply == Frame.progress(1, 0)
 
   pair.write(draft(:set, "fault", 50))
   pair.run(0, 60)
@@ -320,7 +320,7 @@ test "a stream of express changes passes an earlier urgent one by no more than t
   expect pair.remote.budget.spent_on(1).express == 200 and pair.applied == [2, 3, 4, 5, 6]
 
   // The photo has all that the two shares leave, less the headers of its three pieces.
-  expect pair.remote.outbox.entries[1].confirmed == 700 - 11
+  expect pair.remote.outbox.entries[1].progress == 700 - 11
 }
 
 // Returns a node whose urgent photo has gone unanswered, and whose next probe is half an hour off.
@@ -351,7 +351,7 @@ test "an urgent change that isn't express doesn't cut the wait short for being s
 test "a resting node starts on a change that a late answer makes express" {
   (later, answer) = each(
     (draft(:set, "ticket", 50, :urgent).needing("photo", :remote, 1), Frame.applied(1)),
-    (draft(:set, "photo", 0), Frame.held(1, 673)),
+    (draft(:set, "photo", 0), Frame.progress(1, 673)),
   )
 
   // The photo's third piece takes the last of urgent work's bytes, and isn't answered in time.
@@ -523,7 +523,7 @@ test "an answer is a time to look for drops if it says that a queued change was 
   pair.write(draft(:set, "mast", 50), 2)
 
   // So little of the photo is now left that the urgent change could be dropped.
-  expect pair.remote.receive(:held(2, 900), 3).replacements == []
+  expect pair.remote.receive(:progress(2, 900), 3).replacements == []
   expect pair.remote.receive(:applied(1), 3).replacements == []
   expect pair.remote.receive(:applied(5), 3).replacements == [Replacement { dropped: 3, heir: 4 }]
 }

@@ -1,4 +1,4 @@
-// The changes that the other end hasn't confirmed yet, and which of them goes next.
+// The changes that haven't been delivered yet, and which of them goes next.
 import ./change { Change, Kind }
 import ./clock { Minute, day_of }
 
@@ -15,7 +15,7 @@ pub data Entry {
   urgency: Urgency,        // its own, and not what it borrows from a change that needs it
   since: Minute,           // when it began to wait
   hold_ends: Minute,       // when its own hold is over, or 0 if it has none
-  confirmed: Size = 0,     // how much of the payload the other end is known to hold
+  progress: Size = 0,      // how much of the payload the other end is known to have
   in_doubt: Bool = false,  // whether a piece was sent and hasn't been answered
 
   // Whether a piece has been sent in its turn, or in that of a change that was dropped for it.
@@ -23,7 +23,7 @@ pub data Entry {
   setbacks: Size = 0,  // how many of the drops that led to it were setbacks
 }
 
-pub fn Entry.remaining(self) -> Int { @payload.size - @confirmed }
+pub fn Entry.remaining(self) -> Int { @payload.size - @progress }
 
 fn Entry.sets(self, record: Str) -> Bool { @kind is :set and @record == record }
 
@@ -48,7 +48,7 @@ pub type Outbox {
     number < heir <= @last_number and not @entries.has(number) and not @delivered.has(number)
   }
 
-  claim every _, entry in @entries { entry.confirmed <= entry.payload.size }
+  claim every _, entry in @entries { entry.progress <= entry.payload.size }
 
   // Each prerequisite is an earlier change, which has been delivered or is still going to be.
   claim every number, entry in @entries {
@@ -333,7 +333,7 @@ fn Outbox.is_worth_finishing(self, number: Size, heir: Size) -> Bool {
   proved require @entries.has(number) and @entries.has(heir)
 
   entry = @entries[number]
-  is_shorter = entry.confirmed > 0 and entry.remaining() < @entries[heir].payload.size
+  is_shorter = entry.progress > 0 and entry.remaining() < @entries[heir].payload.size
   (entry.in_doubt or is_shorter or @has_head_start(number, heir)) and not @is_overtaken(number)
 }
 
@@ -407,7 +407,7 @@ spec fn Outbox.bytes_in(self, is_counted: fn(Int) -> Bool) -> Int {
 }
 
 spec fn Outbox.left_of(self, number: Int) -> Int {
-  if @entries.get(number) is some(entry) { entry.payload.size - entry.confirmed } else { 0 }
+  if @entries.get(number) is some(entry) { entry.payload.size - entry.progress } else { 0 }
 }
 
 pub spec fn Outbox.has_urgent(self) -> Bool {
@@ -493,7 +493,7 @@ fn Outbox.first_step(self, goal: Size) -> Size {
   }
 }
 
-// Whether this change is queued, and the other end has confirmed all of its prerequisites.
+// Whether this change is queued, and all of its prerequisites have been delivered.
 pub spec fn Outbox.is_ready(self, number: Size) -> Bool {
   @entries.has(number) and every need in @entries[number].needs { @delivered.has(need) }
 }
@@ -573,11 +573,11 @@ pub fn Outbox.note_piece_sent(edit self, turn: Turn) {
   proof keeps_lane_without_drops(old self, self)
 }
 
-// Records that the other end holds the start of a change. Late news changes nothing.
-pub fn Outbox.note_held(edit self, number: Size, held: Size) {
+// Records that the other end has this many bytes of a change. Late news changes nothing.
+pub fn Outbox.note_progress(edit self, number: Size, count: Size) {
   edit entry = @entries.get(number) else return
-  if entry.confirmed <= held < entry.payload.size {
-    entry.confirmed = held
+  if entry.progress <= count < entry.payload.size {
+    entry.progress = count
     entry.in_doubt = false
   }
 
@@ -585,7 +585,7 @@ pub fn Outbox.note_held(edit self, number: Size, held: Size) {
   proof keeps_lane_without_drops(old self, self)
 }
 
-pub fn Outbox.note_applied(edit self, number: Size) {
+pub fn Outbox.note_delivered(edit self, number: Size) {
   if @entries.swap_remove(number) is not none { @delivered.add(number) }
   _ = @outdated.swap_remove(number)
   proof adds_no_urgent_bytes(old self, self)

@@ -24,7 +24,7 @@ fn Outbox.drain(edit self, urgency: Urgency) -> List<Size> {
   var order = List<Size>()
   while @next(urgency) is some(turn) {
     order.push(turn.step)
-    @note_applied(turn.step)
+    @note_delivered(turn.step)
   }
 
   order
@@ -61,12 +61,12 @@ test "only routine work grows old, and only at midnight" {
 test "late or impossible news doesn't move a change's progress" {
   var outbox = Outbox()
   outbox.queue(:set, "photo", size: 100)
-  outbox.note_held(1, 60)
-  outbox.note_held(1, 30)
-  outbox.note_held(1, 500)
-  outbox.note_held(2, 70)
-  outbox.note_applied(2)
-  expect outbox.entries[1].confirmed == 60 and outbox.delivered.is_empty()
+  outbox.note_progress(1, 60)
+  outbox.note_progress(1, 30)
+  outbox.note_progress(1, 500)
+  outbox.note_progress(2, 70)
+  outbox.note_delivered(2)
+  expect outbox.entries[1].progress == 60 and outbox.delivered.is_empty()
 }
 
 test "the urgent work that's listed is the urgent work that's sent" (
@@ -120,7 +120,7 @@ test "a half-sent change gives way only to a shorter or a more urgent one" {
     each((100, Urgency.routine, 0), (30, Urgency.routine, 1), (100, Urgency.urgent, 1))
   var outbox = Outbox()
   outbox.queue(:set, "photo", size: 100)
-  outbox.note_held(1, 60)
+  outbox.note_progress(1, 60)
   outbox.queue(:set, "photo", urgency, size: size)
   expect outbox.drop().size == dropped
 }
@@ -137,10 +137,10 @@ test "a kept change's replacement takes over nothing, and a shorter one later dr
 }
 
 test "only what's left of a prerequisite counts, and only once" {
-  (held, dropped) = each((89, 0), (90, 1))
+  (progress, dropped) = each((89, 0), (90, 1))
   var outbox = Outbox()
   outbox.queue(:set, "photo", size: 100)
-  outbox.note_held(1, held)
+  outbox.note_progress(1, progress)
   outbox.queue(:set, "notes", needs: [1])
   outbox.queue(:set, "fault", :urgent, size: 48)
   outbox.queue(:set, "fault", needs: [1, 2])
@@ -238,7 +238,7 @@ fn Model.is_setback(self, number: Size, heir: Size) -> Bool {
 // Whether nothing needs it, and it has a replacement that it isn't worth finishing for.
 fn Model.is_spare(self, number: Size, heir: Size) -> Bool {
   entry = @queue[number]
-  is_no_shorter = entry.confirmed == 0 or entry.remaining() >= @queue[heir].payload.size
+  is_no_shorter = entry.progress == 0 or entry.remaining() >= @queue[heir].payload.size
   is_ahead = entry.is_started and @to_go(heir) > @to_go(number)
   @queue.all((_, other) => not other.needs.has(number))
     and not (entry.setbacks == 3 and @is_setback(number, heir))
@@ -251,8 +251,8 @@ fn Outbox.take_random_step(edit self, edit rng: random.Rng, now: Minute) {
   if rng.chance(0.3) and @next(urgency) is some(turn) {
     match rng.below(4) {
       0 => @note_piece_sent(turn)
-      1 => @note_applied(turn.step)
-      else => @note_held(turn.step, 5 * rng.below(@entries[turn.step].payload.size / 5))
+      1 => @note_delivered(turn.step)
+      else => @note_progress(turn.step, 5 * rng.below(@entries[turn.step].payload.size / 5))
     }
 
     return
@@ -336,9 +336,9 @@ test "a prerequisite counts whole until it's acknowledged, however much is sent"
   var outbox = Outbox(300)
   outbox.queue(:set, "photo", :urgent, size: 3000)
   outbox.queue(:set, "ticket", :urgent, needs: [1])
-  outbox.note_held(1, 3008)
+  outbox.note_progress(1, 3008)
   expect outbox.express_work().is_empty()
-  outbox.note_applied(1)
+  outbox.note_delivered(1)
   expect outbox.express_work() == Set.of([2])
 }
 
@@ -363,7 +363,7 @@ test "an express change is kept while its shorter replacement needs a long urgen
   outbox.queue(:set, "fault", :urgent, size: 80)
   outbox.queue(:set, "fault", each(Urgency.all), needs: [1], size: 20)
   expect outbox.drop() == []
-  outbox.note_applied(1)
+  outbox.note_delivered(1)
   expect outbox.drop() == [2] and outbox.express_work() == Set.of([3])
 }
 
@@ -377,7 +377,7 @@ test "a change that's under way gives way to an express replacement, unless it's
   (size, new_size, dropped) = each((292, 80, 1), (291, 80, 0), (292, 292, 0))
   var outbox = Outbox(300)
   outbox.queue(:set, "fault", :urgent, size: size)
-  if each(true, false) { outbox.send(1) } else { outbox.note_held(1, 290) }
+  if each(true, false) { outbox.send(1) } else { outbox.note_progress(1, 290) }
   outbox.queue(:set, "fault", :urgent, size: new_size)
   expect outbox.drop().size == dropped
 }
@@ -399,7 +399,7 @@ test "a started change is kept if its replacement has more to go, with each need
   outbox.queue(:set, "a", size: 95)
   outbox.queue(:set, "b", needs: [1], size: 10)
   outbox.send(2)
-  outbox.note_held(1, 40)
+  outbox.note_progress(1, 40)
   outbox.queue(:set, "c", size: 15)
   outbox.queue(:set, "d", needs: [3], size: 25)
   outbox.queue(:set, "b", needs: [3, 4], size: size)
@@ -423,7 +423,7 @@ test "a started change gives way to an express replacement that has more to go" 
   outbox.queue(:set, "photo", size: 3000)
   outbox.queue(:set, "fault", :urgent, needs: [1])
   outbox.send(2)
-  outbox.note_held(1, 3000)
+  outbox.note_progress(1, 3000)
   outbox.queue(:set, "fault", :urgent, size: size)
   expect outbox.drop().size == dropped
 }
@@ -457,7 +457,7 @@ test "a tie is a setback only if it wastes an unanswered piece, and the fourth i
   for _ in 0..4 {
     fault = outbox.last_number
     outbox.send(fault)
-    if is_answered { outbox.note_held(fault - 1, 0) }
+    if is_answered { outbox.note_progress(fault - 1, 0) }
     dropped.push(outbox.rewrite_pair(100).size)
   }
 

@@ -51,7 +51,7 @@ pub fn Pacer.note_sent(edit self, number: Size, count: Size, now: Minute) {
 pub fn Pacer.note_heard(edit self, frame: Frame, now: Minute) {
   awaited = @awaited else return
   is_answer = match frame {
-    :held(number, count) => number == awaited.number and count >= awaited.count
+    :progress(number, count) => number == awaited.number and count >= awaited.count
     :applied(number) => number == awaited.number
     :piece(_) | :probe(_) => false
   }

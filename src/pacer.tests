@@ -21,10 +21,10 @@ test "silence doubles the wait, and a smaller allowance waits longer" {
 test "a repeat of an earlier answer isn't taken for this one" {
   var pacer = Pacer(4, 1000)
   pacer.note_sent(2, 600, 10)
-  pacer.note_heard(:held(2, 300), 11)
+  pacer.note_heard(:progress(2, 300), 11)
   pacer.note_heard(:applied(1), 11)
   expect not pacer.is_due(12) and not pacer.trusts_link(12)
-  pacer.note_heard(:held(2, 600), 12)
+  pacer.note_heard(:progress(2, 600), 12)
   expect pacer.is_due(12) and pacer.trusts_link(12) and not pacer.trusts_link(16)
 }
 

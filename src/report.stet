@@ -52,7 +52,7 @@ fn describe_event(simulation: Simulation, event: Event) -> Text? {
     :sent(from, frame) => {
       "  {from} sends {byte_count(frame.encode().size)}: {describe_frame(simulation, from, frame)}"
     }
-    :lost_in_crash(_, _) | :confirmed(_) => none
+    :lost_in_crash(_, _) | :delivered(_) => none
     :outage(length) => "the link goes down for {describe_length(length)}"
     :crashed(side, length) => "{side} crashes, and is down for {describe_length(length)}"
   }
@@ -65,7 +65,7 @@ fn describe_frame(simulation: Simulation, from: Side, frame: Frame) -> Text {
       "{name_of(simulation, from, piece.number)} from {piece.offset} to {end}"
     }
     :probe(probe) => "how much of {name_of(simulation, from, probe.number)} do you have?"
-    :held(number, count) => "I have {name_of(simulation, from.other(), number)} up to {count}"
+    :progress(number, count) => "I have {name_of(simulation, from.other(), number)} up to {count}"
     :applied(number) => "I have applied {name_of(simulation, from.other(), number)}"
   }
 }

@@ -16,7 +16,7 @@ pub type Event =
   | arrived(position: Size)
   | sent(from: Side, frame: Frame)
   | lost_in_crash(from: Side, frame: Frame)  // It was paid for, but never left.
-  | confirmed(position: Size)                // Its author heard that it was applied, perhaps again.
+  | delivered(position: Size)                // Its author heard that it was applied, perhaps again.
   | outage(length: Minute)
   | crashed(side: Side, length: Minute)
 
@@ -195,7 +195,7 @@ fn Simulation.deliver(edit self, packet: Packet, now: Minute) {
   }
 
   if frame is :applied(number) {
-    @log(now, :confirmed(@position_of(ChangeId { author: packet.to, number })))
+    @log(now, :delivered(@position_of(ChangeId { author: packet.to, number })))
   }
 
   @log_drops(packet.to, received.replacements, now)
