@@ -6,7 +6,7 @@ import ./change { Change, ChangeId, Kind, Side }
 import ./clock { Minute, day_of }
 import ./frame { Frame, Piece, Probe, piece_overhead }
 import ./inbox { Inbox }
-import ./outbox { ExpressSize, Outbox, Replacement, Turn, Urgency, keeps_lane_twice }
+import ./outbox { ExpressSize, Outbox, Drop, Turn, Urgency, keeps_lane_twice }
 import ./pacer { Pacer, Timeout }
 import ./records { Records }
 
@@ -100,7 +100,7 @@ pub data Draft {
   hold: Minute = 0,  // how long it sits out its turn, if it's routine
 }
 
-pub data Written { id: ChangeId, replacements: List<Replacement> }
+pub data Written { id: ChangeId, drops: List<Drop> }
 
 // Whether each of these changes, or one that replaced it, has taken effect here.
 pub fn Node.can_see(self, needs: [Prerequisite]) -> Bool {
@@ -197,7 +197,7 @@ pub fn Node.write(edit self, draft: Draft, now: Minute) -> Written? {
 
   // An urgent `add` replaces nothing itself, but may lend its urgency to a `set` that does.
   may_drop = draft.kind is :set or draft.urgency is :urgent
-  replacements: List<Replacement> = if may_drop { @outbox.drop_replaced() } else { [] }
+  drops: List<Drop> = if may_drop { @outbox.drop_replaced() } else { [] }
   prove @outbox.entries.has(id.number)
   prove @outbox.keeps_lane(old @outbox) by {
     if may_drop { keeps_lane_twice(old @outbox, queued, @outbox) }
@@ -205,7 +205,7 @@ pub fn Node.write(edit self, draft: Draft, now: Minute) -> Written? {
 
   @notice_express(had_express, now)
   @forget_needless_turn(now)
-  Written { id, replacements }
+  Written { id, drops }
 }
 
 // The first express change earns an early probe too. A change that's already queued can become
@@ -415,7 +415,7 @@ pub fn Node.poll(edit self, now: Minute) -> Frame? {
   prove @has_turn(turn.goal, is_urgent(frame), purpose is :express, now)
     and @outbox.leads_to(number_of(frame), turn.goal)
 
-  @note_turn(purpose, frame, now)
+  @update_passed_over(purpose, frame, now)
   @budget.charge(purpose, now, frame.encode().size)
   match frame {
     :piece(piece) => {
@@ -435,7 +435,7 @@ fn Node.next_release(self, now: Minute) -> Minute {
   if @outbox.next_hold_end(now) is some(more_work) { min(more_room, more_work) } else { more_room }
 }
 
-fn Node.note_turn(edit self, purpose: Purpose, frame: Frame, now: Minute) {
+fn Node.update_passed_over(edit self, purpose: Purpose, frame: Frame, now: Minute) {
   if frame is :probe(_) {
     is_turn = purpose is :old_work and @owes_old_work_a_turn(now) and @pacer.trusts_link(now)
     if is_turn and edit @passed_over is some(passed) { passed.has_probed = true }
@@ -514,11 +514,7 @@ fn Node.frame_of(self, number: Size, urgency: Urgency, room: Int, now: Minute) -
   :piece(Piece { number, offset, is_last, is_urgent: urgency is :urgent, data })
 }
 
-pub data Received {
-  reply: Frame? = none,
-  applied: ChangeId? = none,
-  replacements: List<Replacement> = [],
-}
+pub data Received { reply: Frame? = none, applied: ChangeId? = none, drops: List<Drop> = [] }
 
 // A change's last piece arrived, and its bytes aren't a change. That piece is thrown away.
 pub type Garbled {}
@@ -611,10 +607,10 @@ pub fn Node.receive(edit self, frame: Frame, now: Minute) -> Received {
 fn Node.receive_progress(edit self, number: Size, count: Size, now: Minute) -> Received {
   @outbox.note_progress(number, count)
   var received = Received {}
-  if @outbox.is_replaced(number) {
+  if @outbox.has_queued_replacement(number) {
     had_express = @outbox.next_express() is not none
     spec answered = @outbox
-    received.replacements = @outbox.drop_replaced()
+    received.drops = @outbox.drop_replaced()
     proof keeps_lane_twice(old @outbox, answered, @outbox)
     @notice_express(had_express, now)
   }
@@ -632,7 +628,7 @@ fn Node.receive_applied(edit self, number: Size, now: Minute) -> Received {
     had_express = @outbox.next_express() is not none
     @outbox.note_delivered(number)
     spec answered = @outbox
-    received.replacements = @outbox.drop_replaced()
+    received.drops = @outbox.drop_replaced()
     proof keeps_lane_twice(old @outbox, answered, @outbox)
     @notice_express(had_express, now)
   }

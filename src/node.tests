@@ -523,7 +523,7 @@ test "an answer is a time to look for drops if it says that a queued change was 
   pair.write(draft(:set, "mast", 50), 2)
 
   // So little of the photo is now left that the urgent change could be dropped.
-  expect pair.remote.receive(:progress(2, 900), 3).replacements == []
-  expect pair.remote.receive(:applied(1), 3).replacements == []
-  expect pair.remote.receive(:applied(5), 3).replacements == [Replacement { dropped: 3, heir: 4 }]
+  expect pair.remote.receive(:progress(2, 900), 3).drops == []
+  expect pair.remote.receive(:applied(1), 3).drops == []
+  expect pair.remote.receive(:applied(5), 3).drops == [Drop { dropped: 3, heir: 4 }]
 }

@@ -38,9 +38,9 @@ pub type Outbox {
   // For each change that was dropped, the one that it was dropped for.
   heirs: Map<Size, Size> = Map(),
 
-  // The queued changes whose record has been set since. While there are none, a look for changes to
-  // drop costs nothing, however long the queue.
-  outdated: Set<Size> = Set(),
+  // The queued changes whose record has been set since, even if that `set` has left the queue.
+  // While there are none, a look for changes to drop costs nothing, however long the queue.
+  stale: Set<Size> = Set(),
 }
   claim every number, _ in @entries { 0 < number <= @last_number }
   claim every number in @delivered { number <= @last_number and not @entries.has(number) }
@@ -158,7 +158,7 @@ pub fn Outbox.add(
 
   if change.kind is :set {
     for number, entry in @entries {
-      if entry.record == change.record { @outdated.add(number) }
+      if entry.record == change.record { @stale.add(number) }
     }
   }
 
@@ -178,19 +178,20 @@ pub fn Outbox.add(
   @last_number
 }
 
-// Whether this change is queued, and so is a later `set` of its record.
-pub fn Outbox.is_replaced(self, number: Size) -> Bool {
+// Whether this change is queued, and so is a replacement: a later `set` of its record.
+pub fn Outbox.has_queued_replacement(self, number: Size) -> Bool {
   entry = @entries.get(number) else return false
   @entries.any((later, heir) => later > number and heir.sets(entry.record))
 }
 
-pub data Replacement { dropped: Size, heir: Size }
+// A change that was dropped, and the one of its replacements that it was dropped for.
+pub data Drop { dropped: Size, heir: Size }
 
 // Drops each change that a queued one replaces, unless there's still a use for it. The heir takes
 // over its urgency, its time in the queue and its start, so that a rewritten record keeps its
 // place.
-pub fn Outbox.drop_replaced(edit self) -> List<Replacement> {
-  var replacements = List<Replacement>()
+pub fn Outbox.drop_replaced(edit self) -> List<Drop> {
+  var drops = List<Drop>()
   while @find_replaced() is some(found) {
     invariant @has_only_inherited(old self) and @has_only_true_heirs(old self)
     invariant @starts_only_heirs(old self)
@@ -208,14 +209,14 @@ pub fn Outbox.drop_replaced(edit self) -> List<Replacement> {
     spec before = self
     setbacks = @setbacks_after(found.dropped, found.heir)
     dropped = @entries.swap_remove(found.dropped) else panic("the change was just found")
-    _ = @outdated.swap_remove(found.dropped)
+    _ = @stale.swap_remove(found.dropped)
     edit heir = @entries[found.heir]
     heir.since = min(heir.since, dropped.since)
     if dropped.urgency is :urgent { heir.urgency = :urgent }
     if dropped.is_started { heir.is_started = true }
     heir.setbacks = max(heir.setbacks, setbacks)
     @heirs[found.dropped] = found.heir
-    replacements.push(found)
+    drops.push(found)
     prove @has_only_inherited(before)
     prove @urgent_bytes() <= before.urgent_bytes() by {
       drop_adds_no_urgent_bytes(before, self, found.dropped, found.heir)
@@ -226,7 +227,7 @@ pub fn Outbox.drop_replaced(edit self) -> List<Replacement> {
     }
   }
 
-  replacements
+  drops
 }
 
 // The change itself, unless it was dropped, and then whatever survives of its heir.
@@ -273,8 +274,8 @@ pub spec fn Outbox.starts_only_heirs(self, before: Outbox) -> Bool {
   }
 }
 
-fn Outbox.find_replaced(self) -> Replacement? {
-  claim if result is some(Replacement { dropped, heir }) {
+fn Outbox.find_replaced(self) -> Drop? {
+  claim if result is some(Drop { dropped, heir }) {
     dropped < heir
       and @entries.has(dropped)
       and @entries.has(heir)
@@ -283,20 +284,18 @@ fn Outbox.find_replaced(self) -> Replacement? {
       and every _, entry in @entries { not entry.needs.has(dropped) }
   }
 
-  claim if result is some(Replacement { dropped, heir }) {
+  claim if result is some(Drop { dropped, heir }) {
     @entries[dropped].urgency == :routine or @serves(heir, :urgent) or @may_trade(dropped, heir)
   }
 
-  claim if result is some(Replacement { dropped, heir }) and @is_express(dropped) {
-    @is_short(heir)
-  }
+  claim if result is some(Drop { dropped, heir }) and @is_express(dropped) { @is_short(heir) }
 
   // Replacing a started change never leaves it more to go, unless it gives way.
-  claim if result is some(Replacement { dropped, heir }) and @entries[dropped].is_started {
+  claim if result is some(Drop { dropped, heir }) and @entries[dropped].is_started {
     @to_go(heir) <= @to_go(dropped) or @gives_way(dropped)
   }
 
-  if @outdated.is_empty() { return none }
+  if @stale.is_empty() { return none }
   heirs = @latest_sets(_ => true)
   needed = @all_needs()
   var known_loans: Loans? = none  // They take a pass over the queue, and most calls need none.
@@ -318,9 +317,7 @@ fn Outbox.find_replaced(self) -> Replacement? {
     // The heir would take over its urgency, so only its size could keep it out of the lane.
     if entry.urgency is :urgent and @fits_lane(number) and not @fits_lane(heir) { continue }
     if @is_worth_finishing(number, heir) { continue }
-    if @setbacks_after(number, heir) <= most_setbacks {
-      return Replacement { dropped: number, heir }
-    }
+    if @setbacks_after(number, heir) <= most_setbacks { return Drop { dropped: number, heir } }
   }
 
   none
@@ -587,7 +584,7 @@ pub fn Outbox.note_progress(edit self, number: Size, count: Size) {
 
 pub fn Outbox.note_delivered(edit self, number: Size) {
   if @entries.swap_remove(number) is not none { @delivered.add(number) }
-  _ = @outdated.swap_remove(number)
+  _ = @stale.swap_remove(number)
   proof adds_no_urgent_bytes(old self, self)
   proof keeps_lane_without_drops(old self, self)
 }

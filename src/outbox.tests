@@ -294,7 +294,7 @@ fn check_drops(seed: Size, express_size: ExpressSize? = none) {
     }
 
     expect outbox.entries == model.queue
-    expect outbox.outdated.all(number => model.queue.has(number))
+    expect outbox.stale.all(number => model.queue.has(number))
     model.check_lane(outbox)
     model.check_holds(outbox, now)
     for number, _ in model.queue {

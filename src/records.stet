@@ -6,16 +6,16 @@ import ./change { Change, ChangeId, Kind, Side }
 pub data Part { id: ChangeId, kind: Kind, revision: Size, body: List<u8> }
 
 // The numbers of one author's changes to one record. 0 stands for no change.
-data Marks { latest: Size = 0, replaced_up_to: Size = 0 }
+data Marks { latest: Size = 0, hidden_up_to: Size = 0 }
 
 data Record { parts: List<Part> = [], marks: [Marks; 2] = [Marks {}, Marks {}] }
 
 fn hides(marks: [Marks; 2], id: ChangeId) -> Bool {
-  id.number <= marks[Int(id.author)].replaced_up_to
+  id.number <= marks[Int(id.author)].hidden_up_to
 }
 
 pub type Records { by_name: Map<Text, Record> = Map() }
-  // No record shows a change that has been replaced.
+  // No record shows a change that a `set` has hidden.
   claim every _, record in @by_name {
     every part in record.parts { not hides(record.marks, part.id) }
   }
@@ -57,12 +57,12 @@ pub fn Records.compose(self, author: Side, name: Str, kind: Kind, take body: Lis
 }
 
 // The author's changes to the record up to this number are hidden, since a `set` replaced them.
-spec fn Records.replaced_up_to(self, name: Str, author: Side) -> Int {
-  @marks(name, author).replaced_up_to
+spec fn Records.hidden_up_to(self, name: Str, author: Side) -> Int {
+  @marks(name, author).hidden_up_to
 }
 
-spec fn Records.is_replaced(self, name: Str, id: ChangeId) -> Bool {
-  id.number <= @replaced_up_to(name, id.author)
+spec fn Records.is_hidden(self, name: Str, id: ChangeId) -> Bool {
+  id.number <= @hidden_up_to(name, id.author)
 }
 
 spec fn part_of(id: ChangeId, change: Change) -> Part {
@@ -71,7 +71,7 @@ spec fn part_of(id: ChangeId, change: Change) -> Part {
 
 // Whether the change's record shows it with these very bytes, or a `set` has replaced it there.
 pub spec fn Records.has_taken_effect(self, id: ChangeId, change: Change) -> Bool {
-  @parts(change.record).has(part_of(id, change)) or @is_replaced(change.record, id)
+  @parts(change.record).has(part_of(id, change)) or @is_hidden(change.record, id)
 }
 
 // Each change has to be applied only once.
@@ -84,7 +84,7 @@ pub fn Records.apply(edit self, id: ChangeId, take change: Change) {
     if (old self).has_taken_effect(earlier_id, earlier) { @has_taken_effect(earlier_id, earlier) }
   }
 
-  // Nothing else appears in any record, and nothing that's replaced is left in this one.
+  // Nothing else appears in any record, and nothing that's hidden is left in this one.
   claim every name: Text {
     every part in @parts(name) {
       (old self).parts(name).has(part)
@@ -92,13 +92,13 @@ pub fn Records.apply(edit self, id: ChangeId, take change: Change) {
     }
   }
 
-  claim every part in @parts((old change).record) { not @is_replaced((old change).record, part.id) }
+  claim every part in @parts((old change).record) { not @is_hidden((old change).record, part.id) }
 
-  // Only a `set` replaces anything, and just what its author had written or seen of that record.
+  // Only a `set` hides anything, and just what its author had written or seen of that record.
   claim every name: Text, author: Side {
     had_seen = if author == id.author { id.number - 1 } else { (old change).seen }
-    replaces = if name == (old change).record and (old change).kind == :set { had_seen } else { 0 }
-    @replaced_up_to(name, author) == max((old self).replaced_up_to(name, author), replaces)
+    hidden = if name == (old change).record and (old change).kind == :set { had_seen } else { 0 }
+    @hidden_up_to(name, author) == max((old self).hidden_up_to(name, author), hidden)
   }
 
   // It becomes its author's latest change to its record, unless a later one got here first.
@@ -112,9 +112,9 @@ pub fn Records.apply(edit self, id: ChangeId, take change: Change) {
   edit own = record.marks[Int(id.author)]
   own.latest = max(own.latest, id.number)
   if kind is :set {
-    own.replaced_up_to = max(own.replaced_up_to, id.number - 1)
+    own.hidden_up_to = max(own.hidden_up_to, id.number - 1)
     edit other = record.marks[Int(id.author.other())]
-    other.replaced_up_to = max(other.replaced_up_to, seen)
+    other.hidden_up_to = max(other.hidden_up_to, seen)
 
     // An `add` hides nothing, so it mustn't pay for a pass over what may be a long log.
     record.parts.retain(part => not hides(record.marks, part.id))

@@ -6,7 +6,7 @@ import ./clock { Minute, minutes_per_day }
 import ./frame { Frame }
 import ./link { Link, Packet }
 import ./node { Draft, Node, Prerequisite }
-import ./outbox { Replacement }
+import ./outbox { Drop }
 import ./scenario { Action, Scenario }
 
 pub type Event =
@@ -172,12 +172,12 @@ fn Simulation.try_edit(edit self, position: Size, now: Minute) -> Bool {
   @ids[position] = written.id
   @positions[written.id] = position
   @log(now, :wrote(position))
-  @log_drops(planned.side, written.replacements, now)
+  @log_drops(planned.side, written.drops, now)
   true
 }
 
-fn Simulation.log_drops(edit self, author: Side, replacements: [Replacement], now: Minute) {
-  for each in replacements {
+fn Simulation.log_drops(edit self, author: Side, drops: [Drop], now: Minute) {
+  for each in drops {
     dropped = @position_of(ChangeId { author, number: each.dropped })
     @log(now, :dropped(dropped, @position_of(ChangeId { author, number: each.heir })))
   }
@@ -198,7 +198,7 @@ fn Simulation.deliver(edit self, packet: Packet, now: Minute) {
     @log(now, :delivered(@position_of(ChangeId { author: packet.to, number })))
   }
 
-  @log_drops(packet.to, received.replacements, now)
+  @log_drops(packet.to, received.drops, now)
   if received.reply is some(reply) { @transmit(packet.to, reply, now) }
 }
 
