@@ -1,6 +1,33 @@
 // Who lends urgency to whom, and so what dropping an urgent change would do to the urgent bytes.
 part of outbox
 
+// Whether this queued change has that urgency itself, or is needed by a queued one that does,
+// directly or through others.
+pub spec fn Outbox.serves(self, number: Int, urgency: Urgency) -> Bool {
+  decreases max(@last_number - number, 0)
+
+  0 < number <= @last_number
+    and @entries.has(number)
+    and (@entries[number].urgency == urgency or any later, entry in @entries {
+      number < later <= @last_number and entry.needs.has(number) and @serves(later, urgency)
+    })
+}
+
+// What's left to send of the urgent changes and of all that they lend their urgency to, each once.
+pub spec fn Outbox.urgent_bytes(self) -> Int {
+  opaque
+  @bytes_in(number => @serves(number, :urgent))
+}
+
+// Returns the urgent changes, and all the queued ones that they lend their urgency to.
+pub fn Outbox.urgent_work(self) -> Set<Size> {
+  claim every number in result { @serves(number, :urgent) } by {
+    is_lent_urgency(self, number, result)
+  }
+
+  @work_for(number => @entries[number].urgency is :urgent)
+}
+
 // The urgent changes that a change has its urgency from. An urgent change is one of its own
 // lenders.
 type Lenders = only(Size) | several
