@@ -4,7 +4,7 @@ part of outbox
 // The whole size of this change and of all the queued ones that it depends on, each counted once.
 pub spec fn Outbox.bytes_with_needs(self, goal: Int) -> Int {
   opaque
-  @whole_bytes_in(number => @leads_to(number, goal))
+  @bytes_in(:whole, number => @leads_to(number, goal))
 }
 
 spec fn Outbox.is_short(self, number: Int) -> Bool {
@@ -58,33 +58,7 @@ fn Outbox.fits_lane(self, goal: Size) -> Bool {
   claim result == @is_short(goal)
 
   limit = @express_size else return false
-  var bytes = 0, counted = Set<Size>(), to_visit: List<Size> = [goal]
-  while to_visit.pop() is some(number) {
-    invariant bytes == @whole_bytes_in(each => counted.has(each)) and bytes <= limit
-    invariant counted.has(goal) or to_visit.has(goal)
-    invariant every each in to_visit {
-      if @entries.has(each) { @leads_to(each, goal) }
-    }
-
-    invariant every each in counted {
-      @entries.has(each) and @leads_to(each, goal) and every need in @entries[each].needs {
-        not @entries.has(need) or counted.has(need) or to_visit.has(need)
-      }
-    }
-
-    entry = @entries.get(number) else continue
-    if counted.has(number) { continue }
-    bytes += entry.payload.size
-    spec was = counted
-    counted.add(number)
-    proof counts_one_more(self, number, each => was.has(each), each => counted.has(each))
-    proof needs_at_least(self, goal, each => counted.has(each))
-    if bytes > limit { return false }
-    to_visit.extend(entry.needs)
-  }
-
-  proof needs_at_most(self, self, goal, each => counted.has(each))
-  true
+  @add_up(goal, :whole, limit, _ => false) <= limit
 }
 
 // Returns the bytes in each change's longest chain of prerequisites, with its own. That rules most

@@ -16,7 +16,7 @@ pub spec fn Outbox.serves(self, number: Int, urgency: Urgency) -> Bool {
 // What's left to send of the urgent changes and of all that they lend their urgency to, each once.
 pub spec fn Outbox.urgent_bytes(self) -> Int {
   opaque
-  @bytes_in(number => @serves(number, :urgent))
+  @bytes_in(:left, number => @serves(number, :urgent))
 }
 
 // Returns the urgent changes, and all the queued ones that they lend their urgency to.
@@ -85,7 +85,7 @@ fn Outbox.loans(self) -> Loans {
 
     invariant every lender: Size {
       (sole_bytes.get(lender) else 0)
-        == @bytes_in(each => done.has(each) and is_only(lenders.get(each), lender))
+        == @bytes_in(:left, each => done.has(each) and is_only(lenders.get(each), lender))
     }
 
     if from is :only(lender) {
@@ -95,12 +95,13 @@ fn Outbox.loans(self) -> Loans {
     spec was = done
     spec done = done.with_key(number)
     prove every lender: Size {
-      @bytes_in(each => done.has(each) and is_only(lenders.get(each), lender))
-        == @bytes_in(each => was.has(each) and is_only(lenders.get(each), lender))
-          + if is_only(from, lender) { @left_of(number) } else { 0 }
+      @bytes_in(:left, each => done.has(each) and is_only(lenders.get(each), lender))
+        == @bytes_in(:left, each => was.has(each) and is_only(lenders.get(each), lender))
+          + if is_only(from, lender) { @bytes_of(number, :left) } else { 0 }
     } by {
       differs_at(
         self,
+        :left,
         number,
         each => was.has(each) and is_only(lenders.get(each), lender),
         each => done.has(each) and is_only(lenders.get(each), lender),
@@ -111,37 +112,17 @@ fn Outbox.loans(self) -> Loans {
   Loans { lenders, sole_bytes, latest_sets: @latest_sets(number => lenders.has(number)) }
 }
 
-fn Loans.is_urgent_without(self, number: Size, lender: Size) -> Bool {
+fn Loans.is_urgent_without(self, number: Int, lender: Size) -> Bool {
   @lenders.get(number) is some(from) and from != :only(lender)
 }
 
 // Whether the heir, and all that it needs, would bring more urgent bytes than dropping this urgent
 // change would save. What's urgent for the sake of another change counts on neither side.
 fn Outbox.adds_urgent_bytes(self, dropped: Size, heir: Size, loans: Loans) -> Bool {
-  proved require @is_described_by(loans)
+  proved require @is_described_by(loans) and @entries.has(heir)
   claim result or @may_trade(dropped, heir)
 
   saved = loans.sole_bytes.get(dropped) else 0
-  var added = 0, counted = Set<Size>(), to_visit: List<Size> = [heir]
-  while to_visit.pop() is some(number) {
-    invariant added == @bytes_in(each => counted.has(each)) and added <= saved
-    invariant @is_reached(heir, dropped, loans, counted) or to_visit.has(heir)
-    invariant every each in counted {
-      @entries.has(each) and every need in @entries[each].needs {
-        @is_reached(need, dropped, loans, counted) or to_visit.has(need)
-      }
-    }
-
-    entry = @entries.get(number) else continue
-    if counted.has(number) or loans.is_urgent_without(number, dropped) { continue }
-    added += entry.remaining()
-    if added > saved { return true }
-    spec was = counted
-    counted.add(number)
-    to_visit.extend(entry.needs)
-    proof differs_at(self, number, each => was.has(each), each => counted.has(each))
-  }
-
-  proof trade_is_fair(self, dropped, heir, loans, counted)
-  false
+  proof trade_is_fair(self, dropped, heir, loans)
+  @add_up(heir, :left, saved, number => loans.is_urgent_without(number, dropped)) > saved
 }

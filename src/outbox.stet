@@ -4,7 +4,7 @@ import ./change { Change, Kind }
 import ./clock { Minute, day_of }
 
 part drops, express, holds, loans, order, prerequisites, started
-part proofs/express_bytes, proofs/urgent_bytes
+part proofs/express_bytes, proofs/urgent_bytes, proofs/walks
 
 pub type ExpressSize = Int where it >= 0
 pub type Urgency = urgent | routine

@@ -65,11 +65,82 @@ fn Outbox.depending_on(self, is_source: fn(Size) -> Bool) -> Set<Size> {
   found
 }
 
-spec fn Outbox.bytes_in(self, is_counted: fn(Int) -> Bool) -> Int {
-  range_list(0, @last_number + 1)
-    .sum(number => if is_counted(number) { @left_of(number) } else { 0 })
+// How a change's bytes are counted: just what's left to send, or all of it, however much is sent.
+type Measure = left | whole
+
+spec fn Outbox.bytes_of(self, number: Int, measure: Measure) -> Int {
+  entry = @entries.get(number) else return 0
+  match measure {
+    :left => entry.payload.size - entry.progress
+    :whole => entry.payload.size
+  }
 }
 
-spec fn Outbox.left_of(self, number: Int) -> Int {
-  if @entries.get(number) is some(entry) { entry.payload.size - entry.progress } else { 0 }
+spec fn Outbox.bytes_in(self, measure: Measure, is_counted: fn(Int) -> Bool) -> Int {
+  range_list(0, @last_number + 1)
+    .sum(number => if is_counted(number) { @bytes_of(number, measure) } else { 0 })
+}
+
+// Adds up this change and all the queued ones that it depends on, each once, but for those that are
+// skipped. Thousands of changes may each need the same long log, so the walk stops at a skipped
+// change, and as soon as it's over the limit.
+fn Outbox.add_up(
+  self,
+  goal: Size,
+  measure: Measure,
+  limit: Int?,
+  is_skipped: fn(Int) -> Bool,
+) -> Int {
+  proved require @entries.has(goal) and @is_closed(is_skipped)
+  spec total = @bytes_in(measure, each => @leads_to(each, goal) and not is_skipped(each))
+  claim result == total or (limit is some(most) and most < result <= total)
+
+  var bytes = 0, counted = Set<Size>(), to_visit: List<Size> = [goal]
+  while to_visit.pop() is some(number) {
+    invariant bytes == @bytes_in(measure, each => counted.has(each))
+    invariant counted.has(goal) or to_visit.has(goal) or is_skipped(goal)
+    invariant every each in to_visit {
+      if @entries.has(each) { @leads_to(each, goal) }
+    }
+
+    invariant every each in counted {
+      @leads_to(each, goal) and not is_skipped(each) and every need in @entries[each].needs {
+        not @entries.has(need) or counted.has(need) or to_visit.has(need) or is_skipped(need)
+      }
+    }
+
+    entry = @entries.get(number) else continue
+    if counted.has(number) or is_skipped(number) { continue }
+    bytes += match measure {
+      :left => entry.remaining()
+      :whole => entry.payload.size
+    }
+
+    spec was = counted
+    counted.add(number)
+    proof differs_at(self, measure, number, each => was.has(each), each => counted.has(each))
+    if limit is some(most) and bytes > most { return bytes }
+    to_visit.extend(entry.needs)
+  }
+
+  prove every number: Int {
+    if @leads_to(number, goal) { counted.has(number) or is_skipped(number) }
+  } by {
+    leads_within(self, number, goal, each => counted.has(each) or is_skipped(each))
+  }
+
+  bytes
+}
+
+// What's left to send of this change and of all the queued ones that it depends on, each once.
+pub spec fn Outbox.to_go(self, goal: Int) -> Int {
+  opaque
+  @bytes_in(:left, number => @leads_to(number, goal))
+}
+
+fn Outbox.count_to_go(self, goal: Size) -> Int {
+  proved require @entries.has(goal)
+  claim result == @to_go(goal)
+
+  @add_up(goal, :left, none, _ => false)
 }

@@ -1,12 +1,6 @@
 // When a started change is kept, so that a record that's rewritten all the time still arrives.
 part of outbox
 
-// What's left to send of this change and of all the queued ones that it depends on, each once.
-pub spec fn Outbox.to_go(self, goal: Int) -> Int {
-  opaque
-  @bytes_in(number => @leads_to(number, goal))
-}
-
 // Whether a replacement is urgent work and this change isn't, or is express work and this isn't
 // express.
 spec fn Outbox.gives_way(self, number: Size) -> Bool {
@@ -17,37 +11,6 @@ spec fn Outbox.gives_way(self, number: Size) -> Bool {
       and ((@serves(later, :urgent) and not @serves(number, :urgent))
         or (@is_express_work(later) and not @is_express(number)))
   }
-}
-
-fn Outbox.count_to_go(self, goal: Size) -> Int {
-  proved require @entries.has(goal)
-  claim result == @to_go(goal)
-
-  var bytes = 0, counted = Set<Size>(), to_visit: List<Size> = [goal]
-  while to_visit.pop() is some(number) {
-    invariant bytes == @bytes_in(each => counted.has(each))
-    invariant counted.has(goal) or to_visit.has(goal)
-    invariant every each in to_visit {
-      if @entries.has(each) { @leads_to(each, goal) }
-    }
-
-    invariant every each in counted {
-      @entries.has(each) and @leads_to(each, goal) and every need in @entries[each].needs {
-        not @entries.has(need) or counted.has(need) or to_visit.has(need)
-      }
-    }
-
-    entry = @entries.get(number) else continue
-    if counted.has(number) { continue }
-    bytes += entry.remaining()
-    spec was = counted
-    counted.add(number)
-    to_visit.extend(entry.needs)
-    proof differs_at(self, number, each => was.has(each), each => counted.has(each))
-  }
-
-  proof finds_all_to_go(self, goal, each => counted.has(each))
-  bytes
 }
 
 fn Outbox.has_head_start(self, number: Size, heir: Size) -> Bool {
@@ -87,17 +50,4 @@ fn Outbox.is_promotion(self, number: Size, heir: Size) -> Bool {
 
   if @entries[number].urgency is :routine { return @entries[heir].urgency is :urgent }
   @fits_lane(heir) and not @fits_lane(number)
-}
-
-proof fn finds_all_to_go(outbox: Outbox, goal: Int, is_in: fn(Int) -> Bool) {
-  require is_in(goal) and outbox.is_closed(is_in)
-  require every each: Int {
-    if is_in(each) { outbox.leads_to(each, goal) }
-  }
-
-  claim outbox.bytes_in(is_in) == outbox.to_go(goal)
-
-  prove every number: Int { outbox.leads_to(number, goal) == is_in(number) } by {
-    leads_within(outbox, number, goal, is_in)
-  }
 }

@@ -18,7 +18,7 @@ spec fn Outbox.would_serve(self, number: Int, dropped: Size, heir: Size) -> Bool
 // Whether that would leave no more urgent bytes than there are now.
 spec fn Outbox.may_trade(self, dropped: Size, heir: Size) -> Bool {
   opaque
-  @bytes_in(number => @would_serve(number, dropped, heir)) <= @urgent_bytes()
+  @bytes_in(:left, number => @would_serve(number, dropped, heir)) <= @urgent_bytes()
 }
 
 spec fn includes(lenders: Lenders?, from: Lenders) -> Bool {
@@ -45,7 +45,7 @@ spec fn Outbox.is_described_by(self, loans: Loans) -> Bool {
     and (every number, _ in @entries { @has_lent(number, loans.lenders) })
     and (every lender: Size {
       (loans.sole_bytes.get(lender) else 0)
-        == @bytes_in(each => is_only(loans.lenders.get(each), lender))
+        == @bytes_in(:left, each => is_only(loans.lenders.get(each), lender))
     })
     and every record, number in loans.latest_sets {
       loans.lenders.has(number)
@@ -60,52 +60,17 @@ spec fn Loans.stays(self, number: Int, dropped: Size) -> Bool {
   @lenders.has(number) and not is_only(@lenders.get(number), dropped)
 }
 
-spec fn Outbox.is_reached(
-  self,
-  number: Int,
-  dropped: Size,
-  loans: Loans,
-  counted: Set<Size>,
-) -> Bool {
-  not @entries.has(number) or counted.has(number) or loans.stays(number, dropped)
-}
+// After the drop, each change in the urgent work is one that stays, or one that the heir calls for.
+proof fn trade_is_fair(outbox: Outbox, dropped: Size, heir: Size, loans: Loans) {
+  require outbox.is_described_by(loans) and outbox.entries.has(heir)
 
-proof fn differs_at(outbox: Outbox, number: Size, was: fn(Int) -> Bool, now: fn(Int) -> Bool) {
-  require outbox.entries.has(number) and not was(number)
-  require every each: Int { each == number or was(each) == now(each) }
-  claim outbox.bytes_in(now)
-    == outbox.bytes_in(was) + if now(number) { outbox.left_of(number) } else { 0 }
-
-  sum_differs_at(
-    range_list(0, outbox.last_number + 1),
-    number,
-    each => if was(each) { outbox.left_of(each) } else { 0 },
-    each => if now(each) { outbox.left_of(each) } else { 0 },
-  )
-}
-
-// After the drop, each change in the urgent work is one that stays, or one that was counted.
-proof fn trade_is_fair(
-  outbox: Outbox,
-  dropped: Size,
-  heir: Size,
-  loans: Loans,
-  counted: Set<Size>,
-) {
-  require outbox.is_described_by(loans)
-  require outbox.bytes_in(each => counted.has(each)) <= (loans.sole_bytes.get(dropped) else 0)
-  require outbox.is_reached(heir, dropped, loans, counted)
-  require every each in counted {
-    outbox.entries.has(each) and every need in outbox.entries[each].needs {
-      outbox.is_reached(need, dropped, loans, counted)
-    }
-  }
-
-  claim outbox.may_trade(dropped, heir)
+  spec added =
+    outbox.bytes_in(:left, each => outbox.leads_to(each, heir) and not loans.stays(each, dropped))
+  claim if added <= (loans.sole_bytes.get(dropped) else 0) { outbox.may_trade(dropped, heir) }
 
   prove every number: Int {
     if outbox.would_serve(number, dropped, heir) {
-      counted.has(number) or loans.stays(number, dropped)
+      outbox.leads_to(number, heir) or loans.stays(number, dropped)
     }
   } by {
     would_serve_within(
@@ -113,13 +78,13 @@ proof fn trade_is_fair(
       number,
       dropped,
       heir,
-      each => counted.has(each) or loans.stays(each, dropped),
+      each => outbox.leads_to(each, heir) or loans.stays(each, dropped),
     )
   }
 
-  prove outbox.bytes_in(each => outbox.would_serve(each, dropped, heir))
-      + outbox.bytes_in(each => is_only(loans.lenders.get(each), dropped))
-    <= outbox.urgent_bytes() + outbox.bytes_in(each => counted.has(each))
+  prove outbox.bytes_in(:left, each => outbox.would_serve(each, dropped, heir))
+      + outbox.bytes_in(:left, each => is_only(loans.lenders.get(each), dropped))
+    <= outbox.urgent_bytes() + added
 }
 
 proof fn would_serve_within(
@@ -141,15 +106,6 @@ proof fn would_serve_within(
     if number < later and outbox.would_serve(later, dropped, heir) { is_in(later) }
   } by {
     would_serve_within(outbox, later, dropped, heir, is_in)
-  }
-}
-
-// Whether these changes include all that they need.
-spec fn Outbox.is_closed(self, is_in: fn(Int) -> Bool) -> Bool {
-  every number, entry in @entries {
-    every need in entry.needs {
-      if is_in(number) and @entries.has(need) { is_in(need) }
-    }
   }
 }
 
@@ -177,10 +133,10 @@ proof fn urgent_bytes_within(before: Outbox, after: Outbox, is_in: fn(Int) -> Bo
 
   require after.is_closed(is_in)
   require every each, _ in after.entries {
-    if is_in(each) { after.left_of(each) <= before.left_of(each) }
+    if is_in(each) { after.bytes_of(each, :left) <= before.bytes_of(each, :left) }
   }
 
-  claim after.urgent_bytes() <= before.bytes_in(is_in)
+  claim after.urgent_bytes() <= before.bytes_in(:left, is_in)
 
   prove every number: Int {
     if after.serves(number, :urgent) { is_in(number) }
@@ -188,10 +144,7 @@ proof fn urgent_bytes_within(before: Outbox, after: Outbox, is_in: fn(Int) -> Bo
     serves_within(after, number, is_in)
   }
 
-  spec was = range_list(0, after.last_number + 1)
-    .sum(number => if is_in(number) { before.left_of(number) } else { 0 })
-  prove after.urgent_bytes() <= was
-  prove was == before.bytes_in(is_in)
+  comes_to_no_more(before, after, :left, number => after.serves(number, :urgent), is_in)
 }
 
 // Whether each change is as it was, but for its urgency and its progress, or else is new and
@@ -199,7 +152,7 @@ proof fn urgent_bytes_within(before: Outbox, after: Outbox, is_in: fn(Int) -> Bo
 spec fn Outbox.follows(self, before: Outbox) -> Bool {
   before.last_number <= @last_number and every number, entry in @entries {
     if before.entries.get(number) is some(was) {
-      entry.needs == was.needs and @left_of(number) <= before.left_of(number)
+      entry.needs == was.needs and @bytes_of(number, :left) <= before.bytes_of(number, :left)
     } else {
       entry.urgency == :routine and number > before.last_number
     }
@@ -239,10 +192,6 @@ proof fn drop_adds_no_urgent_bytes(before: Outbox, after: Outbox, dropped: Size,
   } else {
     urgent_bytes_within(before, after, number => before.would_serve(number, dropped, heir))
   }
-}
-
-spec fn Outbox.is_needed_by(self, number: Size, others: Set<Size>) -> Bool {
-  any later, entry in @entries { others.has(later) and entry.needs.has(number) }
 }
 
 proof fn is_lent_urgency(outbox: Outbox, number: Size, found: Set<Size>) {
