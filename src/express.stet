@@ -61,18 +61,19 @@ fn Outbox.fits_lane(self, goal: Size) -> Bool {
   @add_up(goal, :whole, limit, _ => false) <= limit
 }
 
+// Whether each of these changes is queued, and comes to at least that with all that it depends on.
+spec fn Outbox.is_bounded_by(self, chains: Map<Size, Int>) -> Bool {
+  every number, bytes in chains { @entries.has(number) and bytes <= @bytes_with_needs(number) }
+}
+
 // Returns the bytes in each change's longest chain of prerequisites, with its own. That rules most
 // changes out in one pass, where thousands might each have walked the same long log.
 fn Outbox.longest_chains(self) -> Map<Size, Int> {
-  claim every number, bytes in result {
-    @entries.has(number) and bytes <= @bytes_with_needs(number)
-  }
+  claim @is_bounded_by(result)
 
   var chains = Map<Size, Int>()
   for number in @entries.keys().sorted() {
-    invariant every each, bytes in chains {
-      @entries.has(each) and bytes <= @bytes_with_needs(each)
-    }
+    invariant @is_bounded_by(chains)
 
     entry = @entries[number]
     var longest = 0
@@ -89,6 +90,14 @@ fn Outbox.longest_chains(self) -> Map<Size, Int> {
   }
 
   chains
+}
+
+// Whether this change is express. It only takes a walk if its longest chain fits the lane.
+fn Outbox.counts_as_express(self, number: Size, chains: Map<Size, Int>) -> Bool {
+  claim if @is_bounded_by(chains) { result == @is_express(number) }
+
+  limit = @express_size else return false
+  chains[number] <= limit and @entries[number].urgency is :urgent and @fits_lane(number)
 }
 
 // Returns the urgent changes that are this short by themselves, each after when it began to wait.
@@ -138,7 +147,7 @@ fn Outbox.oldest_express(self) -> Size? {
   for at, (_, number) in candidates {
     invariant every i in 0..at { not @is_express(candidates[i].1) }
 
-    if chains[number] <= limit and @fits_lane(number) { return number }
+    if @counts_as_express(number, chains) { return number }
   }
 
   none
@@ -158,11 +167,9 @@ pub fn Outbox.next_express(self) -> Turn? {
 
 // Returns the express changes, and all the queued ones that they lend that standing to.
 pub fn Outbox.express_work(self) -> Set<Size> {
-  limit = @express_size else return Set()
+  if @express_size is none { return Set() }
   chains = @longest_chains()
-  @work_for(number => {
-    @entries[number].urgency is :urgent and chains[number] <= limit and @fits_lane(number)
-  })
+  @work_for(number => @counts_as_express(number, chains))
 }
 
 // Whether any of these changes is express work. Listing all of that could walk a long log once for
@@ -172,7 +179,7 @@ fn Outbox.is_any_express_work(self, is_wanted: fn(Size) -> Bool) -> Bool {
     any number, _ in @entries { is_wanted(number) and @is_express_work(number) }
   }
 
-  limit = @express_size else return false
+  if @express_size is none { return false }
   chains = @longest_chains()
   dependents = @depending_on(is_wanted)
   prove every goal in dependents {
@@ -181,7 +188,5 @@ fn Outbox.is_any_express_work(self, is_wanted: fn(Size) -> Bool) -> Bool {
     depends_on_a_source(self, goal, goal, dependents, is_wanted)
   }
 
-  dependents.any(number => {
-    @entries[number].urgency is :urgent and chains[number] <= limit and @fits_lane(number)
-  })
+  dependents.any(number => @counts_as_express(number, chains))
 }
