@@ -93,7 +93,7 @@ fn Outbox.longest_chains(self) -> Map<Size, Int> {
 }
 
 // Whether this change is express. It only takes a walk if its longest chain fits the lane.
-fn Outbox.counts_as_express(self, number: Size, chains: Map<Size, Int>) -> Bool {
+inline fn Outbox.counts_as_express(self, number: Size, chains: Map<Size, Int>) -> Bool {
   claim if @is_bounded_by(chains) { result == @is_express(number) }
 
   limit = @express_size else return false

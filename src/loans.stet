@@ -1,4 +1,4 @@
-// Who lends urgency to whom, and so what dropping an urgent change would do to the urgent bytes.
+// Who lends urgency to whom, and how many urgent bytes each lender alone accounts for.
 part of outbox
 
 // Whether this queued change has that urgency itself, or is needed by a queued one that does,
@@ -114,15 +114,4 @@ fn Outbox.loans(self) -> Loans {
 
 fn Loans.is_urgent_without(self, number: Int, lender: Size) -> Bool {
   @lenders.get(number) is some(from) and from != :only(lender)
-}
-
-// Whether the heir, and all that it needs, would bring more urgent bytes than dropping this urgent
-// change would save. What's urgent for the sake of another change counts on neither side.
-fn Outbox.adds_urgent_bytes(self, dropped: Size, heir: Size, loans: Loans) -> Bool {
-  proved require @is_described_by(loans) and @entries.has(heir)
-  claim result or @may_trade(dropped, heir)
-
-  saved = loans.sole_bytes.get(dropped) else 0
-  proof trade_is_fair(self, dropped, heir, loans)
-  @add_up(heir, :left, saved, number => loans.is_urgent_without(number, dropped)) > saved
 }

@@ -3,7 +3,7 @@
 import ./change { Change, Kind }
 import ./clock { Minute, day_of }
 
-part drops, express, holds, loans, order, prerequisites, started
+part drops, express, holds, loans, order, prerequisites
 part proofs/express_bytes, proofs/urgent_bytes, proofs/walks
 
 pub type ExpressSize = Int where it >= 0
@@ -31,6 +31,8 @@ fn Entry.sets(self, record: Str) -> Bool { @kind is :set and @record == record }
 
 pub type Outbox {
   pub readonly express_size: ExpressSize?,  // none if there's no express lane
+
+  // The queue. Its order matters only to the order of drops, which `next_drop` explains.
   pub readonly entries: Map<Size, Entry> = Map(),
 
   // The changes that the other end has said it applied.

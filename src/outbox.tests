@@ -155,6 +155,53 @@ test "urgent changes are judged one at a time, though together they outweigh the
   expect outbox.drop() == []
 }
 
+fn Outbox.drop_in_order(edit self) -> List<Size> { @drop_replaced().map(each => each.dropped) }
+
+test "the last change takes a delivered one's place in the order of drops" {
+  var outbox = Outbox()
+  for record in ["stock", "a", "b", "c"] { outbox.queue(:set, record) }
+  outbox.note_delivered(1)
+  for record in ["a", "b", "c"] { outbox.queue(:set, record) }
+  expect outbox.drop_in_order() == [4, 2, 3]
+}
+
+test "the last change takes a dropped one's place in the order of drops" {
+  var outbox = Outbox()
+  for record in ["a", "b", "c", "c", "b", "a", "d", "d"] { outbox.queue(:set, record) }
+  expect outbox.drop_in_order() == [1, 2, 7, 3]
+}
+
+fn Outbox.verdict_on(self, number: Size) -> Verdict {
+  var known_loans: Loans? = none
+  latest = @latest_sets(_ => true)[@entries[number].record]
+  @judge(number, @entries[number], latest, @all_needs(), edit known_loans)
+}
+
+test "a change that's kept for what needs it, or for its urgency, says so" {
+  var outbox = Outbox(300)
+  outbox.queue(:set, "fault", :urgent, size: 100)
+  outbox.queue(:set, "fault", size: 100)
+  expect outbox.verdict_on(1) == :drop_for(2)
+  outbox.queue(:set, "fault", size: 101)
+  expect outbox.verdict_on(1) == :keep(:adds_urgent_bytes)
+  outbox.queue(:set, "fault", :urgent, size: 500)
+  expect outbox.verdict_on(1) == :keep(:leaves_lane)
+  outbox.queue(:set, "fault", needs: [1])
+  expect outbox.verdict_on(1) == :keep(:needed)
+}
+
+test "a change that's kept because it's under way says how" {
+  var outbox = Outbox()
+  outbox.queue(:set, "notes", size: 100)
+  outbox.queue(:set, "notes", size: 101)
+  outbox.send(1)
+  expect outbox.verdict_on(1) == :keep(:unanswered_piece)
+  outbox.note_progress(1, 0)
+  expect outbox.verdict_on(1) == :keep(:head_start)
+  outbox.note_progress(1, 50)
+  expect outbox.verdict_on(1) == :keep(:nearly_sent)
+}
+
 // A slow model of the queue, which judges a drop by making it and counting the urgent bytes again.
 data Model { queue: Map<Size, Entry>, express_size: Int? }
 
@@ -207,7 +254,7 @@ fn Model.is_express_work(self, number: Size) -> Bool {
   @queue.any((goal, _) => @is_express(goal) and @depends_on(goal, number))
 }
 
-fn Model.is_overtaken(self, number: Size) -> Bool {
+fn Model.gives_way(self, number: Size) -> Bool {
   @replacements(number).any(later => {
     (@queue[number].urgency is :routine and @is_urgent_work(later))
       or (not @is_express(number) and @is_express_work(later))
@@ -242,7 +289,7 @@ fn Model.is_spare(self, number: Size, heir: Size) -> Bool {
   is_ahead = entry.is_started and @to_go(heir) > @to_go(number)
   @queue.all((_, other) => not other.needs.has(number))
     and not (entry.setbacks == 3 and @is_setback(number, heir))
-    and ((is_no_shorter and not entry.in_doubt and not is_ahead) or @is_overtaken(number))
+    and ((is_no_shorter and not entry.in_doubt and not is_ahead) or @gives_way(number))
 }
 
 // Writes a change, or gets some way with sending one. The sizes are such that there are many ties.
@@ -442,6 +489,7 @@ test "after three setbacks, a change gives way only to what's no longer, or is u
   outbox.send(1)
   expect [101, 102, 103].map(size => outbox.rewrite_pair(size)) == [[1], [2, 3], [4, 5]]
   expect outbox.rewrite_pair(104) == [7]
+  expect outbox.verdict_on(6) == :keep(:fourth_setback)
   if each(true, false) {
     expect outbox.rewrite_pair(103) == [6, 8, 9]
   } else {

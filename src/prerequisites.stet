@@ -116,10 +116,17 @@ fn Outbox.add_up(
       :whole => entry.payload.size
     }
 
-    spec was = counted
-    counted.add(number)
-    proof differs_at(self, measure, number, each => was.has(each), each => counted.has(each))
+    proof differs_at(
+      self,
+      measure,
+      number,
+      each => counted.has(each),
+      each => each == number or counted.has(each),
+    )
+
+    // This comes first, so that a walk that ends at its goal never fills the Set.
     if limit is some(most) and bytes > most { return bytes }
+    counted.add(number)
     to_visit.extend(entry.needs)
   }
 
