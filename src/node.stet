@@ -193,7 +193,7 @@ pub fn Node.write(edit self, draft: Draft, now: Minute) -> Written? {
 
   spec queued = @outbox
   @records.apply(id, change)
-  @pacer.note_new_change(is_first_urgent, now)
+  if is_first_urgent { @pacer.cut_wait_short(now) } else { @pacer.stop_resting(now) }
 
   // An urgent `add` replaces nothing itself, but may lend its urgency to a `set` that does.
   may_drop = draft.kind is :set or draft.urgency is :urgent
@@ -211,7 +211,7 @@ pub fn Node.write(edit self, draft: Draft, now: Minute) -> Written? {
 // The first express change earns an early probe too. A change that's already queued can become
 // express, when what it needs is acknowledged, or when it takes over from a dropped one.
 fn Node.notice_express(edit self, had_express: Bool, now: Minute) {
-  if not had_express and @outbox.next_express() is not none { @pacer.note_new_change(true, now) }
+  if not had_express and @outbox.next_express() is not none { @pacer.cut_wait_short(now) }
 }
 
 // Whether a draft depends on this change of ours. It does if it names it, or names one that was
@@ -624,7 +624,7 @@ fn Node.receive_applied(edit self, number: Size, now: Minute) -> Received {
   var received = Received {}
   if @outbox.entries.get(number) is some(entry) {
     // A held change may have gone as urgent work or old work, and others may be waiting for it.
-    if entry.is_on_hold(now) { @pacer.note_new_change(false, now) }
+    if entry.is_on_hold(now) { @pacer.stop_resting(now) }
     had_express = @outbox.next_express() is not none
     @outbox.note_delivered(number)
     spec answered = @outbox

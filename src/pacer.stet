@@ -66,13 +66,13 @@ pub fn Pacer.note_heard(edit self, frame: Frame, now: Minute) {
 // There's nothing that the node can afford to send until then, unless its queue changes.
 pub fn Pacer.rest_until(edit self, time: Minute) { @due_at = time }
 
-// The first urgent change is worth an early probe, and so is the first express one. Others don't
-// shorten the wait for an answer.
-pub fn Pacer.note_new_change(edit self, is_first: Bool, now: Minute) {
-  awaited = @awaited else {
-    @due_at = now
-    return
-  }
+// There may be something new to send. A wait for an answer still runs its course.
+pub fn Pacer.stop_resting(edit self, now: Minute) { @wait_at_most(@wait, now) }
 
-  @due_at = min(@due_at, awaited.sent_at + if is_first { @timeout } else { @wait })
+// There's something new that's worth an early probe, however long the silence has been.
+pub fn Pacer.cut_wait_short(edit self, now: Minute) { @wait_at_most(@timeout, now) }
+
+// Makes the node due this long after its unanswered frame, at the latest, or now if there's none.
+fn Pacer.wait_at_most(edit self, wait: Minute, now: Minute) {
+  @due_at = if @awaited is some(awaited) { min(@due_at, awaited.sent_at + wait) } else { now }
 }

@@ -31,9 +31,9 @@ test "a repeat of an earlier answer isn't taken for this one" {
 test "only an urgent change cuts a long wait short" {
   var pacer = Pacer(4, 1000)
   for now in [0, 4, 12, 28] { pacer.note_sent(1, 0, now) }
-  pacer.note_new_change(false, 40)
+  pacer.stop_resting(40)
   expect not pacer.is_due(40)
-  pacer.note_new_change(true, 40)
+  pacer.cut_wait_short(40)
   expect pacer.is_due(40)
 }
 
