@@ -6,7 +6,7 @@ import ./change { Change, ChangeId, Kind, Side }
 import ./clock { Minute, day_of }
 import ./frame { Frame, Piece, Probe, piece_overhead }
 import ./inbox { Inbox }
-import ./outbox { ExpressSize, Outbox, Drop, Turn, Urgency, keeps_lane_twice }
+import ./outbox { ExpressSize, Outbox, Drop, Turn, Urgency }
 import ./pacer { Pacer, Timeout }
 import ./records { Records }
 
@@ -87,6 +87,17 @@ pub fn Node.restart(edit self) {
   claim identical(self, Node { ..old self, pacer: @pacer })
 
   @pacer = Pacer(@policy.timeout, @budget.allowance)
+}
+
+fn Node.has_express(self) -> Bool { @outbox.next_express() is not none }
+
+// Drops what an edit or an answer has left without a use. `had_express` is from before that came.
+// The first express change earns an early probe, and one that's already queued can become express,
+// when what it needs is delivered, or when it takes over from a dropped one.
+fn Node.look_for_drops(edit self, had_express: Bool, now: Minute) -> List<Drop> {
+  drops = @outbox.drop_replaced()
+  if not had_express and @has_express() { @pacer.cut_wait_short(now) }
+  drops
 }
 
 pub data Prerequisite { record: Text, id: ChangeId }
@@ -183,7 +194,7 @@ pub fn Node.write(edit self, draft: Draft, now: Minute) -> Written? {
 
   // If every urgent change earned an early probe, a stream of them would undo the backoff.
   is_first_urgent = draft.urgency is :urgent and @outbox.next(:urgent) is none
-  had_express = @outbox.next_express() is not none
+  had_express = @has_express()
 
   // allow(slow-guard): it only looks up this change's own prerequisites
   id = ChangeId {
@@ -191,27 +202,15 @@ pub fn Node.write(edit self, draft: Draft, now: Minute) -> Written? {
     number: @outbox.add(change, needs, draft.urgency, now, draft.hold),
   }
 
-  spec queued = @outbox
   @records.apply(id, change)
   if is_first_urgent { @pacer.cut_wait_short(now) } else { @pacer.stop_resting(now) }
 
   // An urgent `add` replaces nothing itself, but may lend its urgency to a `set` that does.
   may_drop = draft.kind is :set or draft.urgency is :urgent
-  drops: List<Drop> = if may_drop { @outbox.drop_replaced() } else { [] }
+  drops: List<Drop> = if may_drop { @look_for_drops(had_express, now) } else { [] }
   prove @outbox.entries.has(id.number)
-  prove @outbox.keeps_lane(old @outbox) by {
-    if may_drop { keeps_lane_twice(old @outbox, queued, @outbox) }
-  }
-
-  @notice_express(had_express, now)
   @forget_needless_turn(now)
   Written { id, drops }
-}
-
-// The first express change earns an early probe too. A change that's already queued can become
-// express, when what it needs is acknowledged, or when it takes over from a dropped one.
-fn Node.notice_express(edit self, had_express: Bool, now: Minute) {
-  if not had_express and @outbox.next_express() is not none { @pacer.cut_wait_short(now) }
 }
 
 // Whether a draft depends on this change of ours. It does if it names it, or names one that was
@@ -592,49 +591,38 @@ pub fn Node.receive(edit self, frame: Frame, now: Minute) -> Received {
   }
 
   @pacer.note_heard(frame, now)
-  match frame {
+  drops = match frame {
+    :piece(piece) => return @receive_piece(piece, now)
+    :probe(probe) => return @receive_probe(probe, now)
     :progress(number, count) => @receive_progress(number, count, now)
     :applied(number) => @receive_applied(number, now)
-    :probe(probe) => {
-      answer = @inbox.answer(probe) else return Received {}
-      Received { reply: @acknowledge(answer, probe.is_urgent, now) }
-    }
-    :piece(piece) => @receive_piece(piece, now)
   }
+
+  @forget_needless_turn(now)
+  Received { drops }
 }
 
 // A replaced change may only have been kept until this answer said how far it had got.
-fn Node.receive_progress(edit self, number: Size, count: Size, now: Minute) -> Received {
+fn Node.receive_progress(edit self, number: Size, count: Size, now: Minute) -> List<Drop> {
   @outbox.note_progress(number, count)
-  var received = Received {}
-  if @outbox.has_queued_replacement(number) {
-    had_express = @outbox.next_express() is not none
-    spec answered = @outbox
-    received.drops = @outbox.drop_replaced()
-    proof keeps_lane_twice(old @outbox, answered, @outbox)
-    @notice_express(had_express, now)
-  }
-
-  @forget_needless_turn(now)
-  received
+  if not @outbox.has_queued_replacement(number) { return [] }
+  @look_for_drops(@has_express(), now)
 }
 
 // With this change across, a replacement that needed it has less to go, and may be express.
-fn Node.receive_applied(edit self, number: Size, now: Minute) -> Received {
-  var received = Received {}
-  if @outbox.entries.get(number) is some(entry) {
-    // A held change may have gone as urgent work or old work, and others may be waiting for it.
-    if entry.is_on_hold(now) { @pacer.stop_resting(now) }
-    had_express = @outbox.next_express() is not none
-    @outbox.note_delivered(number)
-    spec answered = @outbox
-    received.drops = @outbox.drop_replaced()
-    proof keeps_lane_twice(old @outbox, answered, @outbox)
-    @notice_express(had_express, now)
-  }
+fn Node.receive_applied(edit self, number: Size, now: Minute) -> List<Drop> {
+  entry = @outbox.entries.get(number) else return []
 
-  @forget_needless_turn(now)
-  received
+  // A held change may have gone as urgent work or old work, and others may be waiting for it.
+  if entry.is_on_hold(now) { @pacer.stop_resting(now) }
+  had_express = @has_express()
+  @outbox.note_delivered(number)
+  @look_for_drops(had_express, now)
+}
+
+fn Node.receive_probe(edit self, probe: Probe, now: Minute) -> Received {
+  answer = @inbox.answer(probe) else return Received {}
+  Received { reply: @acknowledge(answer, probe.is_urgent, now) }
 }
 
 fn Node.receive_piece(edit self, piece: Piece, now: Minute) -> Received {

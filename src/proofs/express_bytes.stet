@@ -115,6 +115,8 @@ proof fn drop_keeps_lane(first: Outbox, before: Outbox, after: Outbox, dropped: 
 
 // A step that drops nothing can come before one that keeps the lane.
 pub proof fn keeps_lane_twice(first: Outbox, between: Outbox, last: Outbox) {
+  about last.keeps_lane(between), last.keeps_lane(first)
+
   require between.keeps_sizes(first) and last.keeps_lane(between)
   require every number, _ in first.entries {
     between.entries.has(number) or last.delivered.has(number)
