@@ -30,11 +30,6 @@ pub spec fn Outbox.is_first_express(self, number: Size) -> Bool {
   }
 }
 
-// Whether this change is the first express one, or one that the first needs.
-pub spec fn Outbox.is_next_express(self, number: Size) -> Bool {
-  any goal, _ in @entries { @is_first_express(goal) and @leads_to(number, goal) }
-}
-
 // Whether each change that was express before still is, was delivered, or has an express heir.
 pub spec fn Outbox.keeps_lane(self, before: Outbox) -> Bool {
   opaque

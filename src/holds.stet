@@ -24,11 +24,6 @@ pub spec fn Outbox.is_first_past_holds(self, number: Size, now: Minute) -> Bool 
     }
 }
 
-// Whether this change is that first one, or one that the first needs.
-pub spec fn Outbox.is_next_past_holds(self, number: Size, now: Minute) -> Bool {
-  any goal, _ in @entries { @is_first_past_holds(goal, now) and @leads_to(number, goal) }
-}
-
 // Returns the changes that are on hold, and all the queued ones that depend on them.
 fn Outbox.sitting_out(self, now: Minute) -> Set<Size> {
   claim every number, _ in @entries { result.has(number) == @sits_out(number, now) } by {

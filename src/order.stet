@@ -12,11 +12,6 @@ pub spec fn Outbox.is_first(self, number: Size, urgency: Urgency) -> Bool {
     and every _, entry in @entries { entry.urgency != urgency or first.since <= entry.since }
 }
 
-// Whether this change is the first of that urgency, or one that the first needs.
-pub spec fn Outbox.is_next(self, number: Size, urgency: Urgency) -> Bool {
-  any goal, _ in @entries { @is_first(goal, urgency) and @leads_to(number, goal) }
-}
-
 // The change whose turn it is, and the one to send in that turn: itself, or one that it needs.
 pub data Turn { goal: Size, step: Size }
 

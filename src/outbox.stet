@@ -229,7 +229,18 @@ pub spec fn Outbox.starts_only_heirs(self, before: Outbox) -> Bool {
 // Returns the lowest number that may still be sent.
 pub fn Outbox.floor(self) -> Size { @entries.keys().min() else @last_number + 1 }
 
+// Whether the started changes are this one and those that were started before.
+pub spec fn Outbox.has_started_only(self, goal: Size, before: Outbox) -> Bool {
+  opaque
+  every number, entry in @entries {
+    before.entries.get(number) is some(was)
+      and entry.is_started == (number == goal or was.is_started)
+  }
+}
+
 pub fn Outbox.note_piece_sent(edit self, turn: Turn) {
+  claim @has_started_only(turn.goal, old self)
+
   @entries[turn.goal].is_started = true
   @entries[turn.step].in_doubt = true
   proof adds_no_urgent_bytes(old self, self)

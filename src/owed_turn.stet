@@ -52,3 +52,41 @@ fn Node.update_passed_over(edit self, purpose: Purpose, frame: Frame, now: Minut
 fn Node.forget_needless_turn(edit self, now: Minute) {
   if @passed_over is not none and not @has_old_work(now) { @passed_over = none }
 }
+
+// The rest of this file defines the words in `poll`'s claims about the turn.
+
+spec fn Node.has_spent_a_turn(self, now: Minute) -> Bool {
+  @budget.spent_on(day_of(now)).old_work > 21
+}
+
+// Only an urgent piece that passes old work over earns it a turn, and its own piece ends that.
+spec fn tracks_passing_over(before: Node, after: Node, sent: Frame?, now: Minute) -> Bool {
+  is_passing = before.has_old_work(now) and not before.has_spent_a_turn(now)
+  after.passed_over?.day == match sent {
+    some(:piece(piece)) if not piece.is_urgent => none
+    some(:piece(_)) if is_passing => some(day_of(now))
+    else => before.passed_over?.day
+  }
+}
+
+// Whether any turn that was earned on an earlier day has been tried, or its share doesn't allow it.
+spec fn Node.has_tried_owed_turn(self, now: Minute) -> Bool {
+  if @passed_over is some(passed) and passed.day < day_of(now) {
+    passed.has_probed
+      or @has_spent_a_turn(now)
+      or @budget.standing(now, @has_old_work(now)).old_share <= 2 * longest_header
+  }
+}
+
+// The turn has been tried once it has sent a probe, and it never sends two ahead of urgent work.
+spec fn probes_once_in_owed_turn(before: Node, after: Node, sent: Frame?, now: Minute) -> Bool {
+  had_probed = before.passed_over?.has_probed
+  has_probed = after.passed_over?.has_probed
+  is_routine_probe = sent is some(:probe(probe)) and not probe.is_urgent
+  is_ahead = is_routine_probe and before.outbox.has_urgent() and before.can_afford(:urgent, now)
+  may_earn_another = sent is some(:piece(_)) and not before.has_spent_a_turn(now)
+
+  (if has_probed == true { had_probed == true or is_routine_probe })
+    and (if had_probed == true and not may_earn_another { has_probed != false })
+    and (if is_ahead { had_probed == false and has_probed == true })
+}

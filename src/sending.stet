@@ -3,146 +3,46 @@ part of node
 
 // Returns the frame to transmit now, if there is one. Call it every minute.
 pub fn Node.poll(edit self, now: Minute) -> Frame? {
-  claim is_charged(old @budget, @budget, now, size_of(result))
+  spec before = old self
+
+  // When it sends: as soon as its wait is over, if it has work that it can pay for.
+  claim if not before.pacer.is_due(now) { result is none and identical(self, before) }
+  claim if before.pacer.is_due(now) and before.has_affordable_work(now) { result is not none }
+  claim if before.pacer.is_due(now) and result is none { @wakes_when_holds_end(now) }
+
+  // What it sends: a true piece of a change that's ready, or a probe that loses nothing.
   claim if result is some(frame) { frame is :piece(_) | :probe(_) }
   claim size_of(result) <= @policy.frame_size
-  claim @outbox.delivered == old @outbox.delivered
-  claim identical(@records, old @records) and identical(@inbox, old @inbox)
+  claim if result is some(:piece(piece)) { before.may_send(piece) }
+  claim if result is some(:probe(probe)) { @forgets_nothing_queued(probe) }
 
-  claim if result is some(:piece(piece)) {
-    (old @outbox).entries.get(piece.number) is some(entry) and piece.is_cut_from(entry.payload)
+  // Who pays: its own kind of work, in full, and never from another's share.
+  claim is_charged(before.budget, @budget, now, size_of(result))
+  claim if result is some(frame) { is_paid_within_limit(before, self, frame, now) }
+  claim if used_lane(before, self, now) { result is some(frame) and is_urgent(frame) }
+  claim if result is some(frame) and is_urgent(frame) and before.has_old_work(now) {
+    covers_old_share(before.budget, @budget, now)
   }
 
-  // A probe never tells the other end to forget a change that's still queued.
-  claim if result is some(:probe(probe)) {
-    every number, _ in @outbox.entries { probe.floor <= number }
-  }
+  // Which work goes first: express, then urgent, and within each kind the longest waiting.
+  claim if result is some(frame) { lets_express_go_first(before, self, frame, now) }
+  claim if result is some(frame) { before.lets_urgent_go_first(frame, now) }
+  claim if result is some(frame) { is_sent_in_turn(before, self, frame, now) }
+  claim if result is some(frame) and not is_urgent(frame) { before.may_go_as_routine(frame, now) }
 
-  // No part of a change is sent until all that it needs has been delivered.
-  claim if result is some(:piece(piece)) { (old @outbox).is_ready(piece.number) }
+  // The exception, a turn that's owed to old work: how it's earned, and how it's taken.
+  claim tracks_passing_over(before, self, result, now)
+  claim if result is some(:piece(piece)) and piece.is_urgent { before.has_tried_owed_turn(now) }
+  claim probes_once_in_owed_turn(before, self, result, now)
 
-  // What's sent as urgent is urgent, or is needed by something that is.
-  claim if result is some(:piece(piece)) and piece.is_urgent {
-    (old @outbox).serves(piece.number, :urgent)
-  }
-
-  // While an urgent change waits, other work goes only when some of it is old, and either urgent
-  // work has no room left for a frame, or old work is owed a turn, which comes out of its own
-  // share.
-  claim if result is some(frame) and not is_urgent(frame) and (old @outbox).has_urgent() {
-    is_turn = (old self).owes_old_work_a_turn(now)
-      and size_of(result) <= (old @budget).owed_to_old_work(now)
-    (old self).has_old_work(now)
-      and ((old self).room(:urgent, now) <= 2 * longest_header or is_turn)
-  }
-
-  claim if result is some(frame) and is_urgent(frame) and (old self).has_old_work(now) {
-    covers_old_share(old @budget, @budget, now)
-  }
-
-  // Only express work is paid from the express share, longest waiting first, and it goes as urgent.
-  claim if used_lane(old @budget, @budget, now) {
-    result is some(frame) and is_urgent(frame) and (old @outbox).is_next_express(number_of(frame))
-  }
-
-  // Any other frame is for the change of its urgency that has waited longest, or for what that one
-  // needs. So express work passes an earlier urgent change only on bytes from its share. Urgent
-  // work and old work ignore holds, and other work goes past the changes that sit out their turn.
-  claim if result is some(frame) and not used_lane(old @budget, @budget, now) {
-    if is_urgent(frame) or (old self).has_old_work(now) {
-      (old @outbox).is_next(number_of(frame), if is_urgent(frame) { :urgent } else { :routine })
-    } else {
-      (old @outbox).is_next_past_holds(number_of(frame), now)
-    }
-  }
-
-  // A piece starts the change whose turn it is, and no other. A probe starts nothing.
-  claim if result is some(:piece(piece)) {
-    any goal, _ in old @outbox.entries {
-      (old self).has_turn(goal, piece.is_urgent, used_lane(old @budget, @budget, now), now)
-        and (old @outbox).leads_to(piece.number, goal)
-        and every number, entry in @outbox.entries {
-          entry.is_started == (number == goal or (old @outbox).entries[number].is_started)
-        }
-    }
+  // What else changes: only the queue, and only for a piece, which starts a change.
+  claim identical(@records, before.records) and identical(@inbox, before.inbox)
+  claim @outbox.delivered == before.outbox.delivered
+  claim if result is some(frame) and frame is :piece(_) {
+    starts_only_its_goal(before, self, frame, now)
   } else {
-    identical(@outbox, old @outbox)
+    identical(@outbox, before.outbox)
   }
-
-  // No routine byte, not even a probe's, goes on a change that's within its hold, or waits for one.
-  claim if result is some(frame) and not is_urgent(frame) and not (old self).has_old_work(now) {
-    now >= (old @outbox).entries[number_of(frame)].hold_ends
-      and not (old @outbox).sits_out(number_of(frame), now)
-  }
-
-  // While express work has room, nothing goes ahead of it but a turn that's owed to old work.
-  claim if result is some(frame)
-      and not used_lane(old @budget, @budget, now)
-      and (old self).has_affordable_express(now) {
-    not is_urgent(frame) and (old self).has_old_work(now) and (old self).owes_old_work_a_turn(now)
-  }
-
-  // It's paid for by its own kind of work, within that kind's limit.
-  claim if result is some(frame) {
-    purpose = if used_lane(old @budget, @budget, now) {
-      Purpose.express
-    } else {
-      (old self).purpose_of(frame, now)
-    }
-
-    size_of(frame) <= (old self).limit(purpose, now)
-      and is_booked_as(purpose, old @budget, @budget, now, size_of(frame))
-  }
-
-  // What's paid for as old work really does move an old change along.
-  claim if result is some(frame) and not is_urgent(frame) and (old self).has_old_work(now) {
-    any goal, entry in old @outbox.entries {
-      entry.is_old(now, @policy.old_after_days) and (old @outbox).leads_to(number_of(frame), goal)
-    }
-  }
-
-  // Only an urgent piece that passes old work over earns it a turn, and its own piece ends that.
-  spec had_a_turn = (old @budget).spent_on(day_of(now)).old_work > 21
-  claim @passed_over?.day == match result {
-    some(:piece(piece)) if not piece.is_urgent => none
-    some(:piece(_)) if (old self).has_old_work(now) and not had_a_turn => some(day_of(now))
-    else => (old @passed_over)?.day
-  }
-
-  // On a later day, no urgent piece goes until that turn has been tried, if its share allows.
-  claim if result is some(:piece(piece)) and piece.is_urgent and old @passed_over is some(passed) {
-    passed.day >= day_of(now)
-      or passed.has_probed
-      or had_a_turn
-      or (old @budget).standing(now, (old self).has_old_work(now)).old_share <= 2 * longest_header
-  }
-
-  // The turn has been tried once it has sent a probe, and it never sends two ahead of urgent work.
-  spec is_routine_probe = result is some(:probe(probe)) and not probe.is_urgent
-  claim if @passed_over?.has_probed == true {
-    (old @passed_over)?.has_probed == true or is_routine_probe
-  }
-
-  claim if (old @passed_over)?.has_probed == true
-      and (result is not some(:piece(_)) or had_a_turn) {
-    @passed_over?.has_probed != false
-  }
-
-  claim if is_routine_probe and (old @outbox).has_urgent() and (old self).can_afford(:urgent, now) {
-    (old @passed_over)?.has_probed == false and @passed_over?.has_probed == true
-  }
-
-  // Once its wait is over, a node doesn't sit on work that it can pay for.
-  claim if (old @pacer).is_due(now) and (old self).has_affordable_work(now) { result is not none }
-
-  // A node that comes to rest is due again when any hold is over, but no hold cuts a wait short.
-  claim if (old @pacer).is_due(now) and result is none {
-    every _, entry in @outbox.entries {
-      if entry.urgency == :routine and now < entry.hold_ends { @pacer.is_due(entry.hold_ends) }
-    }
-  }
-
-  claim if not (old @pacer).is_due(now) { result is none and identical(self, old self) }
 
   if not @pacer.is_due(now) { return none }
   (purpose, turn, frame) = @choose(now) else {
@@ -150,20 +50,21 @@ pub fn Node.poll(edit self, now: Minute) -> Frame? {
     return none
   }
 
-  prove @has_turn(turn.goal, is_urgent(frame), purpose is :express, now)
-    and @outbox.leads_to(number_of(frame), turn.goal)
+  prove @has_turn(turn.goal, purpose, now) and @outbox.leads_to(number_of(frame), turn.goal)
 
   @update_passed_over(purpose, frame, now)
   @budget.charge(purpose, now, frame.encode().size)
   match frame {
     :piece(piece) => {
       @outbox.note_piece_sent(turn)
+      prove @outbox.has_started_only(turn.goal, before.outbox)
       @pacer.note_sent(piece.number, piece.offset + piece.data.size, now)
     }
     :probe(probe) => @pacer.note_sent(probe.number, @outbox.entries[probe.number].progress, now)
     :progress(_, _) | :applied(_) => panic("an acknowledgment is only sent as a reply")
   }
 
+  prove purpose_of(before, self, frame, now) == purpose
   frame
 }
 
@@ -226,20 +127,7 @@ fn Node.frame_of(self, number: Size, urgency: Urgency, room: Int, now: Minute) -
   :piece(Piece { number, offset, is_last, is_urgent: urgency is :urgent, data })
 }
 
-spec fn Node.purpose_of(self, frame: Frame, now: Minute) -> Purpose {
-  if is_urgent(frame) { :urgent } else if @has_old_work(now) { :old_work } else { :routine }
-}
-
-// Whether this change is the first of its kind of work.
-spec fn Node.has_turn(self, goal: Size, is_urgent: Bool, is_in_lane: Bool, now: Minute) -> Bool {
-  if is_in_lane {
-    @outbox.is_first_express(goal)
-  } else if is_urgent or @has_old_work(now) {
-    @outbox.is_first(goal, if is_urgent { :urgent } else { :routine })
-  } else {
-    @outbox.is_first_past_holds(goal, now)
-  }
-}
+// The rest of this file defines the words in `poll`'s claims, in the same order.
 
 // Two headers and a byte are always enough for a probe and then a piece.
 spec fn Node.can_afford(self, purpose: Purpose, now: Minute) -> Bool {
@@ -258,6 +146,100 @@ spec fn Node.has_affordable_work(self, now: Minute) -> Bool {
       and any number, _ in @outbox.entries { not @outbox.sits_out(number, now) })
 }
 
-spec fn used_lane(before: Budget, after: Budget, now: Minute) -> Bool {
-  after.spent_on(day_of(now)).express != before.spent_on(day_of(now)).express
+// Whether a node that has come to rest is due again when any hold is over.
+spec fn Node.wakes_when_holds_end(self, now: Minute) -> Bool {
+  every _, entry in @outbox.entries {
+    if entry.urgency == :routine and now < entry.hold_ends { @pacer.is_due(entry.hold_ends) }
+  }
+}
+
+// Whether the piece is cut from a queued change, all of whose prerequisites have been delivered. If
+// it's sent as urgent, that change is urgent, or is needed by one that is.
+spec fn Node.may_send(self, piece: Piece) -> Bool {
+  @outbox.entries.get(piece.number) is some(entry)
+    and piece.is_cut_from(entry.payload)
+    and @outbox.is_ready(piece.number)
+    and (not piece.is_urgent or @outbox.serves(piece.number, :urgent))
+}
+
+// A probe tells the other end to forget the changes below its floor.
+spec fn Node.forgets_nothing_queued(self, probe: Probe) -> Bool {
+  every number, _ in @outbox.entries { probe.floor <= number }
+}
+
+spec fn used_lane(before: Node, after: Node, now: Minute) -> Bool {
+  after.budget.spent_on(day_of(now)).express != before.budget.spent_on(day_of(now)).express
+}
+
+// The kind of work that a frame was sent as.
+spec fn purpose_of(before: Node, after: Node, frame: Frame, now: Minute) -> Purpose {
+  if used_lane(before, after, now) { return :express }
+  if is_urgent(frame) { :urgent } else if before.has_old_work(now) { :old_work } else { :routine }
+}
+
+spec fn is_paid_within_limit(before: Node, after: Node, frame: Frame, now: Minute) -> Bool {
+  purpose = purpose_of(before, after, frame, now)
+  size_of(frame) <= before.limit(purpose, now)
+    and is_booked_as(purpose, before.budget, after.budget, now, size_of(frame))
+}
+
+// While express work has room, nothing goes ahead of it but a turn that's owed to old work.
+spec fn lets_express_go_first(before: Node, after: Node, frame: Frame, now: Minute) -> Bool {
+  if before.has_affordable_express(now) and not used_lane(before, after, now) {
+    not is_urgent(frame) and before.has_old_work(now) and before.owes_old_work_a_turn(now)
+  }
+}
+
+// While an urgent change waits, other work goes only when some of it is old, and either urgent work
+// has no room left for a frame, or old work is owed a turn, which comes out of its own share.
+spec fn Node.lets_urgent_go_first(self, frame: Frame, now: Minute) -> Bool {
+  if @outbox.has_urgent() and not is_urgent(frame) {
+    is_owed = @owes_old_work_a_turn(now) and size_of(frame) <= @budget.owed_to_old_work(now)
+    @has_old_work(now) and (@room(:urgent, now) <= 2 * longest_header or is_owed)
+  }
+}
+
+// Whether this change has waited longest, of its kind of work. Urgent work and old work ignore
+// holds, and other work goes past the changes that sit out their turn.
+spec fn Node.has_turn(self, goal: Size, purpose: Purpose, now: Minute) -> Bool {
+  match purpose {
+    :express => @outbox.is_first_express(goal)
+    :urgent => @outbox.is_first(goal, :urgent)
+    :old_work => @outbox.is_first(goal, :routine)
+    :routine => @outbox.is_first_past_holds(goal, now)
+    :urgent_ack | :routine_ack => false
+  }
+}
+
+// Whether the frame is for the change whose turn it is, or for one that this needs. So only express
+// work is paid from the express share, and it passes an earlier urgent change only on those bytes.
+spec fn is_sent_in_turn(before: Node, after: Node, frame: Frame, now: Minute) -> Bool {
+  any goal, _ in before.outbox.entries {
+    before.has_turn(goal, purpose_of(before, after, frame, now), now)
+      and before.outbox.leads_to(number_of(frame), goal)
+  }
+}
+
+// What's paid for as old work really does move an old change along. No other routine byte, not even
+// a probe's, goes on a change that's within its hold, or waits for one.
+spec fn Node.may_go_as_routine(self, frame: Frame, now: Minute) -> Bool {
+  number = number_of(frame)
+  if @has_old_work(now) {
+    any goal, entry in @outbox.entries {
+      entry.is_old(now, @policy.old_after_days) and @outbox.leads_to(number, goal)
+    }
+  } else {
+    @outbox.entries.get(number) is some(entry)
+      and now >= entry.hold_ends
+      and not @outbox.sits_out(number, now)
+  }
+}
+
+// Whether the piece starts the change whose turn it is, and no other.
+spec fn starts_only_its_goal(before: Node, after: Node, frame: Frame, now: Minute) -> Bool {
+  any goal, _ in before.outbox.entries {
+    before.has_turn(goal, purpose_of(before, after, frame, now), now)
+      and before.outbox.leads_to(number_of(frame), goal)
+      and after.outbox.has_started_only(goal, before.outbox)
+  }
 }
