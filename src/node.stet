@@ -6,7 +6,7 @@ import ./change { Change, ChangeId, Kind, Side }
 import ./clock { Minute, day_of }
 import ./frame { Frame, Piece, Probe, piece_overhead }
 import ./inbox { Inbox }
-import ./outbox { ExpressSize, Outbox, Drop, Turn, Urgency }
+import ./outbox { Drop, ExpressSize, Outbox, Turn, Urgency }
 import ./pacer { Pacer, Timeout }
 import ./records { Records }
 

@@ -35,7 +35,7 @@ pub fn Node.poll(edit self, now: Minute) -> Frame? {
   claim if result is some(:piece(piece)) and piece.is_urgent { before.has_tried_owed_turn(now) }
   claim probes_once_in_owed_turn(before, self, result, now)
 
-  // What else changes: only the queue, and only for a piece, which starts a change.
+  // What it leaves alone: the records, and the queue too, unless a piece starts a change.
   claim identical(@records, before.records) and identical(@inbox, before.inbox)
   claim @outbox.delivered == before.outbox.delivered
   claim if result is some(frame) and frame is :piece(_) {

@@ -113,7 +113,8 @@ proof fn drop_keeps_lane(first: Outbox, before: Outbox, after: Outbox, dropped: 
   }
 }
 
-// A step that drops nothing can come before one that keeps the lane.
+// A step that drops nothing can come before one that keeps the lane. Nothing calls this, but the
+// prover applies it, by its `about`, wherever a node changes its queue and then looks for drops.
 pub proof fn keeps_lane_twice(first: Outbox, between: Outbox, last: Outbox) {
   about last.keeps_lane(between), last.keeps_lane(first)
 
