@@ -32,7 +32,8 @@
   over a tenth of the allowance. That longest wait is cut by up to a quarter, by a different amount
   each time, so that probes go round the clock.
 - Only a node's first urgent change cuts that wait short, or its first express one, whether an edit or an
-  answer made it express. A node that's just resting starts in the minute that a hold or a reserve ends.
+  answer made it express. A node that isn't waiting for an answer starts at once when a hold is over,
+  or at `express-until`.
 - An allowance or a share that's too small for a probe and a byte of data moves nothing, and nor does a
   node whose other end can't pay for one answer. If the shares leave routine work only the evening, that
   has to be longer than a round trip.
@@ -41,8 +42,8 @@
 - Within each urgency, the change that has waited longest has the turn, even between another change's
   pieces. The express lane and holds are the only exceptions.
 - If old work got no turn on a day that urgent work did, because the link's time or the other end's
-  acknowledgments ran out, it's owed one: a piece of it goes first on the next day that the link works.
-  It has had its turn on a day when it has spent over 21 bytes.
+  acknowledgments ran out, it's owed one: a piece of it goes first, even before express work, on the
+  next day that the link works. It has had its turn on a day when it has spent over 21 bytes.
 - An owed turn lapses once there's no old work left. If it has to probe first and gets no answer, urgent
   work goes on, and the turn is tried again on a later day.
 - An `add` also needs its author's previous change to that record.
@@ -50,10 +51,10 @@
   One that's queued or has been delivered is needed itself, even if there's a later version.
 
 ### The express lane
-- Express work is the part of urgent work that's made of the express changes and what they depend on.
-  Toward `express-size`, each queued change counts once, at its whole size, however much is sent.
+- Toward `express-size`, each queued change counts once, at its whole size, however much is sent.
 - Any share above 0% has express work, even if it rounds to 0 bytes.
-- Express work goes before other urgent work while the day's share lasts, longest waiting first.
+- Express work goes before other urgent work while the day's share lasts, longest waiting first, and
+  cuts in between a long change's pieces.
 - Its pieces, retries and probes are paid from the share first, and a piece is cut to fit. When what's
   left won't get a byte across, after a probe if one is needed, it takes its ordinary urgent turn, paid
   as urgent. That's judged for each frame, so bytes too few for a probe may still go on a piece.
@@ -108,6 +109,5 @@
   a minute if half are urgent changes that are kept. Kept changes cost more still if they or their
   replacements need long chains of small changes. A long queue also takes several times as long while a
   hold is in force, or if it's of short urgent changes that don't fit an express lane, or are kept in it.
-- An edit is also postponed while its node is down.
 - Within one minute, outages and crashes come before edits, whatever the order of their lines.
 - A random crash keeps a node down for 5 minutes, and a repeat comes up to 6 hours late.

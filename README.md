@@ -1,20 +1,67 @@
 # bytesync
 
-A remote workstation and headquarters sync their records over a narrow link, each on a small daily
-allowance of bytes. Urgent changes go first, along with the earlier changes that they depend on.
-Replaced changes are dropped, unless that would leave more urgent bytes to send, or set back one that's
-started. Large ones go in pieces that resume, and old routine work has a share of its own. So can short
-urgent changes, which then pass long ones in an express lane. A routine change can be held back while
-it's still being worked on. The command runs both nodes through outages, losses, repeats and crashes,
-and reports each day's spending and what remains unsynced.
+A telephone technician in a Greenland settlement keeps fault tickets and equipment notes, and so does
+headquarters. Their backup satellite link lets each of them send only a few thousand bytes a day.
+bytesync has the rules that decide what each end sends first, so that an urgent ticket doesn't wait for
+the routine paperwork, and the paperwork still gets its turn.
 
-    stet build
-    tmp/main examples/settlement.txt
-    tmp/main examples/settlement.txt --days 8 --seed 2 --show totals
-    echo '08:00 remote set fault 400 urgent' | tmp/main - --show frames
+The command is a simulator, for whoever has to plan such a link or work on its rules. You give it a
+scenario, which says who edits what and when the link fails. It reports what arrived, what each day
+cost, and what's still waiting. It sends nothing over a real network.
 
-It exits with 1 for a mistake in the scenario, 2 for a wrong option or a file that can't be read,
-and 3 if the report can't be written.
+## Running it
+
+Build the program with `stet build`, and give it a scenario. In this one, the technician's end, which
+is called `remote`, may send 1,000 bytes a day to headquarters, which is called `hq`.
+
+```
+tmp/main - <<END
+days 2
+allowance remote 1000
+08:00 remote set stock 600
+08:00 remote set mast 300
+08:00 remote set fault 80 urgent needs mast
+12:00 remote set rota 100
+13:00 remote set rota 120
+END
+```
+
+It prints this report:
+
+```
+Day 1
+  08:00  remote writes stock@1 (routine, 600 bytes)
+  08:00  remote writes mast@1 (routine, 300 bytes)
+  08:00  remote writes fault@1 (urgent, 80 bytes)
+  08:03  hq gets mast@1
+  08:05  hq gets fault@1
+  12:00  remote writes rota@1 (routine, 100 bytes)
+  13:00  remote writes rota@2 (routine, 120 bytes)
+  13:00  remote drops rota@1, replaced by rota@2
+          urgent  old  routine  acks  spent  allowance  (retries  probes)
+  remote     406    0      494     0    900      1,000         0        6
+  hq           0    0        0    21     21      2,000         0        0
+  unsynced at remote, 256 bytes: stock@1, rota@2
+
+Day 2
+  00:03  hq gets stock@1
+  00:05  hq gets rota@2
+          urgent  old  routine  acks  spent  allowance  (retries  probes)
+  remote       0    0      266     0    266      1,000         0        3
+  hq           0    0        0     8      8      2,000         0        0
+
+Everything is synced.
+Both ends have the same records.
+```
+
+The urgent fault goes first, along with the notes on the mast that it needs. The stock list takes the
+rest of the day's bytes, apart from those that are kept for acknowledging what `hq` sends. The first
+rota is rewritten before its turn comes, so it's never sent.
+
+You can also name a file, as in `tmp/main examples/settlement.txt`. The options `--days 8` and `--seed 2`
+override the scenario's own settings. `--show totals` leaves out the events, and `--show frames` adds
+everything that's sent. The program exits with 1 for a mistake in the scenario, with 2 for a wrong option
+or a file that can't be read, and with 3 if the report can't be written.
 
 ## Scenarios
 
@@ -30,16 +77,30 @@ and 3 if the report can't be written.
     day 2
     10:00 crash remote 30m
 
-Events go in order of time. `fault@1` names the scenario's first change to `fault`, and after `needs`,
-which takes any number of names, a plain `fault` means the latest one so far. An edit that needs a change
-from the other end is written once that change has arrived, or a later `set` that replaces it has, even
-if the first is still queued there.
+Events go in order of time. Each end is a *node*, and both follow the same rules. An edit makes a
+*change*, which waits in its node's queue until it's sent. `fault@1` names the scenario's first change to
+`fault`. After `needs`, which takes any number of names, a plain `fault` means the latest one so far.
+
+An edit is *postponed* while its node is down, or while it lacks a change from the other end (rule 3 in
+NOTES.md). That node's later edits of the same record wait behind it.
+
+A change is *routine* unless it's marked `urgent`, and a node sends four kinds of work:
+
+- **Urgent work** is the urgent changes, and those that they depend on, which are *lent* that urgency.
+- **Express work** is the short urgent changes, and those that they depend on. If you give it a share of
+  the allowance, it passes longer urgent work in a *lane* of its own.
+- **Old work** is the routine changes that have waited for days, and those that they depend on. It has a
+  share too, so that urgent work can't shut it out.
+- **Routine work** is the rest.
 
 A routine edit may have `hold` and a length, such as `30m`, `4h` or `2d`, where an urgent one has
 `urgent`. The change takes effect at its own end at once, but sits out its turn for that long, so that a
 later save can replace it before it's sent. Routine changes that depend on it wait too, and other work
 goes past. Urgent work and old work ignore holds. So a held change goes early if it grows old, if an
 urgent or old change depends on it, or if it takes over the urgency of one that's dropped for it.
+
+The link carries *frames*. A frame is a *piece* of a change, a *probe* that asks how much of a change has
+arrived, or an *answer* to one of those, which is also called an acknowledgment.
 
 Settings apply to the whole run:
 
@@ -60,11 +121,15 @@ Settings apply to the whole run:
 | `crashes 0%` | the chance that a node crashes between paying for a frame and sending it |
 | `seed 1` | picks the delays, losses, repeats and crashes |
 
-In the report, `express`, `urgent`, `old`, `routine` and `acks` add up to `spent`. `express` is what
-was paid from the express share, and is only there if that's above 0%. `retries` and `probes` are
-parts of the first four. A probe asks how much of a change has arrived. A frame that was paid for
-and then lost in a crash counts as spent, but not as a retry or a probe, and isn't shown. Unsynced
-express work is listed first, and then other urgent work.
+## The report
+
+The columns `express`, `urgent`, `old`, `routine` and `acks` add up to `spent`. `express` is what was paid
+from the express share, and is only there if that's above 0%. `retries` and `probes` are parts of the
+first four. A frame that was paid for and then lost in a crash counts as spent, but not as a retry or a
+probe, and isn't shown.
+
+A change is unsynced until its acknowledgment gets back, even if it has arrived. Unsynced express work is
+listed first, and then other urgent work.
 
 ## Limits
 
@@ -83,7 +148,7 @@ express work is listed first, and then other urgent work.
 - **Urgency isn't lent across the link.** An urgent edit that needs a routine change from the other end
   is postponed until that, or a replacement, arrives in its ordinary turn, which can take weeks. Until
   then the edit isn't a change, and lends nothing, even to its prerequisites at its own end. Nor does it
-  cut short a hold at the other end, and its node's later edits of the same record wait behind it.
+  cut short a hold at the other end.
 - **Express work can use up a link that's only briefly up, or the other end's answers.** Its share limits
   its bytes, and not its time on the link or the answers that it takes. If either runs out first, an
   earlier long urgent change gets nothing that day, and so on for as long as express work keeps coming.
@@ -98,133 +163,47 @@ express work is listed first, and then other urgent work.
 - **`old-share 100%` with old work at both ends stops urgent work too.** Neither end can pay for an
   answer, so nothing moves. The setting gets no warning.
 
-## How sure it is
+## What's proved, and what's only tested
 
-The nodes' rules are in src/node.stet and the modules that it imports, and use no files or network.
+**These are proved of one node,** whatever edits and frames it's given, and whenever they come:
 
-**Proved,** of one node, for any frames, edits and times. Rules 1 to 14 are those in NOTES.md.
-A draft is an edit as it's handed to a node. A frame's header takes at most 21 bytes, so anything over
-42 pays for a probe and a piece.
+- Each frame that it sends is charged in full, and no day's charges go over the allowance.
+- Other traffic leaves the acknowledgments' share alone, and old work's while there is old work. Before
+  `express-until`, it leaves the express share alone too. Only express work is paid from that share, and
+  never more than the share in a day.
+- No piece of a change is sent until the other end has said that it applied each of this node's changes
+  that it needs, or a replacement for one that was dropped.
+- While an urgent change waits, other work goes only if there is old work, and either urgent work is
+  nearly out of bytes, or old work is owed a turn. Within each kind of work, the change that has waited
+  longest goes first, with what it needs, unless it sits out its turn.
+- A change leaves the queue only when it's acknowledged, or when a later `set` of its record is queued.
+  It isn't dropped while a queued change needs it.
+- Neither a routine edit nor a drop adds to the urgent bytes that are left to send, and no edit takes a
+  change out of the express lane, unless its replacement is in it.
+- Except as urgent work or old work, nothing is sent for a change that's on hold, or for one that
+  depends on it. The node's other queued changes go past them.
+- A started change is only picked to be dropped for a replacement that has no more to go, unless one of
+  its replacements is urgent work or express work.
+- Pieces that were cut from a change can only be put together as that change, which takes effect once.
 
-*The allowance (rule 1)*
-- Each frame that a node gives out, whether a piece, a retry, a probe or an acknowledgment, is
-  charged to that day at its full size and under its own kind of traffic, and no day's charges exceed
-  the allowance. No call takes a charge back, and a restart keeps the queue.
-- Each kind of traffic leaves alone the shares that it has to. An answer to urgent work can use the
-  standby share, and before the evening no other answer goes beyond its own share into that one. An
-  answer that's due is withheld only when its kind has fewer than 21 bytes left to spend.
-- A day begins with enough for both old work's share and the acknowledgments', and nothing that's sent
-  changes that. So any answer can use what's left of the acknowledgments' share.
+**The rest is only tested,** by examples, by a slow model of the queue, and by an audit of hundreds of
+random scenarios. The proofs don't join the two ends, and nothing proves that a change ever arrives. So
+these are only tested:
 
-*Urgency and prerequisites (rules 2 and 3)*
-- A draft is queued once each change that it needs has got here, or a later one by the same author to
-  the same record has, and not before. That a `set` has then replaced the missing change is only tested.
-- A draft's prerequisites are exactly this end's changes that it names, and for an `add`, this end's
-  previous change to the record. Only if such a change was dropped does another stand for it, which is
-  a later `set` of the same record.
-- No piece of a change is sent until the other end has said that it applied each of those.
-- Unless it's paid from the express share, a frame is for the change of its urgency that has waited
-  longest, or for one that this needs, directly or not. Unless there's old work, routine changes that
-  sit out their turn aren't counted.
-- While an urgent change waits, other work is sent only if there is old work, and either urgent work
-  has 42 bytes or fewer left to spend, or old work is owed a turn.
-- Once its wait for an answer or for room is over, a node sends a piece or a probe if it has work with
-  more than 42 bytes to spend, unless that sits out its turn. How long it waits is only tested.
+- Everything gets across once the edits stop, after what it depends on, and both ends then have the same
+  records. A record that's rewritten all the time keeps arriving, and shuts out nothing else.
+- A replaced change does get dropped when nothing keeps it, and a fourth setback is refused.
+- A share that's set aside does get spent, and sending resumes where it stopped.
+- A node waits no longer than it should, and its probes find a link that's only up at certain hours.
+- Scenarios are read, simulated and reported correctly, in a time that grows in step with their days
+  while nothing piles up.
 
-*Replacing (rule 4)*
-- A change leaves the queue only when it's acknowledged, or a later `set` of the same record is
-  queued, which is then at least as urgent and as old. It isn't dropped while a queued change needs it.
-- A `set` hides its author's earlier changes to the record, and the other end's up to the latest that
-  its author had seen. Applying a change hides nothing else, and no record shows a hidden change.
+That a new change's prerequisites are queued or delivered is checked on every call. It's assumed that a
+node's state is saved in one step before its frame leaves, that the link never damages or forges a frame,
+and that an edit names the right record for each change that it needs.
 
-*Old work (rule 5)*
-- There is old work exactly when a routine change has waited through `old-after` midnights. A change
-  has its draft's urgency and waits from when it was made, unless it took over from a dropped one.
-- While there is old work, urgent work and acknowledgments leave its share of the day unspent, and
-  what's spent as old work is for an old change or one that it needs.
-- Old work earns a turn when an urgent piece goes ahead of it on a day when it has spent 21 bytes or
-  fewer. On a later day, no urgent piece goes until that turn has been tried, unless old work has spent
-  more than that or has 42 bytes or fewer of its share left. The turn puts at most one probe and one
-  piece ahead of urgent work, and lapses when no old work is left.
+## Working on it
 
-*Arriving whole, and once (rule 6)*
-- What's queued is the draft as it took effect here, each piece is cut from that, and changes and
-  frames read back as they were written.
-- An answer is about the change that was sent or asked about, and says truly how much of it is held.
-  A change leaves the queue when the answer is `applied`.
-- A probe never asks the other end to forget a queued change. That the other end does keep the pieces,
-  and that sending resumes after them, is only tested.
-- If a change's pieces were all cut from the same bytes, it can only be put together as those bytes.
-- A change that has been put together takes effect, and is never put together again.
-- A node answers `applied` only for such a change, which its records then show with those very bytes,
-  unless a `set` has replaced it.
-
-*Urgent bytes (rule 7)*
-- A routine edit never adds to what's left to send of the urgent changes and of all that they lend
-  their urgency to. Nor does dropping changes, whenever that happens.
-
-*The express lane (rules 8 to 10)*
-- Only express work is paid from the express share, and never more than that share in a day. Such a
-  frame goes as urgent, and is for the express change that has waited longest, or for one that this
-  needs. So express work passes an earlier urgent change only on those bytes.
-- A day begins with the whole share for express work to spend. Before `express-until`, no other frame
-  that's sent, not even an acknowledgment, takes a byte from what it may spend.
-- While express work has more than 42 bytes to spend, nothing else is sent but answers, or old work
-  when it's owed a turn.
-- Whatever is written or received, an express change stays express until it's acknowledged, or until
-  a later `set` of its record is queued and express.
-
-*Holds (rules 11 and 12)*
-- A change's hold is its draft's, counted from when it's written. Nothing changes it while the change is
-  queued, not even a restart, or taking over from a dropped change.
-- Except as urgent work or old work, no piece or probe is sent for a change within its hold, or for one
-  that depends on such a change, directly or not. Those are the only changes that sit out their turn.
-- The node's other queued changes are sent in the order above, whatever sits out. That doesn't cover
-  edits at the other end, which a hold can postpone (see Limits).
-- A node with nothing that it can send sets itself to look again by the minute that a hold is over. The
-  end of a hold doesn't cut any other wait short.
-- A held change leaves the queue only as any other does, under rule 4, and once the holds have run out,
-  nothing sits out.
-
-*Started changes (rule 14)*
-- A piece starts the change whose turn it is, and no other. Nothing else starts a change, not even a
-  probe, unless a started change to its record leaves the queue. That only a drop passes a start on, and
-  only to the replacement, is only tested.
-- A change stays started while it's queued, even through a restart. If it's dropped, a later queued `set`
-  of its record is started.
-- A started change is only picked to be dropped for a replacement that has no more to go, unless one of its
-  replacements is urgent work and it isn't, or is express work and it isn't express.
-
-**Where the proofs stop.** They're about each node's calls, and don't join the two ends. That one's
-`applied` is what the other hears, and so that rules 3 and 6 hold across the link, is only tested. A
-share that's set aside isn't always spent either, since that takes answers from the other end.
-
-Nothing proves that a change ever arrives, whether it's urgent, old, held or rewritten.
-
-**Only tested,** by examples and by an audit of hundreds of random scenarios and floods, which keeps its
-own queues and books, and checks rules 1 to 6 and 8 to 12 again across the link:
-- that once the edits stop, everything gets across, held or not, and both ends then have the same
-  records, whichever version arrived first
-- that replaced changes do get dropped, and that a node looks for them when a queued change is acknowledged
-- that a record that's rewritten all the time keeps arriving, and shuts out nothing else (rule 13), which
-  random routines check on a sound link, with sizes, prerequisites, urgency and holds that vary
-- that a started change is dropped on a tie, does give way, and is refused a fourth setback and no earlier
-  one, which the slow model below and examples check
-- that an urgent change is dropped when that would add no urgent bytes, ties included, and nothing else
-  keeps it, and that a change that's under way gives way to an express replacement unless it's express
-  too, which a slow model of the queue checks
-- that on a sound link with answers enough, old work spends all but 42 bytes of its share each day
-- that work which has bytes to spend, and doesn't sit out its turn, never lies idle for longer than the
-  longest wait between probes
-- that a resting node starts on what a held change kept back, when a late answer says that it has arrived
-- that express work uses the last 42 bytes of its share, that the first express change cuts the wait
-  short, and that waiting work starts at `express-until`
-- that probes go round the clock, and so find a link that's up at the same hours each day
-- that while nothing piles up, a run's time grows in step with its days
-- the backoff, reading a scenario, the simulator and the report
-
-**Checked at run time:** that a new change's prerequisites are queued or delivered.
-
-**Assumed:** a node's state is saved in one step before its frame leaves, the link never damages or
-forges a frame, and a draft gives the right record for each change that it needs. The simulator keeps
-that state in memory.
+NOTES.md has the exact rules. The nodes' code starts at src/node.stet, and src/drops.stet says why a
+change is dropped or kept. The tests of whole reports are in src/cases/, by subject. Run `stet prove` for
+the proofs and `stet test --scripts` for the tests. `stet prove --list-claims` lists all that's proved.

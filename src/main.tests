@@ -95,3 +95,14 @@ test "needing a version that no earlier line has is a mistake in the scenario" w
     expect run_command("-", input: input) == CommandResult { exit_code: 1, stderr }
   })
 }
+
+const readme: [u8] = embed "../README.md"
+
+test "the scenario in README.md gives the report that's shown there" with scenarios {
+  text = readme.utf8_lossy()
+  (_, some(rest)) = text.cut_text("tmp/main - <<END\n") else panic("README.md has a scenario")
+  with_tool(() => {
+    report = run_command("-", input: rest.cut_text("END\n").0).stdout
+    expect report.starts_with("Day 1") and rest.contains("```\n{report}```")
+  })
+}
