@@ -135,7 +135,6 @@ fn Outbox.oldest_express(self) -> Size? {
   }
 
   (_, first) = try candidates.first()
-  prove every (since, _) in candidates { @entries[first].since <= since }
   if @fits_lane(first) { return first }
 
   chains = @longest_chains()

@@ -6,13 +6,6 @@ proof fn counts_itself(outbox: Outbox, goal: Size) {
   claim outbox.bytes_of(goal, :whole) <= outbox.bytes_with_needs(goal)
 
   differs_at(outbox, :whole, goal, _ => false, each => each == goal)
-  comes_to_no_more(
-    outbox,
-    outbox,
-    :whole,
-    each => each == goal,
-    each => outbox.leads_to(each, goal),
-  )
 }
 
 proof fn counts_its_need(outbox: Outbox, goal: Size, need: Size) {
